@@ -10,11 +10,14 @@ import server/http
 import server/members
 import server/saved_state
 import ./accounts
+import ./people
+import ./roles { office_rank }
 import ./sites
-import ./state { database, office_rank }
+import ./state { database }
 
 fn add_routes(edit router: http.Router<Text>) {
   accounts.add_routes(edit router)
+  people.add_routes(edit router)
   sites.add_routes(edit router)
   router.health("/healthz", () => true)
 }

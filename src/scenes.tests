@@ -24,3 +24,14 @@ pub fn created_id(reply: Reply) -> Text {
 pub fn add_site(office: TestClient, name: Str) -> Text {
   created_id(office.post("/sites", json.object().put("name", name).finish()))
 }
+
+// Returns the new person's id. Their password is the one that `log_in` sends.
+pub fn add_person(office: TestClient, name: Str, role: Str, sites: List<Text> = []) -> Text {
+  person = json.object().put("name", name).put("password", "{name} password").put("role", role)
+  created_id(office.post("/people", person.put("sites", sites).finish()))
+}
+
+pub fn new_person(office: TestClient, name: Str, role: Str, sites: List<Text> = []) -> TestClient {
+  _ = add_person(office, name, role, sites)
+  log_in(name)
+}

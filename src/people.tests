@@ -1,0 +1,72 @@
+import server/scenarios
+import ./scenes { add_person, add_site, log_in, new_person, try_login, with_server }
+
+with scenarios
+
+test "a manager sees only their own sites, and an auditor sees them all" {
+  with_server(() => {
+    office = log_in("admin")
+    (depot, lab) = (add_site(office, "Depot"), add_site(office, "Lab"))
+    (ann, ida) =
+      (new_person(office, "ann", "manager", [depot]), new_person(office, "ida", "auditor"))
+    expect ann.get("/sites").json_at("sites") == "[\{\"id\":\"{depot}\",\"name\":\"Depot\"}]"
+    expect ann.get("/sites/{depot}").status() == 200 and ann.get("/sites/{lab}").status() == 404
+    expect ida.get("/sites").int_at("sites.size") == 2
+    for outsider in [ann, ida] {
+      expect outsider.put("/sites/{depot}", `{"name":"Mine"}`).status() == 403
+      expect outsider.get("/people").status() == 403
+    }
+
+    expect office.get("/people").text_at("people.1.sites.0") == depot
+  })
+}
+
+test "a change of role applies to a session that's already open" {
+  with_server(() => {
+    office = log_in("admin")
+    depot = add_site(office, "Depot")
+    id = add_person(office, "ann", "office")
+    ann = log_in("ann")
+    _ = add_site(ann, "Lab")
+
+    expect office.put("/people/{id}", `{"role":"manager","disabled":false}`).status() == 200
+    expect ann.get("/sites/{depot}").status() == 404
+    expect ann.post("/sites", `{"name":"Yard"}`).status() == 403
+
+    expect office.put("/people/{id}", `{"role":"auditor","disabled":true}`).status() == 200
+    expect ann.get("/sites").status() == 401 and try_login("ann", "ann password").status() == 403
+
+    expect office.put("/people/{id}", `{"role":"auditor","disabled":false}`).status() == 200
+    expect log_in("ann").get("/sites/{depot}").status() == 200
+  })
+}
+
+test "the office can't take over the first account, or give a role that makes no sense" {
+  with_server(() => {
+    admin = log_in("admin")
+    (depot, first) = (add_site(admin, "Depot"), admin.get("/people").text_at("people.0.id"))
+    ann = new_person(admin, "ann", "office")
+    expect ann.put("/people/{first}", `{"role":"auditor","disabled":true}`).status() == 403
+    expect ann.put("/people/{first}/password", `{"password":"now it is mine"}`).status() == 403
+
+    id = add_person(ann, "bo", "manager")
+    for (role, site) in [("manager", "nowhere"), ("auditor", depot[..])] {
+      body = "\{\"role\":\"{role}\",\"sites\":[\"{site}\"],\"disabled\":false}"
+      expect ann.put("/people/{id}", body).text_at("error") == "bad_sites"
+    }
+  })
+}
+
+test "people change their own passwords, and the office resets a forgotten one" {
+  with_server(() => {
+    office = log_in("admin")
+    id = add_person(office, "ann", "auditor")
+    change = `{"password":"ann password","new_password":"only ann knows"}`
+    expect log_in("ann").post("/password", change).status() == 200
+    expect try_login("ann", "ann password").status() == 401
+    expect try_login("ann", "only ann knows").status() == 200
+
+    expect office.put("/people/{id}/password", `{"password":"a fresh start"}`).status() == 204
+    expect try_login("ann", "a fresh start").status() == 200
+  })
+}

@@ -1,0 +1,20 @@
+// What each kind of person may do.
+
+// The lowest of server/members' roles that belongs to the sustainability office.
+pub const office_rank = 1
+
+pub type Role = office | auditor | manager(sites: List<Text>)
+
+pub type Action =
+  | see_site(Text)      // its meters, bills, files and reports
+  | change_bills(Text)  // at that site
+
+pub fn Role.may(self, action: Action) -> Bool {
+  claim if self is :auditor and action is :change_bills(_) { not result }
+
+  match (self, action) {
+    (:office, _) | (:auditor, :see_site(_)) => true
+    (:auditor, :change_bills(_)) => false
+    (:manager(sites), :see_site(site) | :change_bills(site)) => sites.has(site)
+  }
+}
