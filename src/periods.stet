@@ -1,0 +1,69 @@
+// Runs of whole days, and the reporting years that they fall in.
+import time { Date, DayNumber, Year }
+
+// Both `first` and `last` are part of the period.
+pub data Period { first: DayNumber, last: DayNumber } where first <= last
+
+// Returns none if `last` is before `first`.
+pub fn Period.between(first: Date, last: Date) -> Period? {
+  (from, to) = (first.day_number(), last.day_number())
+  if from <= to { Period { first: from, last: to } } else { none }
+}
+
+pub fn Period.of_year(year: Year) -> Period {
+  claim result.first == time.epoch_day(Date { year, month: 1, day: 1 })
+  claim result.last == time.epoch_day(Date { year, month: 12, day: 31 })
+
+  Period {
+    first: Date { year, month: 1, day: 1 }.day_number(),
+    last: Date { year, month: 12, day: 31 }.day_number(),
+  }
+}
+
+pub fn Period.days(self) -> Int { @last - @first + 1 }
+pub fn Period.first_day(self) -> Date { Date.from_day_number(@first) }
+pub fn Period.last_day(self) -> Date { Date.from_day_number(@last) }
+pub fn Period.has(self, day: Int) -> Bool { @first <= day <= @last }
+
+pub fn Period.contains(self, other: Period) -> Bool {
+  @first <= other.first and other.last <= @last
+}
+
+pub fn Period.overlaps(self, other: Period) -> Bool {
+  @first <= other.last and other.first <= @last
+}
+
+// The days that are in both periods, if there are any.
+pub fn Period.intersection(self, other: Period) -> Period? {
+  if not @overlaps(other) { return none }
+  Period { first: max(@first, other.first), last: min(@last, other.last) }
+}
+
+// The first and the last reporting year that have a day of this period.
+pub fn Period.year_range(self) -> (Year, Year) {
+  claim result.0 <= result.1
+  claim Period.of_year(result.0).has(@first) and Period.of_year(result.1).has(@last)
+
+  proof day_is_in_its_year(@first)
+  proof day_is_in_its_year(@last)
+  proof time.epoch_day_is_monotonic(@last_day(), @first_day())
+  (@first_day().year, @last_day().year)
+}
+
+proof fn day_is_in_its_year(day: DayNumber) {
+  claim time.epoch_day(Date.from_day_number(day)) == day
+  claim Period.of_year(Date.from_day_number(day).year).has(day)
+
+  date = Date.from_day_number(day)
+  time.date_round_trip_from_day(day)
+  time.epoch_day_is_monotonic(date, Date { year: date.year, month: 1, day: 1 })
+  time.epoch_day_is_monotonic(Date { year: date.year, month: 12, day: 31 }, date)
+}
+
+// No day falls between two reporting years, or in both.
+pub proof fn years_adjoin(year: Year) {
+  require year < 9999
+  claim Period.of_year(year + 1).first == Period.of_year(year).last + 1
+
+  time.year_length(year)
+}
