@@ -10,6 +10,7 @@ import server/http
 import server/members
 import server/saved_state
 import ./accounts
+import ./meters
 import ./people
 import ./roles { office_rank }
 import ./sites
@@ -19,6 +20,7 @@ fn add_routes(edit router: http.Router<Text>) {
   accounts.add_routes(edit router)
   people.add_routes(edit router)
   sites.add_routes(edit router)
+  meters.add_routes(edit router)
   router.health("/healthz", () => true)
 }
 

@@ -35,3 +35,9 @@ pub fn new_person(office: TestClient, name: Str, role: Str, sites: List<Text> = 
   _ = add_person(office, name, role, sites)
   log_in(name)
 }
+
+// Adds an electricity meter that has been in service since 2020, and returns its id.
+pub fn add_meter(office: TestClient, site: Str, serial: Str, unit: Str = "kWh") -> Text {
+  meter = json.object().put("serial", serial).put("utility", "electricity").put("unit", unit)
+  created_id(office.post("/sites/{site}/meters", meter.put("first_day", "2020-01-01").finish()))
+}

@@ -1,0 +1,107 @@
+// The routes for meters.
+import error
+import json { Json }
+import time { Date }
+import server/http { Created, Reply, Request, Response, SignedIn, Staff }
+import server/verbs { Verbs }
+import ./access
+import ./names { Name }
+import ./periods { Period }
+import ./state { database, Meter, State, Utility }
+
+// A year is closed in one change, which has to hold a statement for every meter.
+const max_meters = 10_000
+
+pub fn add_routes(edit router: http.Router<Text>) {
+  router.read("GET /sites/:id/meters", list)
+  router.read("GET /meters/:id", show)
+  router.write("POST /sites/:id/meters", create)
+  router.write("PUT /meters/:id", update)
+  router.write("DELETE /meters/:id", delete)
+}
+
+data MeterDetails is Json {
+  serial: Name,
+  utility: Utility,
+  unit: Name,
+  first_day: Date,
+  last_day: Date?,
+}
+
+data MeterView {
+  id: Text,
+  site: Text,
+  serial: Text,
+  utility: Utility,
+  unit: Text,
+  first_day: Date,
+  last_day: Date?,
+}
+
+MeterView is Json { writes_null = true }
+
+data MeterList is Json { meters: List<MeterView> }
+
+fn view_of(id: Str, meter: Meter) -> MeterView {
+  Meter { site, serial, utility, unit, first_day, last_day } = meter
+  MeterView { id, site, serial, utility, unit, first_day, last_day }
+}
+
+fn list(caller: SignedIn<Text>, request: Request, id: Str) -> MeterList {
+  database.read(request, state => {
+    _ = access.site(state, access.viewer_for(state, caller), id)
+    rows = state.meters.all_with_key(it => it.site, id)
+    MeterList { meters: rows.map(row => view_of(row.key(), row.value())) }
+  })
+}
+
+fn show(caller: SignedIn<Text>, request: Request, id: Str) -> MeterView {
+  database.read(
+    request,
+    state => view_of(id, access.meter(state, access.viewer_for(state, caller), id)),
+  )
+}
+
+fn create(caller: Staff<Text>, request: Request, id: Str, details: MeterDetails) -> Response {
+  database.write(request, caller, (state, tx) => {
+    if not state.sites.has(id) { fail error.not_found() }
+    if state.meters.size() >= max_meters {
+      fail error.conflict("there can be at most 10,000 meters", code: "too_many_meters")
+    }
+
+    Created(save(edit state, tx.new_id(), meter_at(id, details))).respond()
+  })
+}
+
+fn update(caller: Staff<Text>, request: Request, id: Str, details: MeterDetails) -> Response {
+  database.write(request, caller, (state, _) => {
+    current = error.found(state.meters.get(id))
+    http.json_of(200, save(edit state, id, meter_at(current.site, details)))
+  })
+}
+
+fn delete(caller: Staff<Text>, request: Request, id: Str) -> Response {
+  database.write(request, caller, (state, _) => {
+    if not state.meters.has(id) { fail error.not_found() }
+    state.meters.remove(id)
+    http.empty(204)
+  })
+}
+
+fn meter_at(site: Str, details: MeterDetails) -> Meter {
+  MeterDetails { serial, utility, unit, first_day, last_day } = details
+  if Period.between(first_day, last_day else first_day) is none {
+    fail error.bad_request("last_day is before first_day", code: "bad_period")
+  }
+
+  Meter { site, serial, utility, unit, first_day, last_day }
+}
+
+fn save(edit state: State, id: Str, meter: Meter) -> MeterView {
+  if state.meters.has_conflict(id, meter) {
+    fail error.conflict("another meter for that utility has that serial", code: "serial_taken")
+  }
+
+  state.meters.put(id, meter)
+  view_of(id, meter)
+}

@@ -1,0 +1,45 @@
+import server/scenarios
+import ./scenes { add_meter, add_site, log_in, new_person, with_server }
+
+with scenarios
+
+fn details(serial: Str, utility: Str, unit: Str, first_day: Str, last_day: Str) -> Text {
+  meter = json.object().put("serial", serial).put("utility", utility).put("unit", unit)
+  meter.put("first_day", first_day).put("last_day", last_day).finish()
+}
+
+test "the office registers, retires and removes a meter, which only its site's manager sees" {
+  with_server(() => {
+    office = log_in("admin")
+    (depot, lab) = (add_site(office, "Depot"), add_site(office, "Lab"))
+    (ann, bo) =
+      (new_person(office, "ann", "manager", [depot]), new_person(office, "bo", "manager", [lab]))
+    meter = add_meter(office, depot, "E-1")
+    expect ann.get("/sites/{depot}/meters").json_at("meters.0.last_day") == "null"
+    expect bo.get("/sites/{depot}/meters").status() == 404
+    expect bo.get("/meters/{meter}").status() == 404
+
+    retired = details("E-1", "electricity", "kWh", "2020-01-01", "2026-06-30")
+    expect ann.put("/meters/{meter}", retired).status() == 403
+    expect office.put("/meters/{meter}", retired).status() == 200
+    expect ann.get("/meters/{meter}").text_at("last_day") == "2026-06-30"
+
+    expect office.delete("/meters/{meter}").status() == 204
+    expect office.get("/meters/{meter}").status() == 404
+  })
+}
+
+test "a meter can't be registered twice, or end before it starts" {
+  with_server(() => {
+    office = log_in("admin")
+    (depot, lab) = (add_site(office, "Depot"), add_site(office, "Lab"))
+    _ = add_meter(office, depot, "E-1")
+    path = "/sites/{lab}/meters"
+    again = details("e-1 ", "electricity", "kWh", "2026-01-01", "2026-01-01")
+    expect office.post(path, again).text_at("error") == "serial_taken"
+    backward = details("E-1", "gas", "m3", "2026-01-02", "2026-01-01")
+    expect office.post(path, backward).text_at("error") == "bad_period"
+    expect office.post(path, details("E-1", "gas", "m3", "2026-01-01", "2026-01-01")).status()
+      == 201
+  })
+}
