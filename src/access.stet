@@ -3,7 +3,7 @@
 import error
 import server/http
 import ./roles { Action, Role }
-import ./state { Meter, Site, State }
+import ./state { Bill, Meter, Site, State }
 
 // Who is asking. Each read or change makes its own, so a change of role applies at once.
 pub check Viewer { role: Role }
@@ -22,5 +22,24 @@ pub fn site(state: State, viewer: Viewer, id: Str) -> Site {
 pub fn meter(state: State, viewer: Viewer, id: Str) -> Meter {
   found = error.found(state.meters.get(id))
   if not viewer.may(:see_site(found.site)) { fail error.not_found() }
+  found
+}
+
+pub fn bill(state: State, viewer: Viewer, id: Str) -> Bill {
+  found = error.found(state.bills.get(id))
+  _ = meter(state, viewer, found.meter)
+  found
+}
+
+// Like `meter`, but someone who may only look at its bills gets 403.
+pub fn meter_to_bill(state: State, viewer: Viewer, id: Str) -> Meter {
+  found = meter(state, viewer, id)
+  if not viewer.may(:change_bills(found.site)) { fail error.forbidden(code: "read_only") }
+  found
+}
+
+pub fn bill_to_change(state: State, viewer: Viewer, id: Str) -> Bill {
+  found = error.found(state.bills.get(id))
+  _ = meter_to_bill(state, viewer, found.meter)
   found
 }

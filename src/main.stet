@@ -4,23 +4,31 @@
 import cores
 import settings
 import system
+import server/attachments
 import server/auth
 import server/config
 import server/http
 import server/members
 import server/saved_state
 import ./accounts
+import ./bills
 import ./meters
 import ./people
 import ./roles { office_rank }
 import ./sites
 import ./state { database }
 
+// The quota for uploads is each site's.
+const store_options = saved_state.Options {
+  files: attachments.Options { max_bytes_per_owner: 1 << 40, max_files_per_owner: 2_000_000 },
+}
+
 fn add_routes(edit router: http.Router<Text>) {
   accounts.add_routes(edit router)
   people.add_routes(edit router)
   sites.add_routes(edit router)
   meters.add_routes(edit router)
+  bills.add_routes(edit router)
   router.health("/healthz", () => true)
 }
 
@@ -40,7 +48,7 @@ fn main() {
 
   // Check the settings first, since opening the data may upgrade it, and that can't be undone.
   http_config.validate(host)
-  with saved_state.Store = database.open() {
+  with saved_state.Store = database.open(store_options) {
     // The first account outranks the rest of the office, so that it can manage their accounts.
     members.add_admin_from_env("ADMIN_NAME", "ADMIN_PASSWORD", database, role: office_rank + 1)
     cores.each(config.core_count(port), _ => {

@@ -76,13 +76,24 @@ fn create(caller: Staff<Text>, request: Request, id: Str, details: MeterDetails)
 fn update(caller: Staff<Text>, request: Request, id: Str, details: MeterDetails) -> Response {
   database.write(request, caller, (state, _) => {
     current = error.found(state.meters.get(id))
-    http.json_of(200, save(edit state, id, meter_at(current.site, details)))
+    meter = meter_at(current.site, details)
+    if not state.bills_allow(id, current, meter) {
+      fail error.conflict(
+        "a meter that has bills keeps its utility, its unit and their days of service",
+        code: "has_bills",
+      )
+    }
+
+    http.json_of(200, save(edit state, id, meter))
   })
 }
 
 fn delete(caller: Staff<Text>, request: Request, id: Str) -> Response {
   database.write(request, caller, (state, _) => {
-    if not state.meters.has(id) { fail error.not_found() }
+    if not state.bills_allow(id, error.found(state.meters.get(id)), none) {
+      fail error.conflict("a meter that has bills can't be removed", code: "has_bills")
+    }
+
     state.meters.remove(id)
     http.empty(204)
   })

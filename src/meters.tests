@@ -1,5 +1,5 @@
 import server/scenarios
-import ./scenes { add_meter, add_site, log_in, new_person, with_server }
+import ./scenes { add_meter, add_site, log_in, new_person, with_depot, with_server }
 
 with scenarios
 
@@ -41,5 +41,24 @@ test "a meter can't be registered twice, or end before it starts" {
     expect office.post(path, backward).text_at("error") == "bad_period"
     expect office.post(path, details("E-1", "gas", "m3", "2026-01-01", "2026-01-01")).status()
       == 201
+  })
+}
+
+test "a meter that has bills keeps its unit and their days" {
+  with_depot(depot => {
+    _ = depot.add_bill("2026-01-01", "2026-01-31", 310)
+    path = "/meters/{depot.meter}"
+    for changed in [
+      details("E-1", "electricity", "MWh", "2020-01-01", "2026-12-31"),
+      details("E-1", "gas", "kWh", "2020-01-01", "2026-12-31"),
+      details("E-1", "electricity", "kWh", "2026-01-02", "2026-12-31"),
+      details("E-1", "electricity", "kWh", "2020-01-01", "2026-01-30"),
+    ] {
+      expect depot.office.put(path, changed).text_at("error") == "has_bills"
+    }
+
+    expect depot.office.delete(path).text_at("error") == "has_bills"
+    just_january = details("E-2", "electricity", "kWh", "2026-01-01", "2026-01-31")
+    expect depot.office.put(path, just_january).status() == 200
   })
 }

@@ -67,3 +67,6 @@ pub proof fn years_adjoin(year: Year) {
 
   time.year_length(year)
 }
+
+// The latest date that it is anywhere, since a site may be up to 14 hours ahead of UTC.
+pub fn latest_date(now: Moment) -> Date { time.date(now + 14h) }

@@ -41,3 +41,42 @@ pub fn add_meter(office: TestClient, site: Str, serial: Str, unit: Str = "kWh") 
   meter = json.object().put("serial", serial).put("utility", "electricity").put("unit", unit)
   created_id(office.post("/sites/{site}/meters", meter.put("first_day", "2020-01-01").finish()))
 }
+
+// What `send_bill` sends as a bill's scan.
+pub fn scan(first_day: Str, quantity: Int) -> Text { "%PDF-1.7 {quantity} units from {first_day}" }
+
+pub fn send_bill(
+  client: TestClient,
+  meter: Str,
+  first_day: Str,
+  last_day: Str,
+  quantity: Int,
+  reading: Str = "actual",
+) -> Reply {
+  query = "first_day={first_day}&last_day={last_day}&quantity={quantity}&reading={reading}"
+  path = "/meters/{meter}/bills?{query}&file_name=bill.pdf"
+  client.call_with_bytes("POST", path, scan(first_day, quantity))
+}
+
+// An office with one site, which Ann manages and which has one meter.
+pub data Depot { office: TestClient, ann: TestClient, site: Text, meter: Text }
+
+pub fn with_depot(scene: fn(Depot)) {
+  with_server(() => {
+    office = log_in("admin")
+    site = add_site(office, "Depot")
+    ann = new_person(office, "ann", "manager", [site])
+    scene(Depot { office, ann, site, meter: add_meter(office, site, "E-1") })
+  })
+}
+
+// Has Ann upload a bill for the meter, and returns its id.
+pub fn Depot.add_bill(
+  self,
+  first_day: Str,
+  last_day: Str,
+  quantity: Int,
+  reading: Str = "actual",
+) -> Text {
+  created_id(send_bill(@ann, @meter, first_day, last_day, quantity, reading))
+}

@@ -1,11 +1,13 @@
 // The stored data, and the rules that every change to it has to follow.
 import time { Date }
 import unicode
+import server/attachments
 import server/saved_state { Tx }
 import server/store
 import ./names { Name }
 import ./periods { Period }
 import ./roles { office_rank, Role }
+import ./usage { Reading, Usage }
 
 // The role of someone outside the office. Who is in the office goes by their account's rank.
 pub type Grant = auditor | manager(sites: List<Text>)
@@ -47,10 +49,32 @@ pub MeterIndexes is store.Indexes<Text, Meter> {
   }
 }
 
+// A bill is never edited. One that was entered wrongly is removed and uploaded again.
+pub data Bill {
+  meter: Text,
+  usage: Usage,
+  reading: Reading,
+  file: attachments.File,  // The store keeps the file for as long as a row holds this.
+  file_name: Name,
+  uploaded_by: Text,
+  uploaded_at: Moment,
+}
+
+pub data BillIndexes { meter: store.Index<Text>, meter_and_year: store.Index<(Text, Int)> }
+
+pub BillIndexes is store.Indexes<Text, Bill> {
+  fn add_keys(edit self, _id: Text, bill: Bill) {
+    @meter.add(bill.meter)
+    (first_year, last_year) = bill.usage.period.year_range()
+    for year in first_year..=last_year { @meter_and_year.add((bill.meter, year)) }
+  }
+}
+
 pub type State {
   pub grants: store.Table<Text, Grant> = store.Table(),  // by account id
   pub sites: store.Table<Text, Site, store.InMemory, SiteIndexes> = store.Table(),
   pub meters: store.Table<Text, Meter, store.InMemory, MeterIndexes> = store.Table(),
+  pub bills: store.Table<Text, Bill, store.InMemory, BillIndexes> = store.Table(),
 }
 
 pub State is store.Tables
@@ -66,18 +90,65 @@ pub fn State.role_of(self, account: Str, rank: Int) -> Role {
   }
 }
 
+// The name of the person who is making a change, to keep with what they did.
+pub fn author_name(tx: Tx) -> Text {
+  tx.members.get(tx.user_id)?.name else panic("only someone with an account can make this change")
+}
+
+// A day outside its meter's service is in no report, so a bill for it would be lost.
+fn State.is_in_service(self, bill: Bill) -> Bool {
+  @meters.get(bill.meter) is some(meter) and meter.service().contains(bill.usage.period)
+}
+
+// Whether a meter's bills, if it has any, would mean the same if it were replaced by `new_meter`,
+// or removed if that's none.
+pub fn State.bills_allow(self, id: Str, old_meter: Meter, new_meter: Meter?) -> Bool {
+  @bills.all_with_key(it => it.meter, id).values().all(bill => {
+    new_meter is some(meter)
+      and (meter.site, meter.utility, meter.unit)
+        == (old_meter.site, old_meter.utility, old_meter.unit)
+      and meter.service().contains(bill.usage.period)
+  })
+}
+
 pub State is saved_state.Stored {
   keeps_members = true
+  keeps_files = true
 
   // This runs after every change, whichever route made it. If a rule is broken, nothing is saved.
   fn rules(before: State, after: State, edit tx: Tx) {
     // A new table won't compile until it's listed here.
-    State { grants, sites, meters } = after
+    State { grants, sites, meters, bills } = after
 
     role = before.role_of(tx.user_id, tx.role)
     is_office_work = grants.all_changes(before.grants, (_, _, _) => role is :office)
       and sites.all_changes(before.sites, (_, _, _) => role is :office)
       and meters.all_changes(before.meters, (_, _, _) => role is :office)
     tx.guard_rule("only the office changes roles, sites and meters", is_office_work)
+
+    is_own_site = bills.all_changes(before.bills, (_, old_bill, new_bill) => {
+      (old_bill else new_bill) is some(bill)
+        and before.meters.get(bill.meter) is some(meter)
+        and role.may(:change_bills(meter.site))
+    })
+
+    tx.guard_rule("only the office and a site's managers change its bills", is_own_site)
+
+    is_unedited = bills.all_changes(
+      before.bills,
+      (_, old_bill, new_bill) => old_bill is none or new_bill is none,
+    )
+    kept_unedited = tx.keeps_rule("a bill and its file are never edited", is_unedited)
+    proved require kept_unedited
+
+    fits_meter = bills.all_changes(
+      before.bills,
+      (_, _, new_bill) => new_bill is not some(bill) or after.is_in_service(bill),
+    )
+      and meters.all_changes(before.meters, (id, old_meter, new_meter) => {
+        old_meter is not some(meter) or after.bills_allow(id, meter, new_meter)
+      })
+
+    tx.guard_rule("a bill keeps its meter, its unit and its days of service", fits_meter)
   }
 }

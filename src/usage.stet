@@ -3,10 +3,13 @@
 // Only the running total is rounded, and a share is the difference of two running totals. So
 // however the days are divided, between years or around another bill, the parts add up to the
 // whole.
+import json { Json }
 import time { Year }
 import ./periods { Period }
 
 pub type Quantity = Int where 0 <= it <= 1_000_000_000_000
+
+pub type Reading = actual | estimated
 
 // What a bill says was used, and when.
 pub data Usage { period: Period, quantity: Quantity }
@@ -33,7 +36,7 @@ pub fn Usage.during(self, period: Period) -> Int {
   @before(period.last + 1) - @before(period.first)
 }
 
-pub data Share { year: Year, quantity: Int }
+pub data Share is Json { year: Year, quantity: Int }
 
 // One share for each reporting year that the bill has a day in.
 pub fn Usage.shares(self) -> List<Share> {

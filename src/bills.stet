@@ -1,0 +1,170 @@
+// The routes for bills and their scans.
+import error
+import json { Json }
+import time { Date }
+import server/attachments
+import server/http { Created, Reply, Request, Response, SignedIn }
+import server/rules
+import server/verbs { Verbs }
+import ./access
+import ./names { Name }
+import ./periods { Period }
+import ./state { author_name, Bill, database, Meter, State }
+import ./usage { Quantity, Reading, Share, Usage }
+
+const max_scan_bytes = 100 << 20
+
+// This is room for a daily estimate and a daily reading, and it bounds the size of a timeline.
+const max_bills_per_meter_and_year = 1_000
+
+pub fn add_routes(edit router: http.Router<Text>) {
+  router.with(http.Options { max_body: max_scan_bytes, stream_body: true }, group => {
+    group.write_stream("POST /meters/:id/bills", upload)
+  })
+
+  router.read("GET /meters/:id/bills", list)
+  router.read("GET /bills/:id", show)
+  router.stream("GET /bills/:id/file", download)
+  router.write("DELETE /bills/:id", delete)
+}
+
+pub data FileView is Json { url: Text, name: Text, bytes: Int, sha256: Text }
+
+pub data BillView is Json {
+  id: Text,
+  meter: Text,
+  first_day: Date,
+  last_day: Date,
+  quantity: Int,
+  reading: Reading,
+  shares: List<Share>,
+  file: FileView,
+  uploaded_by: Text,
+  uploaded_at: Moment,
+}
+
+pub fn view_of(id: Str, bill: Bill) -> BillView {
+  BillView {
+    id,
+    meter: bill.meter,
+    first_day: bill.usage.period.first_day(),
+    last_day: bill.usage.period.last_day(),
+    quantity: bill.usage.quantity,
+    reading: bill.reading,
+    shares: bill.usage.shares(),
+    file: FileView {
+      url: "/bills/{id}/file",
+      name: bill.file_name,
+      bytes: bill.file.blob.size,
+      sha256: bill.file.sha256,
+    },
+    uploaded_by: bill.uploaded_by,
+    uploaded_at: bill.uploaded_at,
+  }
+}
+
+// The request's body is the scan, so what it says comes in the query.
+data NewBill is http.Query {
+  first_day: Date,
+  last_day: Date,
+  quantity: Quantity,
+  reading: Reading,
+  file_name: Name,
+}
+
+fn upload(caller: SignedIn<Text>, edit out: http.Stream, request: Request, id: Str, new: NewBill) {
+  period = Period.between(new.first_day, new.last_day)
+    else fail error.bad_request("last_day is before first_day", code: "bad_period")
+
+  attachments.receive(
+    request,
+    rules.caller(caller),
+    database.upload_folder(),
+    max_scan_bytes,
+    edit out,
+    database,
+    // This runs before the scan is read, and again in the change that saves it.
+    (state, tx) => {
+      meter = access.meter_to_bill(state, access.viewer_for(state, caller), id)
+      check_period(state, id, meter, period, tx.now)
+      meter.site
+    },
+    (state, tx, file) => {
+      error.check(file.blob.size > 0, "the body has to be the bill's scan", code: "empty_file")
+      bill = Bill {
+        meter: id,
+        usage: Usage { period, quantity: new.quantity },
+        reading: new.reading,
+        file,
+        file_name: new.file_name,
+        uploaded_by: author_name(tx),
+        uploaded_at: tx.now,
+      }
+
+      bill_id = tx.new_id()
+      state.bills.insert(bill_id, bill)
+      Created(view_of(bill_id, bill)).respond()
+    },
+  )
+}
+
+fn check_period(state: State, meter_id: Str, meter: Meter, period: Period, now: Moment) {
+  // A mistyped year would otherwise hide that meter's gaps for years to come.
+  if period.last_day() > periods.latest_date(now) {
+    fail error.bad_request("last_day is in the future", code: "bad_period")
+  }
+
+  if not meter.service().contains(period) {
+    fail error.conflict("the meter wasn't in service on all of those days", code: "out_of_service")
+  }
+
+  (first_year, last_year) = period.year_range()
+  for year in first_year..=last_year {
+    if state.bills.count_by(it => it.meter_and_year, (meter_id, year))
+        >= max_bills_per_meter_and_year {
+      fail error.conflict("a meter can have at most 1,000 bills in a year", code: "too_many_bills")
+    }
+  }
+}
+
+type PageSize = Int where 1 <= it <= 200
+data PageWanted is http.Query { from: Text = "", limit: PageSize = 50 }
+
+data BillList { bills: List<BillView>, next: Text? }
+BillList is Json { writes_null = true }
+
+fn list(caller: SignedIn<Text>, request: Request, id: Str, wanted: PageWanted) -> BillList {
+  database.read(request, state => {
+    _ = access.meter(state, access.viewer_for(state, caller), id)
+    rows = state.bills.all_with_key(it => it.meter, id)
+    page = rows.page(wanted.from, wanted.limit, (bill_id, bill) => view_of(bill_id, bill))
+    BillList { bills: page.items, next: page.next }
+  })
+}
+
+fn show(caller: SignedIn<Text>, request: Request, id: Str) -> BillView {
+  database.read(
+    request,
+    state => view_of(id, access.bill(state, access.viewer_for(state, caller), id)),
+  )
+}
+
+fn download(caller: SignedIn<Text>, edit out: http.Stream, request: Request, id: Str) {
+  bill = database.read(request, state => access.bill(state, access.viewer_for(state, caller), id))
+  attachments.send(
+    request,
+    database.upload_folder(),
+    bill.file,
+    "application/octet-stream",
+    bill.file_name,
+    edit out,
+  )
+}
+
+fn delete(caller: SignedIn<Text>, request: Request, id: Str) -> Response {
+  database.write(request, caller, (state, _) => {
+    _ = access.bill_to_change(state, access.viewer_for(state, caller), id)
+    state.bills.remove(id)
+    http.empty(204)
+  })
+}
