@@ -1,0 +1,130 @@
+// Lays one meter's bills along its days, and decides which bill each day is counted from.
+import ./periods { Period }
+import ./usage { Reading, Usage }
+
+// What the timeline needs to know of a bill.
+pub data Entry { id: Text, usage: Usage, reading: Reading }
+
+// Whether this bill is counted instead of `other` on the days that they share.
+fn Entry.supersedes(self, other: Entry) -> Bool {
+  @reading is :actual and other.reading is :estimated
+}
+
+// A run of days that the same bills cover. Bills are named by their positions among the entries.
+// With no bills it's a gap, and with bills of which none is counted it's an unresolved overlap.
+pub data Stretch { period: Period, bills: List<Size>, counted: Size? }
+
+pub fn Stretch.is_gap(self) -> Bool { @bills.is_empty() }
+pub fn Stretch.is_overlap(self) -> Bool { not @bills.is_empty() and @counted is none }
+
+pub spec fn covers(entries: [Entry], bill: Int, day: Int) -> Bool {
+  0 <= bill < entries.size
+    and entries[bill].usage.period.first <= day <= entries[bill].usage.period.last
+}
+
+// The rule: a day is counted from the bill that supersedes every other bill for that day.
+pub spec fn is_counted(entries: [Entry], bill: Int, day: Int) -> Bool {
+  covers(entries, bill, day) and every other in 0..entries.size {
+    if other != bill and covers(entries, other, day) { entries[bill].supersedes(entries[other]) }
+  }
+}
+
+pub proof fn no_day_is_counted_twice(entries: [Entry], one: Int, other: Int, day: Int) {
+  claim if is_counted(entries, one, day) and is_counted(entries, other, day) { one == other }
+}
+
+pub proof fn no_estimate_displaces_a_reading(entries: [Entry], counted: Int, other: Int, day: Int) {
+  claim if is_counted(entries, counted, day)
+      and covers(entries, other, day)
+      and entries[other].reading is :actual {
+    entries[counted].reading is :actual
+  }
+}
+
+// A day's only actual reading is counted, however many estimates there are.
+pub proof fn a_sole_reading_is_counted(entries: [Entry], bill: Int, day: Int) {
+  require covers(entries, bill, day), entries[bill].reading is :actual
+  require every other in 0..entries.size {
+    if other != bill and covers(entries, other, day) { entries[other].reading is :estimated }
+  }
+
+  claim is_counted(entries, bill, day)
+}
+
+// The stretch names just the bills that cover `day`, and the one that it's counted from.
+pub spec fn describes(stretch: Stretch, entries: [Entry], day: Int) -> Bool {
+  (every bill in stretch.bills { covers(entries, bill, day) })
+    and (stretch.counted is not some(bill) or bill < entries.size)
+    and every bill in 0..entries.size {
+      stretch.bills.has(bill) == covers(entries, bill, day)
+        and (stretch.counted is some(counted) and counted == bill) == is_counted(entries, bill, day)
+    }
+}
+
+// The stretches follow one another from `first` to the day before `end`, and each is right about
+// all of its days.
+pub spec fn is_timeline(stretches: [Stretch], entries: [Entry], first: Int, end: Int) -> Bool {
+  end == start_of(stretches, first, stretches.size) and every at, stretch in stretches {
+    stretch.period.first == start_of(stretches, first, at)
+      and every day in stretch.period.first..=stretch.period.last {
+        describes(stretch, entries, day)
+      }
+  }
+}
+
+// The day after the first `count` stretches.
+pub spec fn start_of(stretches: [Stretch], first: Int, count: Int) -> Int {
+  if 0 < count <= stretches.size { stretches[count - 1].period.last + 1 } else { first }
+}
+
+pub fn lay_out(entries: [Entry], window: Period) -> List<Stretch> {
+  claim is_timeline(result, entries, window.first, window.last + 1)
+
+  var stretches = List<Stretch>(), day: Int = window.first
+  while day <= window.last {
+    invariant window.first <= day <= window.last + 1
+    invariant is_timeline(stretches, entries, window.first, day)
+
+    stretch = first_stretch(entries, Period { first: day, last: window.last })
+    day = stretch.period.last + 1
+    stretches.push(stretch)
+  }
+
+  stretches
+}
+
+// The days from the start of `window` until a bill begins or ends.
+fn first_stretch(entries: [Entry], window: Period) -> Stretch {
+  claim result.period.first == window.first and result.period.last <= window.last
+  claim every day in result.period.first..=result.period.last { describes(result, entries, day) }
+
+  var bills = List<Size>(), last = window.last
+  for at, entry in entries {
+    invariant window.first <= last <= window.last
+    invariant every bill in bills { bill < at }
+    invariant every bill in 0..at {
+      every day in window.first..=last { bills.has(bill) == covers(entries, bill, day) }
+    }
+
+    period = entry.usage.period
+    if period.has(window.first) {
+      bills.push(at)
+      last = min(last, period.last)
+    } else if period.first > window.first {
+      last = min(last, period.first - 1)
+    }
+  }
+
+  counted = bill_to_count(entries, bills)
+  Stretch { period: Period { first: window.first, last }, bills, counted }
+}
+
+fn bill_to_count(entries: [Entry], bills: [Size]) -> Size? {
+  require every bill in bills { bill < entries.size }
+
+  for bill in bills {
+    if bills.all(other => other == bill or entries[bill].supersedes(entries[other])) { return bill }
+  }
+
+  none
+}
