@@ -56,7 +56,7 @@ pub spec fn describes(stretch: Stretch, entries: [Entry], day: Int) -> Bool {
   (every bill in stretch.bills { covers(entries, bill, day) })
     and (stretch.counted is not some(bill) or bill < entries.size)
     and every bill in 0..entries.size {
-      stretch.bills.has(bill) == covers(entries, bill, day)
+      (any listed in stretch.bills { listed == bill }) == covers(entries, bill, day)
         and (stretch.counted is some(counted) and counted == bill) == is_counted(entries, bill, day)
     }
 }

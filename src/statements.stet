@@ -1,0 +1,117 @@
+// Works out one meter's figures for one reporting year, from its timeline.
+import time { Year }
+import ./periods { Period }
+import ./timeline { Entry, Stretch, describes, is_counted, is_timeline, start_of }
+
+// What became of a bill's share of the year. Each unit of it is in one of the other three fields.
+pub data Line {
+  entry: Entry,
+  share: Int,
+  counted: Int,     // in the meter's total
+  superseded: Int,  // on days that are counted from another bill
+  disputed: Int,    // on days with an unresolved overlap
+}
+
+// The stretches name bills by their positions in `lines`.
+pub data Statement { lines: List<Line>, stretches: List<Stretch> }
+
+// The units that a bill is counted for, added up a day at a time from `first` to just before `end`.
+spec fn units_counted(entries: [Entry], bill: Int, first: Int, end: Int) -> Int {
+  decreases max(end - first, 0)
+
+  if end <= first { return 0 }
+  earlier = units_counted(entries, bill, first, end - 1)
+  if not is_counted(entries, bill, end - 1) { return earlier }
+  earlier + entries[bill].usage.before(end) - entries[bill].usage.before(end - 1)
+}
+
+// `service` is the days that the meter was in use. Returns none if the year has none of them.
+pub fn Statement.of(entries: [Entry], year: Year, service: Period) -> Statement? {
+  require entries.all(entry => service.contains(entry.usage.period))
+  claim (result is none) == not service.overlaps(Period.of_year(year))
+  claim if result is some(statement)
+      and service.intersection(Period.of_year(year)) is some(window) {
+    is_timeline(statement.stretches, entries, window.first, window.last + 1)
+      and statement.lines.size == entries.size
+      and every bill, line in statement.lines {
+        line.entry == entries[bill]
+          and line.counted == units_counted(entries, bill, window.first, window.last + 1)
+          and line.share == entries[bill].usage.during(Period.of_year(year))
+          and line.share == line.counted + line.superseded + line.disputed
+      }
+  }
+
+  window = try service.intersection(Period.of_year(year))
+  stretches = timeline.lay_out(entries, window)
+  lines = List.filled_by(entries.size, bill => line_for(entries, bill, stretches, window))
+  Statement { lines, stretches }
+}
+
+fn line_for(entries: [Entry], bill: Size, stretches: [Stretch], window: Period) -> Line {
+  require bill < entries.size
+  proved require is_timeline(stretches, entries, window.first, window.last + 1)
+  claim result.entry == entries[bill]
+  claim result.counted == units_counted(entries, bill, window.first, window.last + 1)
+  claim result.share == entries[bill].usage.during(window)
+  claim result.share == result.counted + result.superseded + result.disputed
+
+  entry = entries[bill]
+  var counted = 0, superseded = 0, disputed = 0
+  for at, stretch in stretches {
+    invariant counted
+      == units_counted(entries, bill, window.first, start_of(stretches, window.first, at))
+    invariant counted + superseded + disputed
+      == entry.usage.before(start_of(stretches, window.first, at))
+        - entry.usage.before(window.first)
+    invariant window.first <= start_of(stretches, window.first, at)
+
+    proof stretch_counts_as_its_days(entries, bill, stretch, window.first, stretch.period.last + 1)
+    units = entry.usage.during(stretch.period)
+    match stretch.counted {
+      some(chosen) if chosen == bill => counted += units
+      some(_) => superseded += units
+      none => disputed += units
+    }
+  }
+
+  Line { entry, share: entry.usage.during(window), counted, superseded, disputed }
+}
+
+proof fn stretch_counts_as_its_days(
+  entries: [Entry],
+  bill: Size,
+  stretch: Stretch,
+  first: Int,
+  end: Int,
+) {
+  require bill < entries.size, first <= stretch.period.first <= end <= stretch.period.last + 1
+  require every day in stretch.period.first..=stretch.period.last {
+    describes(stretch, entries, day)
+  }
+
+  claim units_counted(entries, bill, first, end)
+      - units_counted(entries, bill, first, stretch.period.first)
+    == if stretch.counted == bill {
+      entries[bill].usage.before(end) - entries[bill].usage.before(stretch.period.first)
+    } else {
+      0
+    }
+
+  decreases end - stretch.period.first
+
+  if end > stretch.period.first {
+    stretch_counts_as_its_days(entries, bill, stretch, first, end - 1)
+  }
+}
+
+// The figures that are added up for a meter, a site or the whole organization.
+pub data Figures { total: Int = 0, estimated: Int = 0, gap_days: Int = 0, overlap_days: Int = 0 }
+
+pub fn Statement.figures(self) -> Figures {
+  Figures {
+    total: @lines.sum(line => line.counted),
+    estimated: @lines.sum(line => if line.entry.reading is :estimated { line.counted } else { 0 }),
+    gap_days: @stretches.sum(it => if it.is_gap() { it.period.days() } else { 0 }),
+    overlap_days: @stretches.sum(it => if it.is_overlap() { it.period.days() } else { 0 }),
+  }
+}
