@@ -17,6 +17,7 @@ import ./people
 import ./roles { office_rank }
 import ./sites
 import ./state { database }
+import ./years
 
 // The quota for uploads is each site's.
 const store_options = saved_state.Options {
@@ -29,6 +30,7 @@ fn add_routes(edit router: http.Router<Text>) {
   sites.add_routes(edit router)
   meters.add_routes(edit router)
   bills.add_routes(edit router)
+  years.add_routes(edit router)
   router.health("/healthz", () => true)
 }
 

@@ -7,6 +7,7 @@ import server/store
 import ./names { Name }
 import ./periods { Period }
 import ./roles { office_rank, Role }
+import ./statements { Statement }
 import ./usage { Reading, Usage }
 
 // The role of someone outside the office. Who is in the office goes by their account's rank.
@@ -69,6 +70,11 @@ pub BillIndexes is store.Indexes<Text, Bill> {
     for year in first_year..=last_year { @meter_and_year.add((bill.meter, year)) }
   }
 }
+
+pub data MeterReport { id: Text, meter: Meter, statement: Statement }
+
+// One site's part of a year's report.
+pub data SiteReport { name: Name, meters: List<MeterReport> }
 
 pub type State {
   pub grants: store.Table<Text, Grant> = store.Table(),  // by account id

@@ -107,6 +107,15 @@ proof fn stretch_counts_as_its_days(
 // The figures that are added up for a meter, a site or the whole organization.
 pub data Figures { total: Int = 0, estimated: Int = 0, gap_days: Int = 0, overlap_days: Int = 0 }
 
+pub fn Figures.plus(self, other: Figures) -> Figures {
+  Figures {
+    total: @total + other.total,
+    estimated: @estimated + other.estimated,
+    gap_days: @gap_days + other.gap_days,
+    overlap_days: @overlap_days + other.overlap_days,
+  }
+}
+
 pub fn Statement.figures(self) -> Figures {
   Figures {
     total: @lines.sum(line => line.counted),

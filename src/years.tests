@@ -1,0 +1,66 @@
+import json
+import server/scenarios { Reply }
+import ./scenes { add_meter, add_site, Depot, send_bill, with_depot }
+
+with scenarios
+
+// Each item of the list at `path`, as its first and last days.
+fn days_in(reply: Reply, path: Str) -> List<Text> {
+  List.filled_by(reply.int_at("{path}.size"), i => {
+    "{reply.text_at("{path}.{i}.first_day")} to {reply.text_at("{path}.{i}.last_day")}"
+  })
+}
+
+test "a site's report shows its gaps and overlaps, and what each day is counted from" {
+  with_depot(depot => {
+    spring = depot.add_bill("2026-03-01", "2026-03-31", 620)
+    estimate = depot.add_bill("2025-12-22", "2026-01-30", 400, "estimated")
+    reading = depot.add_bill("2026-01-11", "2026-01-30", 100)
+    clash = depot.add_bill("2026-03-31", "2026-04-09", 50)
+    _ = depot.add_bill("2025-01-01", "2025-01-31", 999)
+
+    report = depot.ann.get("/years/2026/sites/{depot.site}")
+    expect days_in(report, "gaps") == ["2026-01-31 to 2026-02-28", "2026-04-10 to 2026-12-31"]
+    expect days_in(report, "overlaps") == ["2026-03-31 to 2026-03-31"]
+    expect report.json_at("overlaps.0.bills") == json.encode([spring, clash])
+    expect report.int_at("totals.0.total") == 100 + 100 + 600 + 45
+    expect report.int_at("totals.0.estimated") == 100
+    expect report.int_at("totals.0.gap_days") == 29 + 266
+
+    statuses = List.filled_by(7, i => report.text_at("meters.0.timeline.{i}.status"))
+    expect statuses == ["estimated", "actual", "gap", "actual", "overlap", "actual", "gap"]
+    expect report.text_at("meters.0.timeline.1.counted_from") == reading
+    expect report.json_at("meters.0.timeline.1.bills") == json.encode([estimate, reading])
+
+    expect report.int_at("meters.0.bills.size") == 4
+    parts = ["share", "counted", "superseded", "disputed"]
+    expect parts.map(part => report.int_at("meters.0.bills.0.{part}")) == [300, 100, 200, 0]
+    expect parts.map(part => report.int_at("meters.0.bills.2.{part}")) == [620, 600, 0, 20]
+
+    // Removing one of the two bills resolves the overlap.
+    expect depot.ann.delete("/bills/{clash}").status() == 204
+    expect days_in(depot.ann.get("/years/2026/sites/{depot.site}"), "overlaps").is_empty()
+  })
+}
+
+test "a site's report adds up only its own meters, and only those with the same unit" {
+  with_depot(depot => {
+    Depot { office, site, .. } = depot
+    lab = add_site(office, "Lab")
+    _ = depot.add_bill("2026-01-01", "2026-12-31", 1)
+    for (meter, quantity) in [
+      (add_meter(office, site, "E-2"), 20),
+      (add_meter(office, site, "E-3", "MWh"), 300),
+      (add_meter(office, lab, "E-4"), 4000),
+    ] {
+      expect send_bill(office, meter, "2026-01-01", "2026-12-31", quantity).status() == 201
+    }
+
+    report = depot.ann.get("/years/2026/sites/{site}")
+    expect report.int_at("totals.size") == 2 and report.int_at("gaps.size") == 0
+    expect report.int_at("totals.0.total") == 21 and report.int_at("totals.0.meters.size") == 2
+    expect report.int_at("totals.1.total") == 300 and report.text_at("totals.1.unit") == "MWh"
+    expect depot.ann.get("/years/2019/sites/{site}").int_at("meters.size") == 0
+    expect depot.ann.get("/years/2026/sites/{lab}").status() == 404
+  })
+}
