@@ -165,6 +165,11 @@ fn delete(caller: SignedIn<Text>, request: Request, id: Str) -> Response {
   database.write(request, caller, (state, _) => {
     _ = access.bill_to_change(state, access.viewer_for(state, caller), id)
     state.bills.remove(id)
+    _ = state.preferences.remove_range(:under(id))
+    for ids in state.preferences.all_with_key(it => it.over, id).keys() {
+      state.preferences.remove(ids)
+    }
+
     http.empty(204)
   })
 }

@@ -13,6 +13,7 @@ import server/saved_state
 import ./accounts
 import ./bills
 import ./meters
+import ./overlaps
 import ./people
 import ./roles { office_rank }
 import ./sites
@@ -30,6 +31,7 @@ fn add_routes(edit router: http.Router<Text>) {
   sites.add_routes(edit router)
   meters.add_routes(edit router)
   bills.add_routes(edit router)
+  overlaps.add_routes(edit router)
   years.add_routes(edit router)
   router.health("/healthz", () => true)
 }

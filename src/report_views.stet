@@ -6,7 +6,7 @@ import ./bills { BillView }
 import ./periods { Period }
 import ./state { MeterReport, SiteReport, State, Utility }
 import ./statements { Figures, Line, Statement }
-import ./timeline { Stretch }
+import ./timeline { Preference, Stretch }
 
 pub data SiteView is Json {
   id: Text,
@@ -41,6 +41,7 @@ pub data LineView is Json {
   counted: Int,
   superseded: Int,
   disputed: Int,
+  preferred_over: List<Preference>,
 }
 
 pub type Evidence = actual | estimated | gap | overlap
@@ -106,7 +107,14 @@ fn meter_view(state: State, report: MeterReport) -> MeterView {
 fn line_view(state: State, line: Line) -> LineView {
   Line { entry, share, counted, superseded, disputed } = line
   bill = state.bills.get(entry.id) else panic("a report only cites bills that are stored")
-  LineView { bill: Flat(bills.view_of(entry.id, bill)), share, counted, superseded, disputed }
+  LineView {
+    bill: Flat(bills.view_of(entry.id, bill)),
+    share,
+    counted,
+    superseded,
+    disputed,
+    preferred_over: entry.preferences,
+  }
 }
 
 fn stretch_view(statement: Statement, stretch: Stretch) -> StretchView {

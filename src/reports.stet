@@ -14,11 +14,12 @@ pub fn draft(state: State, year: Year, id: Str, site: Site) -> SiteReport {
 // Returns none if the meter wasn't in service that year.
 fn draft_meter(state: State, year: Year, id: Str, meter: Meter) -> MeterReport? {
   rows = state.bills.all_with_key(it => it.meter_and_year, (id, year))
-  var entries = rows.map(row => entry_for(row.key(), row.value()))
+  var entries = rows.map(row => entry_for(state, row.key(), row.value()))
   entries.sort_by(entry => entry.usage.period.first)
   MeterReport { id, meter, statement: try Statement.of(entries, year, meter.service()) }
 }
 
-fn entry_for(id: Str, bill: Bill) -> Entry {
-  Entry { id, usage: bill.usage, reading: bill.reading }
+fn entry_for(state: State, id: Str, bill: Bill) -> Entry {
+  preferences = state.preferences.all().under(id).values()
+  Entry { id, usage: bill.usage, reading: bill.reading, preferences }
 }

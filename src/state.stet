@@ -8,6 +8,7 @@ import ./names { Name }
 import ./periods { Period }
 import ./roles { office_rank, Role }
 import ./statements { Statement }
+import ./timeline { Preference }
 import ./usage { Reading, Usage }
 
 // The role of someone outside the office. Who is in the office goes by their account's rank.
@@ -71,6 +72,12 @@ pub BillIndexes is store.Indexes<Text, Bill> {
   }
 }
 
+pub data PreferenceIndexes { over: store.Index<Text> }
+
+pub PreferenceIndexes is store.Indexes<(Text, Text), Preference> {
+  fn add_keys(edit self, _ids: (Text, Text), preference: Preference) { @over.add(preference.over) }
+}
+
 pub data MeterReport { id: Text, meter: Meter, statement: Statement }
 
 // One site's part of a year's report.
@@ -81,6 +88,10 @@ pub type State {
   pub sites: store.Table<Text, Site, store.InMemory, SiteIndexes> = store.Table(),
   pub meters: store.Table<Text, Meter, store.InMemory, MeterIndexes> = store.Table(),
   pub bills: store.Table<Text, Bill, store.InMemory, BillIndexes> = store.Table(),
+
+  // By the ids of the bill that's preferred and the one that isn't.
+  pub preferences: store.Table<(Text, Text), Preference, store.InMemory, PreferenceIndexes> =
+    store.Table(),
 }
 
 pub State is store.Tables
@@ -99,6 +110,12 @@ pub fn State.role_of(self, account: Str, rank: Int) -> Role {
 // The name of the person who is making a change, to keep with what they did.
 pub fn author_name(tx: Tx) -> Text {
   tx.members.get(tx.user_id)?.name else panic("only someone with an account can make this change")
+}
+
+fn State.lets_change(self, role: Role, changed: Bill?) -> Bool {
+  changed is some(bill)
+    and @meters.get(bill.meter) is some(meter)
+    and role.may(:change_bills(meter.site))
 }
 
 // A day outside its meter's service is in no report, so a bill for it would be lost.
@@ -124,7 +141,7 @@ pub State is saved_state.Stored {
   // This runs after every change, whichever route made it. If a rule is broken, nothing is saved.
   fn rules(before: State, after: State, edit tx: Tx) {
     // A new table won't compile until it's listed here.
-    State { grants, sites, meters, bills } = after
+    State { grants, sites, meters, bills, preferences } = after
 
     role = before.role_of(tx.user_id, tx.role)
     is_office_work = grants.all_changes(before.grants, (_, _, _) => role is :office)
@@ -132,12 +149,14 @@ pub State is saved_state.Stored {
       and meters.all_changes(before.meters, (_, _, _) => role is :office)
     tx.guard_rule("only the office changes roles, sites and meters", is_office_work)
 
-    is_own_site = bills.all_changes(before.bills, (_, old_bill, new_bill) => {
-      (old_bill else new_bill) is some(bill)
-        and before.meters.get(bill.meter) is some(meter)
-        and role.may(:change_bills(meter.site))
-    })
-
+    is_own_site = bills.all_changes(
+      before.bills,
+      (_, old_bill, new_bill) => before.lets_change(role, old_bill else new_bill),
+    )
+      and preferences.all_changes(
+        before.preferences,
+        ((id, _), _, _) => before.lets_change(role, before.bills.get(id)),
+      )
     tx.guard_rule("only the office and a site's managers change its bills", is_own_site)
 
     is_unedited = bills.all_changes(

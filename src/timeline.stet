@@ -1,14 +1,21 @@
 // Lays one meter's bills along its days, and decides which bill each day is counted from.
+import json { Json }
 import ./periods { Period }
 import ./usage { Reading, Usage }
 
+// Someone's decision that a bill is to be counted instead of the bill whose id is `over`.
+pub data Preference is Json { over: Text, reason: Text, decided_by: Text, decided_at: Moment }
+
 // What the timeline needs to know of a bill.
-pub data Entry { id: Text, usage: Usage, reading: Reading }
+pub data Entry { id: Text, usage: Usage, reading: Reading, preferences: List<Preference> = [] }
 
 // Whether this bill is counted instead of `other` on the days that they share.
 fn Entry.supersedes(self, other: Entry) -> Bool {
-  @reading is :actual and other.reading is :estimated
+  if @reading != other.reading { return @reading is :actual }
+  @is_preferred_to(other) and not other.is_preferred_to(self)
 }
+
+fn Entry.is_preferred_to(self, other: Entry) -> Bool { @preferences.any(it => it.over == other.id) }
 
 // A run of days that the same bills cover. Bills are named by their positions among the entries.
 // With no bills it's a gap, and with bills of which none is counted it's an unresolved overlap.

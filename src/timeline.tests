@@ -39,3 +39,18 @@ test "an estimate doesn't stand in for two actual readings that clash" {
   expect drawn([january("e", 1, 10, :estimated), january("a", 2, 5), january("b", 4, 7)])
     == "eaa!!bbeee"
 }
+
+fn Entry.over(self, others: [Str]) -> Entry {
+  preferences =
+    others.map(over => Preference { over, reason: "", decided_by: "", decided_at: Moment.epoch() })
+  Entry { ..self, preferences }
+}
+
+test "a preferred bill is counted only where it's preferred to all the others" {
+  (a, b, c) = (january("a", 1, 6), january("b", 3, 8), january("c", 5, 10))
+  expect drawn([a.over(["b"]), b, c]) == "aaaa!!!!cc"
+  expect drawn([a.over(["b", "c"]), b, c.over(["b"])]) == "aaaaaacccc"
+  expect drawn([a.over(["b"]), b.over(["c"]), c.over(["a"])]) == "aaaa!!bbcc"
+  expect drawn([a.over(["b"]), b.over(["a"])]) == "aa!!!!bb.."
+  expect drawn([a, january("e", 1, 10, :estimated).over(["a"])]) == "aaaaaaeeee"
+}

@@ -1,0 +1,64 @@
+// The routes that resolve an overlap by preferring one bill to another.
+//
+// A preference is about just those two bills, so a third one for the same days is a new overlap.
+import error
+import json { Json }
+import server/http { Request, Response, SignedIn }
+import server/verbs { Verbs }
+import ./access
+import ./names { Reason }
+import ./state { author_name, Bill, database }
+import ./timeline { Preference }
+
+pub fn add_routes(edit router: http.Router<Text>) {
+  router.write("PUT /bills/:id/preferred-over/:other", prefer)
+  router.write("DELETE /bills/:id/preferred-over/:other", withdraw)
+}
+
+data Explanation is Json { reason: Reason }
+
+fn prefer(
+  caller: SignedIn<Text>,
+  request: Request,
+  id: Str,
+  other: Str,
+  why: Explanation,
+) -> Response {
+  database.write(request, caller, (state, tx) => {
+    viewer = access.viewer_for(state, caller)
+    (bill, other_bill) =
+      (access.bill_to_change(state, viewer, id), access.bill(state, viewer, other))
+    if id == other or not clash(bill, other_bill) {
+      fail error.conflict(
+        "the two bills have to share a meter and a day, and both be actual or both estimated",
+        code: "no_overlap",
+      )
+    }
+
+    preference = Preference {
+      over: other,
+      reason: why.reason,
+      decided_by: author_name(tx),
+      decided_at: tx.now,
+    }
+
+    state.preferences.remove((other, id))
+    state.preferences.put((id, other), preference)
+    http.json_of(200, preference)
+  })
+}
+
+fn clash(one: Bill, other: Bill) -> Bool {
+  one.meter == other.meter
+    and one.reading == other.reading
+    and one.usage.period.overlaps(other.usage.period)
+}
+
+fn withdraw(caller: SignedIn<Text>, request: Request, id: Str, other: Str) -> Response {
+  database.write(request, caller, (state, _) => {
+    _ = access.bill_to_change(state, access.viewer_for(state, caller), id)
+    if not state.preferences.has((id, other)) { fail error.not_found() }
+    state.preferences.remove((id, other))
+    http.empty(204)
+  })
+}
