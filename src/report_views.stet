@@ -1,12 +1,14 @@
 // A report as it's sent: each total leads to its meters, their bills and the bills' files.
 import format { Flat }
 import json { Json }
-import time { Date }
+import time { Date, Year }
 import ./bills { BillView }
 import ./periods { Period }
 import ./state { MeterReport, SiteReport, State, Utility }
 import ./statements { Figures, Line, Statement }
 import ./timeline { Preference, Stretch }
+
+pub data Manifest is Json { year: Year, totals: List<Total>, sites: List<SiteView> }
 
 pub data SiteView is Json {
   id: Text,
@@ -50,6 +52,11 @@ pub data StretchView { days: Flat<Days>, status: Evidence, counted_from: Text?, 
 
 pub StretchView is Json { writes_null = true }
 
+pub fn manifest(state: State, year: Year, reports: [(Text, SiteReport)]) -> Manifest {
+  sites = reports.map(((id, report)) => site_view(state, id, report))
+  Manifest { year, totals: add_up(sites.flat_map(site => site.totals)), sites }
+}
+
 pub fn site_view(state: State, id: Str, report: SiteReport) -> SiteView {
   meters = report.meters.map(meter => meter_view(state, meter))
   SiteView {
@@ -63,7 +70,7 @@ pub fn site_view(state: State, id: Str, report: SiteReport) -> SiteView {
 }
 
 // Merges the totals that have the same utility and unit.
-pub fn add_up(parts: [Total]) -> List<Total> {
+fn add_up(parts: [Total]) -> List<Total> {
   var totals = Map<(Utility, Text), Total>()
   for part in parts {
     if edit totals.get((part.utility, part.unit)) is some(total) {

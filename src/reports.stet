@@ -4,6 +4,11 @@ import ./state { Bill, Meter, MeterReport, Site, SiteReport, State }
 import ./statements { Statement }
 import ./timeline { Entry }
 
+// Every site's report, with the site's id.
+pub fn drafts(state: State, year: Year) -> List<(Text, SiteReport)> {
+  state.sites.all().map(row => (row.key(), draft(state, year, row.key(), row.value())))
+}
+
 // The report as the site's bills stand now.
 pub fn draft(state: State, year: Year, id: Str, site: Site) -> SiteReport {
   rows = state.meters.all_with_key(it => it.site, id).to_list()

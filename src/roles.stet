@@ -6,6 +6,7 @@ pub const office_rank = 1
 pub type Role = office | auditor | manager(sites: List<Text>)
 
 pub type Action =
+  | see_manifest
   | see_site(Text)      // its meters, bills, files and reports
   | change_bills(Text)  // at that site
 
@@ -13,8 +14,8 @@ pub fn Role.may(self, action: Action) -> Bool {
   claim if self is :auditor and action is :change_bills(_) { not result }
 
   match (self, action) {
-    (:office, _) | (:auditor, :see_site(_)) => true
-    (:auditor, :change_bills(_)) => false
+    (:office, _) | (:auditor, :see_manifest | :see_site(_)) => true
+    (:auditor, :change_bills(_)) | (:manager(_), :see_manifest) => false
     (:manager(sites), :see_site(site) | :change_bills(site)) => sites.has(site)
   }
 }

@@ -1,6 +1,6 @@
 import json
 import server/scenarios { Reply }
-import ./scenes { add_meter, add_site, Depot, send_bill, with_depot }
+import ./scenes { add_meter, add_site, Depot, new_person, scan, send_bill, with_depot }
 
 with scenarios
 
@@ -62,5 +62,28 @@ test "a site's report adds up only its own meters, and only those with the same 
     expect report.int_at("totals.1.total") == 300 and report.text_at("totals.1.unit") == "MWh"
     expect depot.ann.get("/years/2019/sites/{site}").int_at("meters.size") == 0
     expect depot.ann.get("/years/2026/sites/{lab}").status() == 404
+  })
+}
+
+test "an auditor follows the manifest from a total to the originals" {
+  with_depot(depot => {
+    office = depot.office
+    lab_meter = add_meter(office, add_site(office, "Lab"), "E-2")
+    _ = add_site(office, "Yard")
+    _ = depot.add_bill("2025-12-15", "2026-01-14", 1000)
+    expect send_bill(office, lab_meter, "2026-01-01", "2026-12-31", 5000).status() == 201
+
+    ida = new_person(office, "ida", "auditor")
+    manifest = ida.get("/years/2026/manifest")
+    expect manifest.int_at("totals.0.total") == 452 + 5000
+    expect manifest.json_at("totals.0.meters") == json.encode([depot.meter, lab_meter])
+    expect days_in(manifest, "sites.0.gaps") == ["2026-01-15 to 2026-12-31"]
+    expect manifest.text_at("sites.2.name") == "Yard" and manifest.json_at("sites.2.meters") == "[]"
+    for site, original in [scan("2025-12-15", 1000), scan("2026-01-01", 5000)] {
+      expect ida.get(manifest.text_at("sites.{site}.meters.0.bills.0.file.url")).body == original
+    }
+
+    expect ida.get("/years/2025/manifest").int_at("totals.0.total") == 548
+    expect depot.ann.get("/years/2026/manifest").status() == 403
   })
 }
