@@ -164,6 +164,10 @@ fn download(caller: SignedIn<Text>, edit out: http.Stream, request: Request, id:
 fn delete(caller: SignedIn<Text>, request: Request, id: Str) -> Response {
   database.write(request, caller, (state, _) => {
     _ = access.bill_to_change(state, access.viewer_for(state, caller), id)
+    if state.is_cited(id) {
+      fail error.conflict("a closed year cites this bill", code: "cited")
+    }
+
     state.bills.remove(id)
     _ = state.preferences.remove_range(:under(id))
     for ids in state.preferences.all_with_key(it => it.over, id).keys() {

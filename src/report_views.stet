@@ -4,11 +4,12 @@ import json { Json }
 import time { Date, Year }
 import ./bills { BillView }
 import ./periods { Period }
-import ./state { MeterReport, SiteReport, State, Utility }
+import ./state { Closing, MeterReport, SiteReport, State, Utility }
 import ./statements { Figures, Line, Statement }
 import ./timeline { Preference, Stretch }
 
-pub data Manifest is Json { year: Year, totals: List<Total>, sites: List<SiteView> }
+pub data Manifest { year: Year, closed: Closing?, totals: List<Total>, sites: List<SiteView> }
+pub Manifest is Json { writes_null = true }
 
 pub data SiteView is Json {
   id: Text,
@@ -54,7 +55,12 @@ pub StretchView is Json { writes_null = true }
 
 pub fn manifest(state: State, year: Year, reports: [(Text, SiteReport)]) -> Manifest {
   sites = reports.map(((id, report)) => site_view(state, id, report))
-  Manifest { year, totals: add_up(sites.flat_map(site => site.totals)), sites }
+  Manifest {
+    year,
+    closed: state.closed_years.get(year),
+    totals: add_up(sites.flat_map(site => site.totals)),
+    sites,
+  }
 }
 
 pub fn site_view(state: State, id: Str, report: SiteReport) -> SiteView {

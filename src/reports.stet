@@ -4,13 +4,28 @@ import ./state { Bill, Meter, MeterReport, Site, SiteReport, State }
 import ./statements { Statement }
 import ./timeline { Entry }
 
+// Returns none if there's no such site, or it was added after the year was closed.
+pub fn for_site(state: State, year: Year, id: Str) -> SiteReport? {
+  if state.closed_years.has(year) { return state.closed_reports.get((year, id)) }
+  draft(state, year, id, try state.sites.get(id))
+}
+
 // Every site's report, with the site's id.
-pub fn drafts(state: State, year: Year) -> List<(Text, SiteReport)> {
+pub fn for_year(state: State, year: Year) -> List<(Text, SiteReport)> {
+  if state.closed_years.has(year) {
+    return state.closed_reports.all().under(year).map(row => (row.key().1, row.value()))
+  }
+
   state.sites.all().map(row => (row.key(), draft(state, year, row.key(), row.value())))
 }
 
+// Whether it has no gaps and no unresolved overlaps.
+pub fn is_complete(report: SiteReport) -> Bool {
+  report.meters.all(meter => meter.statement.stretches.all(stretch => stretch.counted is not none))
+}
+
 // The report as the site's bills stand now.
-pub fn draft(state: State, year: Year, id: Str, site: Site) -> SiteReport {
+fn draft(state: State, year: Year, id: Str, site: Site) -> SiteReport {
   rows = state.meters.all_with_key(it => it.site, id).to_list()
   meters = rows.filter_map(((meter_id, meter)) => draft_meter(state, year, meter_id, meter))
   SiteReport { name: site.name, meters }

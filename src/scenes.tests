@@ -80,3 +80,8 @@ pub fn Depot.add_bill(
 ) -> Text {
   created_id(send_bill(@ann, @meter, first_day, last_day, quantity, reading))
 }
+
+// Closes the year, whatever gaps and overlaps it has.
+pub fn close_year(client: TestClient, year: Int) -> Reply {
+  client.post("/years/{year}/close", `{"accept_incomplete":true}`)
+}

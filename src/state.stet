@@ -1,4 +1,5 @@
 // The stored data, and the rules that every change to it has to follow.
+import json { Json }
 import time { Date }
 import unicode
 import server/attachments
@@ -83,6 +84,16 @@ pub data MeterReport { id: Text, meter: Meter, statement: Statement }
 // One site's part of a year's report.
 pub data SiteReport { name: Name, meters: List<MeterReport> }
 
+pub fn SiteReport.cites(self, bill: Str) -> Bool {
+  claim result == any meter in @meters {
+    any line in meter.statement.lines { line.entry.id == bill }
+  }
+
+  @meters.any(meter => meter.statement.lines.any(line => line.entry.id == bill))
+}
+
+pub data Closing is Json { closed_by: Text, closed_at: Moment }
+
 pub type State {
   pub grants: store.Table<Text, Grant> = store.Table(),  // by account id
   pub sites: store.Table<Text, Site, store.InMemory, SiteIndexes> = store.Table(),
@@ -92,6 +103,11 @@ pub type State {
   // By the ids of the bill that's preferred and the one that isn't.
   pub preferences: store.Table<(Text, Text), Preference, store.InMemory, PreferenceIndexes> =
     store.Table(),
+
+  pub closed_years: store.Table<Int, Closing> = store.Table(),
+
+  // The reports of closed years, as they stood then, by year and site.
+  pub closed_reports: store.Table<(Int, Text), SiteReport> = store.Table(),
 }
 
 pub State is store.Tables
@@ -105,6 +121,19 @@ pub fn State.role_of(self, account: Str, rank: Int) -> Role {
     some(:manager(sites)) => :manager(sites)
     none => :manager([])
   }
+}
+
+// Whether a closed year lists this bill, even as superseded or disputed.
+pub fn State.is_cited(self, bill: Str) -> Bool {
+  claim result == any key: (Int, Text) {
+    @closed_reports.row(key) is some(report) and report.cites(bill)
+  }
+
+  for row in @closed_reports.all() {
+    if row.value().cites(bill) { return true }
+  }
+
+  false
 }
 
 // The name of the person who is making a change, to keep with what they did.
@@ -141,13 +170,17 @@ pub State is saved_state.Stored {
   // This runs after every change, whichever route made it. If a rule is broken, nothing is saved.
   fn rules(before: State, after: State, edit tx: Tx) {
     // A new table won't compile until it's listed here.
-    State { grants, sites, meters, bills, preferences } = after
+    State { grants, sites, meters, bills, preferences, closed_years, closed_reports } = after
 
     role = before.role_of(tx.user_id, tx.role)
     is_office_work = grants.all_changes(before.grants, (_, _, _) => role is :office)
       and sites.all_changes(before.sites, (_, _, _) => role is :office)
       and meters.all_changes(before.meters, (_, _, _) => role is :office)
-    tx.guard_rule("only the office changes roles, sites and meters", is_office_work)
+      and closed_years.all_changes(before.closed_years, (_, _, _) => role is :office)
+    tx.guard_rule(
+      "only the office changes roles, sites and meters, and closes years",
+      is_office_work,
+    )
 
     is_own_site = bills.all_changes(
       before.bills,
@@ -175,5 +208,21 @@ pub State is saved_state.Stored {
       })
 
     tx.guard_rule("a bill keeps its meter, its unit and its days of service", fits_meter)
+
+    is_final = closed_years.all_old_rows(before.closed_years, _ => false)
+      and closed_reports.all_changes(before.closed_reports, ((year, _), old_report, _) => {
+        old_report is none and closed_years.has(year) and not before.closed_years.has(year)
+      })
+
+    kept_final = tx.keeps_rule("a closed year's reports never change", is_final)
+    proved require kept_final
+
+    is_evidence_kept = bills.all_changes(
+      before.bills,
+      (id, old_bill, _) => old_bill is none or not after.is_cited(id),
+    )
+    kept_evidence =
+      tx.keeps_rule("a bill that a closed year cites is kept, with its file", is_evidence_kept)
+    proved require kept_evidence
   }
 }

@@ -1,12 +1,13 @@
 // The routes for reporting years.
 import error
+import json { Json }
 import time { Year }
-import server/http { Request, Response, SignedIn }
+import server/http { Request, Response, SignedIn, Staff }
 import server/verbs { Verbs }
 import ./access
 import ./report_views
 import ./reports
-import ./state { database }
+import ./state { author_name, Closing, database }
 
 // These routes may go through every bill of a year.
 const whole_year = http.Options { cpu: 30s, time_limit: 120s, memory: 2 << 30 }
@@ -15,20 +16,67 @@ pub fn add_routes(edit router: http.Router<Text>) {
   router.with(whole_year, group => {
     group.read("GET /years/:year/sites/:id", show_site)
     group.read("GET /years/:year/manifest", show_manifest)
+    group.write("POST /years/:year/close", close)
   })
+
+  router.read("GET /years", list_closed)
 }
 
 // A reply is encoded inside `read`, where a long one doesn't hold up other requests.
 fn show_site(caller: SignedIn<Text>, request: Request, year: Year, id: Str) -> Response {
   database.read(request, state => {
-    site = access.site(state, access.viewer_for(state, caller), id)
-    http.json_of(200, report_views.site_view(state, id, reports.draft(state, year, id, site)))
+    _ = access.site(state, access.viewer_for(state, caller), id)
+    http.json_of(
+      200,
+      report_views.site_view(state, id, error.found(reports.for_site(state, year, id))),
+    )
   })
 }
 
 fn show_manifest(caller: SignedIn<Text>, request: Request, year: Year) -> Response {
   database.read(request, state => {
     if not access.viewer_for(state, caller).may(:see_manifest) { fail error.forbidden() }
-    http.json_of(200, report_views.manifest(state, year, reports.drafts(state, year)))
+    http.json_of(200, report_views.manifest(state, year, reports.for_year(state, year)))
+  })
+}
+
+data CloseRequest is Json { accept_incomplete: Bool = false }
+data ClosedYear is Json { year: Int, closed: Closing }
+
+fn close(caller: Staff<Text>, request: Request, year: Year, wanted: CloseRequest) -> Response {
+  database.write(request, caller, (state, tx) => {
+    if state.closed_years.has(year) {
+      fail error.conflict("that year is already closed", code: "closed")
+    }
+
+    if year >= time.date(tx.now).year {
+      fail error.conflict("that year hasn't ended", code: "not_ended")
+    }
+
+    for (site, report) in reports.for_year(state, year) {
+      if not wanted.accept_incomplete and not reports.is_complete(report) {
+        fail error.conflict(
+          "that year has gaps or overlaps, so closing it needs accept_incomplete",
+          code: "incomplete",
+        )
+      }
+
+      state.closed_reports.insert((year, site), report)
+    }
+
+    closed = Closing { closed_by: author_name(tx), closed_at: tx.now }
+    state.closed_years.insert(year, closed)
+    http.json_of(200, ClosedYear { year, closed })
+  })
+}
+
+data ClosedYears is Json { years: List<ClosedYear> }
+
+fn list_closed(_: SignedIn<Text>, request: Request) -> ClosedYears {
+  database.read(request, state => {
+    ClosedYears {
+      years: state.closed_years.all()
+        .map(row => ClosedYear { year: row.key(), closed: row.value() }),
+    }
   })
 }

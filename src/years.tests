@@ -1,6 +1,6 @@
 import json
-import server/scenarios { Reply }
-import ./scenes { add_meter, add_site, Depot, new_person, scan, send_bill, with_depot }
+import server/scenarios { Reply, day, power_loss, start, wait }
+import ./scenes { add_meter, add_site, close_year, Depot, new_person, scan, send_bill, with_depot }
 
 with scenarios
 
@@ -85,5 +85,64 @@ test "an auditor follows the manifest from a total to the originals" {
 
     expect ida.get("/years/2025/manifest").int_at("totals.0.total") == 548
     expect depot.ann.get("/years/2026/manifest").status() == 403
+  })
+}
+
+test "the office closes a year once, after it ends, and has to accept its gaps and overlaps" {
+  with_depot(depot => {
+    office = depot.office
+    expect close_year(depot.ann, 2026).status() == 403
+    expect close_year(office, 2027).text_at("error") == "not_ended"
+    expect office.post("/years/2026/close", "\{}").text_at("error") == "incomplete"
+
+    _ = depot.add_bill("2026-01-01", "2026-12-31", 365)
+    twin = depot.add_bill("2026-06-01", "2026-06-01", 1)
+    expect office.post("/years/2026/close", "\{}").text_at("error") == "incomplete"
+    expect office.get("/years/2026/manifest").json_at("closed") == "null"
+
+    expect depot.ann.delete("/bills/{twin}").status() == 204
+    expect office.post("/years/2026/close", "\{}").status() == 200
+    expect close_year(office, 2026).text_at("error") == "closed"
+    expect office.get("/years/2026/manifest").text_at("closed.closed_by") == "admin"
+    expect depot.ann.get("/years").int_at("years.0.year") == 2026
+  })
+}
+
+test "a closed year keeps its manifest and every file that it cites, whatever happens next" {
+  with_depot(depot => {
+    Depot { office, ann, site, meter } = depot
+    spare = add_meter(office, site, "E-2")
+    superseded = depot.add_bill("2026-01-01", "2026-01-31", 1, "estimated")
+    counted = depot.add_bill("2026-01-01", "2026-01-31", 2)
+    crossing = depot.add_bill("2026-12-22", "2027-01-10", 200)
+    disputed = depot.add_bill("2026-12-31", "2026-12-31", 4)
+    next_year = depot.add_bill("2027-01-11", "2027-01-31", 5)
+
+    draft = office.get("/years/2026/manifest")
+    expect close_year(office, 2026).status() == 200
+    manifest = office.get("/years/2026/manifest")
+    expect manifest.json_at("sites") == draft.json_at("sites")
+
+    for cited in [superseded, counted, crossing, disputed] {
+      expect office.delete("/bills/{cited}").text_at("error") == "cited"
+    }
+
+    renamed = `{"serial":"E-9","utility":"electricity","unit":"kWh","first_day":"2026-01-01"}`
+    expect ann.delete("/bills/{next_year}").status() == 204
+    expect ann.put("/bills/{crossing}/preferred-over/{disputed}", `{"reason":"x"}`).status() == 200
+    expect office.put("/sites/{site}", `{"name":"Sold"}`).status() == 200
+    expect office.put("/meters/{meter}", renamed).status() == 200
+    expect office.delete("/meters/{spare}").status() == 204
+    _ = depot.add_bill("2026-02-01", "2026-02-28", 6)
+    lab = add_site(office, "Lab")
+
+    wait(day * 2)  // The store clears away what's no longer needed within a day.
+    power_loss()
+    start([])
+    expect office.get("/years/2026/manifest").body == manifest.body
+    expect ann.get("/years/2026/sites/{site}").body == manifest.json_at("sites.0")
+    expect office.get("/years/2026/sites/{lab}").status() == 404
+    expect ann.get("/bills/{superseded}/file").body == scan("2026-01-01", 1)
+    expect office.get("/years/2027/manifest").int_at("totals.0.total") == 100
   })
 }
