@@ -19,6 +19,22 @@ pub fn for_year(state: State, year: Year) -> List<(Text, SiteReport)> {
   state.sites.all().map(row => (row.key(), draft(state, year, row.key(), row.value())))
 }
 
+// The site's bills that have days in a closed year, but came after it was closed.
+pub fn late_bills(state: State, year: Year, site: Str) -> List<(Text, Bill)> {
+  if not state.closed_years.has(year) { return [] }
+  var cited = Set<Text>()
+  if state.closed_reports.get((year, site)) is some(report) {
+    for meter in report.meters {
+      cited.extend(meter.statement.lines.map(line => line.entry.id))
+    }
+  }
+
+  state.meters.all_with_key(it => it.site, site).keys().flat_map(meter => {
+    rows = state.bills.all_with_key(it => it.meter_and_year, (meter, year)).to_list()
+    rows.filter(((id, _)) => not cited.has(id))
+  })
+}
+
 // Whether it has no gaps and no unresolved overlaps.
 pub fn is_complete(report: SiteReport) -> Bool {
   report.meters.all(meter => meter.statement.stretches.all(stretch => stretch.counted is not none))

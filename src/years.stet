@@ -1,10 +1,13 @@
 // The routes for reporting years.
 import error
+import format { Flat }
 import json { Json }
 import time { Year }
 import server/http { Request, Response, SignedIn, Staff }
 import server/verbs { Verbs }
 import ./access
+import ./bills { BillView }
+import ./periods { Period }
 import ./report_views
 import ./reports
 import ./state { author_name, Closing, database }
@@ -16,6 +19,7 @@ pub fn add_routes(edit router: http.Router<Text>) {
   router.with(whole_year, group => {
     group.read("GET /years/:year/sites/:id", show_site)
     group.read("GET /years/:year/manifest", show_manifest)
+    group.read("GET /years/:year/late-bills", list_late)
     group.write("POST /years/:year/close", close)
   })
 
@@ -37,6 +41,26 @@ fn show_manifest(caller: SignedIn<Text>, request: Request, year: Year) -> Respon
   database.read(request, state => {
     if not access.viewer_for(state, caller).may(:see_manifest) { fail error.forbidden() }
     http.json_of(200, report_views.manifest(state, year, reports.for_year(state, year)))
+  })
+}
+
+// `share` is the part of the bill that falls in the closed year, and so is in no total.
+data LateBill is Json { bill: Flat<BillView>, site: Text, share: Int }
+data LateBills is Json { bills: List<LateBill> }
+
+fn list_late(caller: SignedIn<Text>, request: Request, year: Year) -> Response {
+  database.read(request, state => {
+    viewer = access.viewer_for(state, caller)
+    sites = state.sites.all().keys().filter(site => viewer.may(:see_site(site)))
+    late = sites.flat_map(site => reports.late_bills(state, year, site).map(((id, bill)) => {
+      LateBill {
+        bill: Flat(bills.view_of(id, bill)),
+        site,
+        share: bill.usage.during(Period.of_year(year)),
+      }
+    }))
+
+    http.json_of(200, LateBills { bills: late })
   })
 }
 

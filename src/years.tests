@@ -146,3 +146,28 @@ test "a closed year keeps its manifest and every file that it cites, whatever ha
     expect office.get("/years/2027/manifest").int_at("totals.0.total") == 100
   })
 }
+
+test "a bill that comes after a year is closed counts in the next, and the rest is listed as late" {
+  with_depot(depot => {
+    Depot { office, ann, .. } = depot
+    _ = depot.add_bill("2026-12-22", "2027-01-10", 200, "estimated")
+    expect ann.get("/years/2026/late-bills").int_at("bills.size") == 0
+    expect close_year(office, 2026).status() == 200
+
+    id = depot.add_bill("2026-12-22", "2027-01-10", 301)
+    late = ann.get("/years/2026/late-bills")
+    expect late.int_at("bills.size") == 1 and late.text_at("bills.0.id") == id
+    expect late.int_at("bills.0.share") == 151
+    expect office.get("/years/2026/manifest").int_at("totals.0.total") == 100
+    expect office.get("/years/2027/manifest").int_at("totals.0.total") == 150
+
+    // A site that the closed year never had can have late bills too.
+    lab_meter = add_meter(office, add_site(office, "Lab"), "E-2")
+    expect send_bill(office, lab_meter, "2026-01-01", "2026-01-31", 1).status() == 201
+    expect office.get("/years/2026/late-bills").int_at("bills.size") == 2
+    expect ann.get("/years/2026/late-bills").int_at("bills.size") == 1
+
+    // The closed year doesn't cite it, so it can still be removed.
+    expect ann.delete("/bills/{id}").status() == 204
+  })
+}
