@@ -1,0 +1,119 @@
+// These tests break each rule in `State.rules` on purpose. The routes never do, so nothing else
+// would notice if a rule were weakened or removed.
+import ./dates { date, period }
+import ./reports
+
+fn bill_for(first_day: Str, last_day: Str) -> Bill {
+  Bill {
+    meter: "meter",
+    usage: Usage { period: period(first_day, last_day), quantity: 1 },
+    reading: :actual,
+    file: attachments.fake_file("scan"),
+    file_name: "bill.pdf",
+    uploaded_by: "ann",
+    uploaded_at: Moment.epoch(),
+  }
+}
+
+const gas_meter = Meter {
+  site: "depot",
+  serial: "E-1",
+  utility: :gas,
+  unit: "kWh",
+  first_day: date("2025-01-01"),
+  last_day: none,
+}
+
+const closing = Closing { closed_by: "office", closed_at: Moment.epoch() }
+
+fn State.close(edit self, year: time.Year) {
+  for (site, report) in reports.for_year(self, year) { @closed_reports.put((year, site), report) }
+  @closed_years.put(year, closing)
+}
+
+// Ann manages the depot, Bo the lab, and Ida is an auditor. The year 2025 is closed.
+fn sample() -> State {
+  var state = State {}
+  state.grants.put("ann", :manager(["depot"]))
+  state.grants.put("bo", :manager(["lab"]))
+  state.grants.put("ida", :auditor)
+  state.sites.put("depot", Site { name: "Depot" })
+  state.meters.put("meter", gas_meter)
+  state.bills.put("cited", bill_for("2025-12-01", "2025-12-31"))
+  state.bills.put("open", bill_for("2026-01-01", "2026-01-31"))
+  state.close(2025)
+  state
+}
+
+fn is_allowed(user: Str, make_edit: fn(edit State)) -> Bool {
+  before = sample()
+  rank = if user == "office" { office_rank } else { 0 }
+  var after = copy before, tx = saved_state.fake_tx(user, Moment.epoch(), rank)
+  make_edit(edit after)
+  saved_state.run_rules(before, after, edit tx)
+  tx.broken_rule is none
+}
+
+test "only the office changes roles, sites and meters, and closes years" {
+  user = each("office", "ann", "ida", "")
+  is_office = user == "office"
+  expect is_allowed(user, state => state.grants.put("bo", :auditor)) == is_office
+  expect is_allowed(user, state => state.sites.put("depot", Site { name: "Yard" })) == is_office
+  expect is_allowed(user, state => state.meters.put("meter", Meter { ..gas_meter, serial: "E-2" }))
+    == is_office
+  expect is_allowed(user, state => state.close(2026)) == is_office
+}
+
+test "only the office and a site's managers change its bills" {
+  user = each("office", "ann", "bo", "ida", "")
+  may = user == "office" or user == "ann"
+  new_bill = bill_for("2026-02-01", "2026-02-28")
+  preference = Preference {
+    over: "cited",
+    reason: "x",
+    decided_by: user,
+    decided_at: Moment.epoch(),
+  }
+
+  expect is_allowed(user, state => state.bills.put("new", new_bill)) == may
+  expect is_allowed(user, state => state.bills.remove("open")) == may
+  expect is_allowed(user, state => state.preferences.put(("open", "cited"), preference)) == may
+}
+
+test "a bill keeps its meter, its unit and its days of service" {
+  expect not is_allowed(
+    "office",
+    state => state.bills.put("new", bill_for("2024-12-31", "2025-01-01")),
+  )
+  expect not is_allowed("office", state => state.meters.remove("meter"))
+  for changed in [
+    Meter { ..gas_meter, unit: "MWh" },
+    Meter { ..gas_meter, site: "lab" },
+    Meter { ..gas_meter, last_day: date("2026-01-30") },
+  ] {
+    expect not is_allowed("office", state => state.meters.put("meter", changed))
+  }
+}
+
+test "no bill is edited, and one that's cited isn't removed" {
+  for id in ["open", "cited"] {
+    expect not is_allowed("office", state => {
+      _ = state.bills.update(id, bill => { bill.file = attachments.fake_file("forged") })
+    })
+  }
+
+  expect not is_allowed("office", state => state.bills.remove("cited"))
+  expect not is_allowed("office", state => {
+    state.close(2026)
+    state.bills.remove("open")
+  })
+}
+
+test "a closed year's reports never change" {
+  empty = SiteReport { name: "Depot", meters: [] }
+  expect not is_allowed("office", state => state.closed_years.remove(2025))
+  expect not is_allowed("office", state => state.closed_reports.remove((2025, "depot")))
+  expect not is_allowed("office", state => state.closed_reports.put((2025, "depot"), empty))
+  expect not is_allowed("office", state => state.closed_reports.put((2025, "lab"), empty))
+  expect not is_allowed("office", state => state.closed_reports.put((2026, "depot"), empty))
+}
