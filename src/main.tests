@@ -1,0 +1,136 @@
+// Tests of the whole server: races, faults, and searches that find each route by themselves.
+import json
+import tasks
+import server/access_test { Customer }
+import server/request_search
+import server/scenarios { Reply, TestClient, power_loss, start }
+import ./scenes {
+  add_meter, add_person, add_site, close_year, created_id, Depot, log_in, new_person, scan,
+  send_bill, with_depot, with_server,
+}
+
+with scenarios
+
+test "a bill that's removed, or uploaded, as its year closes is either cited or not, and never half" {
+  with_depot(depot => {
+    Depot { office, ann, meter, .. } = depot
+    id = depot.add_bill("2026-01-01", "2026-01-31", 310)
+    (closed, removed, uploaded) = simulate(
+      only: [],
+      () => tasks.all(
+        () => close_year(office, 2026),
+        () => ann.delete("/bills/{id}"),
+        () => send_bill(ann, meter, "2026-02-01", "2026-02-28", 28),
+      ),
+    )
+
+    expect closed.status() == 200
+    manifest = office.get("/years/2026/manifest")
+    if manifest.contains(id) {
+      expect removed.status() == 409 and ann.get("/bills/{id}/file").body == scan("2026-01-01", 310)
+    } else {
+      expect removed.status() == 204
+    }
+
+    new_id = created_id(uploaded)
+    expect manifest.contains(new_id) != ann.get("/years/2026/late-bills").contains(new_id)
+  })
+}
+
+test "when two people each prefer the other's bill at once, just one is counted" {
+  with_depot(depot => {
+    ids = [10, 200].map(quantity => depot.add_bill("2026-01-01", "2026-01-10", quantity))
+    statuses = simulate(only: [], () => tasks.map_index(2, i => {
+      client = if i == 0 { depot.ann } else { depot.office }
+      client.put("/bills/{ids[i]}/preferred-over/{ids[1 - i]}", `{"reason":"x"}`).status()
+    }))
+
+    expect statuses == [200, 200]
+    expect depot.office.get("/years/2026/manifest").int_at("totals.0.total") is 10 | 200
+  })
+}
+
+fn send_january(depot: Depot) -> Reply {
+  client = depot.ann.with_header("idempotency-key", "january")
+  send_bill(client, depot.meter, "2026-01-01", "2026-01-31", 310)
+}
+
+test "whatever fails, an acknowledged bill keeps its scan, and a retry doesn't store it twice" {
+  with_depot(depot => {
+    first = simulate(() => send_january(depot))
+    if first.end is :status(201) {
+      expect depot.ann.get(first.text_at("file.url")).body == scan("2026-01-01", 310)
+    }
+
+    id = created_id(send_january(depot))
+    power_loss()
+    start([])
+    expect depot.ann.get("/meters/{depot.meter}/bills").int_at("bills.size") == 1
+    expect depot.ann.get("/bills/{id}/file").body == scan("2026-01-01", 310)
+  })
+}
+
+test "whatever fails, a year is either closed with its files kept, or still open" {
+  with_depot(depot => {
+    id = depot.add_bill("2026-01-01", "2026-01-31", 310)
+    reply = simulate(() => close_year(depot.office, 2026))
+
+    manifest = depot.office.get("/years/2026/manifest")
+    is_closed = manifest.json_at("closed") != "null"
+    if reply.end is :status(200) { expect is_closed }
+    expect manifest.int_at("totals.0.total") == 310
+    expect depot.ann.get("/bills/{id}/file").body == scan("2026-01-01", 310)
+    expect depot.ann.delete("/bills/{id}").status() == if is_closed { 409 } else { 204 }
+  })
+}
+
+// To these two searches, a customer is one site and its manager.
+fn set_up_site(name: Str) -> Customer {
+  office = log_in("admin")
+  site = add_site(office, "{name} depot")
+  meter = add_meter(office, site, "{name} meter")
+  manager = new_person(office, name, "manager", [site])
+  auditor = new_person(office, "auditor-{name}", "auditor")
+  leaver = add_person(office, "{name}-leaver", "manager", [site, add_site(office, "{name} yard")])
+
+  ids = [1, 2].map(
+    quantity => created_id(send_bill(manager, meter, "2026-12-22", "2027-01-10", quantity))
+  )
+  expect manager.put("/bills/{ids[0]}/preferred-over/{ids[1]}", `{"reason":"x"}`).status() == 200
+
+  // The sites share their years, so each closes a different one, and then gets a late bill for it.
+  year =
+    2020 + (access_test.names.find_where(it => it == name) else panic("it's one of those names"))
+  _ = created_id(send_bill(manager, meter, "{year}-01-01", "{year}-01-31", 3))
+  expect close_year(office, year).status() == 200
+  _ = created_id(send_bill(manager, meter, "{year}-02-01", "{year}-02-28", 4))
+
+  assignment = json.object().put("role", "manager").put("sites", [site]).put("disabled", false)
+  expect office.put("/people/{leaver}", assignment.finish()).status() == 200
+  removal = office.new_request("PUT", "/people/{leaver}", `{"role":"manager","disabled":false}`)
+  Customer {
+    people: [manager],
+    staff: [office, auditor],
+    staff_only: [
+      "/people/*",
+      "/years/:year/manifest",
+      "/years/:year/close",
+      "POST PUT /sites/*",
+      "PUT DELETE /meters/:id",
+    ],
+    refused: [(auditor, "POST PUT DELETE /* except /login /logout /password")],
+    leavers: [(log_in("{name}-leaver"), removal)],
+  }
+}
+
+test "each route keeps sites apart" {
+  set_time_limit(5m)
+
+  // A year is closed for every site at once, so every manager sees the same list of them.
+  access_test.run(with_server, set_up_site, [:shared_reply("GET /years")])
+}
+
+test "no sequence of requests breaks a rule" (seed: request_search.Seed) {
+  set_time_limit(5m)
+  request_search.run(with_server, seed, set_up_site)
+}
