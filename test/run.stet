@@ -1,38 +1,53 @@
-// Runs the built server, for what a simulation can't show: real sockets and files.
+// Takes the built server to its limits: the largest scan, the most meters, and the most bills on
+// one meter. slow/full_year.stet gives every meter a year of bills.
 import exec
-import json { Json }
-import settings
-import web
+import tasks
+import ./driver { day_of_2025, figure, Refused }
 
-data Login is Json { name: Text, password: Text }
-data Session is Json { token: Text }
-data Row is Json { id: Text }
+fn check(holds: Bool, what: Literal) {
+  if not holds { panic("it's not true that {what}") }
+}
 
-const admin = Login { name: "admin", password: "a long password" }
-
-// Starts the server, and waits until it says that it's ready.
-fn start() -> exec.Child {
-  program = settings.program("PROGRAM") else panic("PROGRAM isn't set")
-  options = exec.Start {
-    output: :pipe,
-    error: :inherit,
-    overrides: exec.any_environment(),
-    settings: [
-      exec.EnvVar { name: "ADMIN_NAME", value: "admin" },
-      exec.EnvVar { name: "ADMIN_PASSWORD", value: "a long password" },
-    ],
-  }
-
-  :started(server) = exec.start(program, options) else panic("the server didn't start")
-  if Exec.stream(server, :output)?.next() is none { panic("the server didn't start") }
-  server
+fn is_refused<E>(code: Str, create: fn() -> Text fails Refused | E) -> Bool fails E {
+  _ = create() catch Refused(refused) { return refused == Refused { status: 409, code } }
+  false
 }
 
 fn main() {
-  url = settings.url("URL") else panic("URL isn't set")
-  var api = web.Client { site: web.site(url) }, server = start()
-  token = api.post_json<Session>("/login", json.encode(admin)).token
-  api.auth = web.bearer_from_secret(copy token, url)
-  _ = api.post_json<Row>("/sites", `{"name":"Depot"}`)
-  if exec.stop(server, :term, 10s) is not :exited(0) { panic("the server didn't stop cleanly") }
+  var server = driver.start()
+  office = driver.log_in()
+  site = office.add_site(0)
+  meters = tasks.map_index(10_000, max_tasks: 32, i => office.add_meter(site, i))
+  check(
+    is_refused("too_many_meters", () => office.add_meter(site, 10_000)),
+    "one more meter is refused",
+  )
+
+  scan = List.filled_by(100 << 20, i => u8(i % 251))
+  largest = office.add_bill(meters[0], day_of_2025(0), day_of_2025(364), 1_000_000_000_000, scan)
+
+  // These all overlap, and a different set of them covers nearly every day.
+  _ = tasks.map_index(1_000, max_tasks: 16, i => {
+    office.add_bill(meters[1], day_of_2025(i % 182), day_of_2025(364 - i % 181), 1, "scan {i}")
+  })
+
+  check(
+    is_refused(
+      "too_many_bills",
+      () => office.add_bill(meters[1], day_of_2025(0), day_of_2025(0), 1, "scan"),
+    ),
+    "one more bill is refused",
+  )
+
+  office.close(2025)
+  manifest = office.manifest(2025)
+  check(figure(manifest, "total") == 1_000_000_000_000, "only the first meter's bill is counted")
+  check(figure(manifest, "overlap_days") == 365, "the second meter's days are all overlaps")
+  check(figure(manifest, "gap_days") == 9_998 * 365, "the other meters' days are all gaps")
+
+  _ = exec.stop(server, :kill, 0s)
+  server = driver.start()
+  check(office.manifest(2025) == manifest, "the manifest outlasts a kill")
+  check(office.download(largest) == scan, "the scan outlasts a kill")
+  driver.stop(server)
 }

@@ -1,0 +1,48 @@
+// Gives the most meters a year of monthly bills each, closes that year, and prints how long it
+// took. Run it in an empty folder, with PROGRAM, PORT and URL set as for the scripts in test/.
+import tasks
+import ../test/driver { day_of_2025, figure }
+
+const meter_count = 10_000
+
+fn timed<T: Owned, E>(what: Str, step: fn() -> T fails E) -> T fails E {
+  started = Clock.monotonic()
+  answer = step()
+  Console.print("{what}: {Clock.monotonic() - started}")
+  answer
+}
+
+fn main() {
+  server = driver.start()
+  office = driver.log_in()
+  sites = tasks.map_index(500, max_tasks: 32, i => office.add_site(i))
+
+  // Thirteen bills of 30 days, at one unit a day, reach over both ends of the year.
+  meters = timed("uploads", () => tasks.map_index(meter_count, max_tasks: 32, i => {
+    meter = office.add_meter(sites[i % sites.size], i)
+    for month in 0..13 {
+      _ = office.add_bill(
+        meter,
+        day_of_2025(month * 30 - 10),
+        day_of_2025(month * 30 + 19),
+        30,
+        "scan {i} {month}",
+      )
+    }
+
+    meter
+  }))
+
+  draft = timed("open manifest", () => office.manifest(2025))
+  timed("closing", () => office.close(2025))
+  manifest = timed("closed manifest", () => office.manifest(2025))
+  Console.print("manifest: {manifest.size} bytes")
+  if [draft, manifest].any(it => figure(it, "total") != meter_count * 365) {
+    panic("the total is wrong")
+  }
+
+  // Before a bill is removed, every closed report is searched for it.
+  late = office.add_bill(meters[0], day_of_2025(0), day_of_2025(0), 1, "late scan")
+  timed("removing a bill", () => office.remove_bill(late))
+  driver.stop(server)
+}

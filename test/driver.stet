@@ -1,0 +1,106 @@
+// Starts the built server and calls it, for the scripts in test/ and slow/.
+import exec
+import json { Json }
+import settings
+import time
+import web
+
+data Login is Json { name: Text, password: Text }
+data Session is Json { token: Text }
+data Row is Json { id: Text }
+
+// Starts the server, and waits until it says that it's ready.
+pub fn start() -> exec.Child {
+  program = settings.program("PROGRAM") else panic("PROGRAM isn't set")
+  options = exec.Start {
+    output: :pipe,
+    error: :inherit,
+    overrides: exec.any_environment(),
+    settings: [
+      exec.EnvVar { name: "ADMIN_NAME", value: "admin" },
+      exec.EnvVar { name: "ADMIN_PASSWORD", value: "a long password" },
+    ],
+  }
+
+  :started(server) = exec.start(program, options) else panic("the server didn't start")
+  if Exec.stream(server, :output)?.next() is none { panic("the server didn't start") }
+  server
+}
+
+pub fn stop(take server: exec.Child) {
+  if exec.stop(server, :term, 30s) is not :exited(0) { panic("the server didn't stop cleanly") }
+}
+
+pub type Office { api: web.Client }
+
+pub fn log_in() -> Office {
+  url = settings.url("URL") else panic("URL isn't set")
+  var api = web.Client { site: web.site(url), timeout: 120s }
+  login = Login { name: "admin", password: "a long password" }
+  api.auth =
+    web.bearer_from_secret(copy api.post_json<Session>("/login", json.encode(login)).token, url)
+  Office { api }
+}
+
+pub data Refused { status: u16, code: Text }
+
+fn Office.create(self, path: Url, body: web.Body) -> Text {
+  :response(reply) =
+    @api.send(path, web.Request { method: "POST", body }) else panic("no reply came")
+  if reply.status != 201 {
+    fail Refused { status: reply.status, code: json.parse(reply.body).at("error").text() }
+  }
+
+  json.decode<Row>(reply.body).id
+}
+
+pub fn Office.add_site(self, number: Int) -> Text {
+  @create("/sites", :bytes("application/json", json.object().put("name", "Site {number}").finish()))
+}
+
+pub fn Office.add_meter(self, site: Str, number: Int) -> Text {
+  meter = json.object().put("serial", "E-{number}").put("utility", "electricity").put("unit", "kWh")
+  @create(
+    "/sites/{site}/meters",
+    :bytes("application/json", meter.put("first_day", "2020-01-01").finish()),
+  )
+}
+
+pub fn Office.add_bill(
+  self,
+  meter: Str,
+  first_day: time.Date,
+  last_day: time.Date,
+  quantity: Int,
+  scan: [u8],
+) -> Text {
+  @create(
+    "/meters/{meter}/bills?first_day={first_day}&last_day={last_day}&quantity={quantity}&reading=actual&file_name=bill.pdf",
+    :bytes("application/pdf", scan),
+  )
+}
+
+pub fn Office.remove_bill(self, id: Str) {
+  _ = @api.request("/bills/{id}", web.Request { method: "DELETE" })
+}
+
+pub fn Office.close(self, year: Int) {
+  _ = @api.post("/years/{year}/close", :bytes("application/json", `{"accept_incomplete":true}`))
+}
+
+pub fn Office.manifest(self, year: Int) -> List<u8> {
+  @api.request("/years/{year}/manifest", web.Request { max_body: 1 << 30 }).body
+}
+
+pub fn Office.download(self, bill: Str) -> List<u8> {
+  @api.request("/bills/{bill}/file", web.Request { max_body: 1 << 30 }).body
+}
+
+// One figure of a manifest's first total.
+pub fn figure(manifest: [u8], name: Str) -> Int {
+  json.parse(manifest).at("totals").item(0).at(name).int()
+}
+
+pub fn day_of_2025(offset: Int) -> time.Date {
+  time.Date { year: 2025, month: 1, day: 1 }.plus_days(offset) else panic("that's far from 2025")
+}
