@@ -20,9 +20,12 @@ import ./sites
 import ./state { database }
 import ./years
 
-// The quota for uploads is each site's.
 const store_options = saved_state.Options {
+  // The quota for uploads is each site's.
   files: attachments.Options { max_bytes_per_owner: 1 << 40, max_files_per_owner: 2_000_000 },
+
+  // A year is closed in one change, however many bills it has.
+  max_change_bytes: system.no_limit,
 }
 
 fn add_routes(edit router: http.Router<Text>) {
