@@ -17,3 +17,27 @@
 5. A file cited by a closed year is never removed or altered.
 6. A closed year's manifest never changes.
 7. A site manager sees and changes only their own sites, and an auditor changes nothing.
+
+## Other rules that a user would notice
+- A bill covers both its first and its last day, so two bills that share a reading date overlap by
+  one day.
+- A bill has to end by today (at UTC+14), and lie within its meter's days of service. This goes for
+  an estimate too.
+- A quantity is spread evenly over the bill's days. The running total is rounded, with a half going
+  up, so 1 unit over 31 December and 1 January goes to the earlier year.
+- An estimate that's partly superseded keeps its share of its other days.
+- When two actual readings clash, an estimate for those days isn't counted either. It's listed in
+  the overlap with them.
+- In the current year, the days that are still to come are shown as a gap.
+- A closed year cites every bill that had a day in it when it closed, even one that was superseded.
+  If a cited bill is wrong about an open year, upload the right one and prefer it.
+- Preferring a bill reverses any opposite preference. It has no effect on a closed year.
+- A year can be closed once it has ended in UTC, and years can be closed in any order. Closing stops
+  other writes while it runs.
+- Sites' names are unique, as are the serials of one utility's meters, ignoring case. A site can be
+  renamed but not removed. A site that was added after a year closed has no report for it.
+- A meter that has bills can't be removed, change its utility or unit, or lose their days.
+- Units are compared as they're spelled, so `kWh` and `kwh` get separate totals.
+- A scan may be any file that isn't empty, and is always sent back as a download.
+- Only the first account can manage the accounts of the rest of the office. The office sets other
+  people's first and forgotten passwords, so it could log in as them.
