@@ -20,7 +20,12 @@ pub fn Period.of_year(year: Year) -> Period {
   }
 }
 
-pub fn Period.days(self) -> Int { @last - @first + 1 }
+pub fn Period.days(self) -> Int {
+  claim result == range_list(@first, @last + 1).size
+
+  @last - @first + 1
+}
+
 pub fn Period.first_day(self) -> Date { Date.from_day_number(@first) }
 pub fn Period.last_day(self) -> Date { Date.from_day_number(@last) }
 pub fn Period.has(self, day: Int) -> Bool { @first <= day <= @last }
@@ -35,6 +40,11 @@ pub fn Period.overlaps(self, other: Period) -> Bool {
 
 // The days that are in both periods, if there are any.
 pub fn Period.intersection(self, other: Period) -> Period? {
+  claim every day: Int {
+    (result is some(common) and common.first <= day <= common.last)
+      == (@first <= day <= @last and other.first <= day <= other.last)
+  }
+
   if not @overlaps(other) { return none }
   Period { first: max(@first, other.first), last: min(@last, other.last) }
 }
