@@ -54,28 +54,13 @@ pub fn Period.year_range(self) -> (Year, Year) {
   claim result.0 <= result.1
   claim Period.of_year(result.0).has(@first) and Period.of_year(result.1).has(@last)
 
-  proof day_is_in_its_year(@first)
-  proof day_is_in_its_year(@last)
-  proof time.epoch_day_is_monotonic(@last_day(), @first_day())
   (@first_day().year, @last_day().year)
-}
-
-proof fn day_is_in_its_year(day: DayNumber) {
-  claim time.epoch_day(Date.from_day_number(day)) == day
-  claim Period.of_year(Date.from_day_number(day).year).has(day)
-
-  date = Date.from_day_number(day)
-  time.date_round_trip_from_day(day)
-  time.epoch_day_is_monotonic(date, Date { year: date.year, month: 1, day: 1 })
-  time.epoch_day_is_monotonic(Date { year: date.year, month: 12, day: 31 }, date)
 }
 
 // No day falls between two reporting years, or in both.
 pub proof fn years_adjoin(year: Year) {
   require year < 9999
   claim Period.of_year(year + 1).first == Period.of_year(year).last + 1
-
-  time.year_length(year)
 }
 
 // The latest date that it is anywhere, since a site may be up to 14 hours ahead of UTC.

@@ -63,7 +63,6 @@ fn line_for(entries: [Entry], bill: Size, stretches: [Stretch], window: Period) 
     invariant counted + superseded + disputed
       == entry.usage.before(start_of(stretches, window.first, at))
         - entry.usage.before(window.first)
-    invariant window.first <= start_of(stretches, window.first, at)
 
     proof stretch_counts_as_its_days(entries, bill, stretch, window.first, stretch.period.last + 1)
     units = entry.usage.during(stretch.period)

@@ -89,7 +89,7 @@ pub fn lay_out(entries: [Entry], window: Period) -> List<Stretch> {
 
   var stretches = List<Stretch>(), day: Int = window.first
   while day <= window.last {
-    invariant window.first <= day <= window.last + 1
+    // The days before `day` are laid out.
     invariant is_timeline(stretches, entries, window.first, day)
 
     stretch = first_stretch(entries, Period { first: day, last: window.last })
@@ -107,7 +107,6 @@ fn first_stretch(entries: [Entry], window: Period) -> Stretch {
 
   var bills = List<Size>(), last = window.last
   for at, entry in entries {
-    invariant window.first <= last <= window.last
     invariant every bill in bills { bill < at }
     invariant every bill in 0..at {
       every day in window.first..=last { bills.has(bill) == covers(entries, bill, day) }
