@@ -62,7 +62,7 @@ unresolved overlap is counted from neither bill.** NOTES.md has the other decisi
 
 The limits are 100 MiB a scan, 1 TiB of scans a site, 10¹² units a bill, 1,000 bills for a meter in
 one year, and 10,000 meters. With that many meters and monthly bills, the manifest is 92 MB, it and
-closing each take under a second, and the server needs about 400 MB (slow/full_year.stet).
+closing each take up to about a second (slow/full_year.stet), and the server needs about 400 MB.
 
 ## What's proved, and what isn't
 Proved, for any bills that a meter's year is worked out from:
