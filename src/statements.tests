@@ -1,4 +1,5 @@
 import ./dates { period }
+import ./timeline { Preference }
 import ./usage { Quantity, Reading, Usage }
 
 fn statement_of(entries: [Entry], year: Year) -> Statement {
@@ -31,41 +32,75 @@ test "only days in service can be gaps" {
   expect Statement.of([], 2023, service) is none and Statement.of([], 2025, service) is none
 }
 
-// A generated bill, which starts within a week of the end of 2025.
+// A generated bill, which starts within a week of the end of 2025. It's preferred over the bills
+// at the positions in `over`.
 type Offset = Int where 0 <= it <= 14
-data Drawn { start: Offset, length: Offset, quantity: Quantity, reading: Reading }
+type Position = Int where 0 <= it <= 3
+
+data Drawn {
+  start: Offset,
+  length: Offset,
+  quantity: Quantity,
+  reading: Reading,
+  over: List<Position>,
+}
+
+fn Drawn.is_over(self, position: Int) -> Bool { @over.any(it => it == position) }
 
 // Works out a year's figures one day at a time, with nothing from the code that it checks.
 fn plain_figures(bills: [Drawn], first: Int, days: Int) -> Figures {
   var figures = Figures {}
+  positions = List.filled_by(bills.size, at => at)
   for day in first..first + days {
-    covering = bills.filter(it => it.start <= day <= it.start + it.length)
-    actual = covering.filter(it => it.reading is :actual)
-    match if actual.is_empty() { covering } else { actual } {
-      [] => figures.gap_days += 1
-      [only] => {
-        units = rounded_use(only, day - only.start + 1) - rounded_use(only, day - only.start)
-        figures.total += units
-        if only.reading is :estimated { figures.estimated += units }
-      }
-      else => figures.overlap_days += 1
+    covering = positions.filter(at => bills[at].start <= day <= bills[at].start + bills[at].length)
+    actual = covering.filter(at => bills[at].reading is :actual)
+    rivals = if actual.is_empty() { covering } else { actual }
+    winners = rivals.filter(at => {
+      rivals.all(
+        other => other == at or (bills[at].is_over(other) and not bills[other].is_over(at))
+      )
+    })
+
+    if covering.is_empty() {
+      figures.gap_days += 1
+    } else if winners is [winner] {
+      units = use_on(bills[winner], day)
+      figures.total += units
+      if bills[winner].reading is :estimated { figures.estimated += units }
+    } else {
+      figures.overlap_days += 1
     }
   }
 
   figures
 }
 
+fn use_on(drawn: Drawn, day: Int) -> Int {
+  rounded_use(drawn, day - drawn.start + 1) - rounded_use(drawn, day - drawn.start)
+}
+
 fn rounded_use(drawn: Drawn, days: Int) -> Int {
   drawn.quantity.mul_div(days, drawn.length + 1, :half_up) else panic("it's at most the quantity")
 }
 
-test "the figures agree with a count that goes day by day" (bills: List<Drawn>) {
+fn entries_for(bills: [Drawn]) -> List<Entry> {
   origin = period("2025-12-25", "2025-12-25").first
-  entries = bills.map(it => {
-    days = Period { first: origin + it.start, last: origin + it.start + it.length }
-    Entry { id: "", usage: Usage { period: days, quantity: it.quantity }, reading: it.reading }
-  })
+  List.filled_by(bills.size, at => {
+    Drawn { start, length, quantity, reading, over } = bills[at]
+    days = Period { first: origin + start, last: origin + start + length }
+    preferences = over.map(other => Preference {
+      over: "{other}",
+      reason: "",
+      decided_by: "",
+      decided_at: Moment.epoch(),
+    })
 
+    Entry { id: "{at}", usage: Usage { period: days, quantity }, reading, preferences }
+  })
+}
+
+test "the figures agree with a count that goes day by day" (bills: List<Drawn>) {
+  entries = entries_for(bills)
   expect statement_of(entries, 2025).figures() == plain_figures(bills, 7 - 365, 365)
   expect statement_of(entries, 2026).figures() == plain_figures(bills, 7, 365)
 }

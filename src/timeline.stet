@@ -11,6 +11,8 @@ pub data Entry { id: Text, usage: Usage, reading: Reading, preferences: List<Pre
 
 // Whether this bill is counted instead of `other` on the days that they share.
 fn Entry.supersedes(self, other: Entry) -> Bool {
+  claim result == outranks(self, other)
+
   if @reading != other.reading { return @reading is :actual }
   @is_preferred_to(other) and not other.is_preferred_to(self)
 }
@@ -29,10 +31,25 @@ pub spec fn covers(entries: [Entry], bill: Int, day: Int) -> Bool {
     and entries[bill].usage.period.first <= day <= entries[bill].usage.period.last
 }
 
-// The rule: a day is counted from the bill that supersedes every other bill for that day.
+// Someone has decided that `chosen` is to be counted instead of `rejected`.
+pub spec fn is_chosen_over(chosen: Entry, rejected: Entry) -> Bool {
+  any preference in chosen.preferences { preference.over == rejected.id }
+}
+
+// The rule for two bills. It's kept apart from `supersedes`, so that a slip there isn't also here.
+pub spec fn outranks(one: Entry, other: Entry) -> Bool {
+  match (one.reading, other.reading) {
+    (:actual, :estimated) => true
+    (:estimated, :actual) => false
+    (:actual, :actual) | (:estimated, :estimated) =>
+      is_chosen_over(one, other) and not is_chosen_over(other, one)
+  }
+}
+
+// The rule for a day: it's counted from the bill that outranks every other bill for that day.
 pub spec fn is_counted(entries: [Entry], bill: Int, day: Int) -> Bool {
   covers(entries, bill, day) and every other in 0..entries.size {
-    if other != bill and covers(entries, other, day) { entries[bill].supersedes(entries[other]) }
+    if other != bill and covers(entries, other, day) { outranks(entries[bill], entries[other]) }
   }
 }
 
@@ -56,6 +73,23 @@ pub proof fn a_sole_reading_is_counted(entries: [Entry], bill: Int, day: Int) {
   }
 
   claim is_counted(entries, bill, day)
+}
+
+// Nobody's decision is overruled: a bill isn't counted on a day of one that was chosen over it.
+pub proof fn a_rejected_bill_is_not_counted(entries: [Entry], chosen: Int, rejected: Int, day: Int) {
+  require chosen != rejected, covers(entries, chosen, day), covers(entries, rejected, day)
+  require entries[chosen].reading == entries[rejected].reading
+  require is_chosen_over(entries[chosen], entries[rejected])
+
+  claim not is_counted(entries, rejected, day)
+}
+
+// The service never picks between two bills of one kind by itself.
+pub proof fn a_clash_waits_for_a_decision(entries: [Entry], one: Int, other: Int, day: Int) {
+  require one != other, covers(entries, one, day), covers(entries, other, day)
+  require entries[one].reading == entries[other].reading
+
+  claim if is_counted(entries, one, day) { is_chosen_over(entries[one], entries[other]) }
 }
 
 // The stretch names just the bills that cover `day`, and the one that it's counted from.
