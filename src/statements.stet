@@ -1,7 +1,7 @@
 // Works out one meter's figures for one reporting year, from its timeline.
 import time { Year }
 import ./periods { Period }
-import ./timeline { Entry, Stretch, describes, is_counted, is_timeline, start_of }
+import ./timeline { Entry, Stretch, describes, is_counted, is_settled, is_timeline, start_of }
 
 // What became of a bill's share of the year. Each unit of it is in one of the other three fields.
 pub data Line {
@@ -15,14 +15,28 @@ pub data Line {
 // The stretches name bills by their positions in `lines`.
 pub data Statement { lines: List<Line>, stretches: List<Stretch> }
 
-// The units that a bill is counted for, added up a day at a time from `first` to just before `end`.
-spec fn units_counted(entries: [Entry], bill: Int, first: Int, end: Int) -> Int {
+type Fate = counted | superseded | disputed
+
+// What becomes of a bill's units for one day.
+spec fn fate_of(entries: [Entry], bill: Int, day: Int) -> Fate {
+  if is_counted(entries, bill, day) { return :counted }
+  if is_settled(entries, day) { :superseded } else { :disputed }
+}
+
+// The whole units of a bill that fall on one day.
+spec fn units_on(entries: [Entry], bill: Int, day: Int) -> Int {
+  entry = entries.get(bill) else return 0
+  entry.usage.before(day + 1) - entry.usage.before(day)
+}
+
+// A bill's units that have this fate, added up a day at a time from `first` to just before `end`.
+spec fn units_with(fate: Fate, entries: [Entry], bill: Int, first: Int, end: Int) -> Int {
   decreases max(end - first, 0)
 
   if end <= first { return 0 }
-  earlier = units_counted(entries, bill, first, end - 1)
-  if not is_counted(entries, bill, end - 1) { return earlier }
-  earlier + entries[bill].usage.before(end) - entries[bill].usage.before(end - 1)
+  earlier = units_with(fate, entries, bill, first, end - 1)
+  if fate_of(entries, bill, end - 1) != fate { return earlier }
+  earlier + units_on(entries, bill, end - 1)
 }
 
 // `service` is the days that the meter was in use. Returns none if the year has none of them.
@@ -35,7 +49,10 @@ pub fn Statement.of(entries: [Entry], year: Year, service: Period) -> Statement?
       and statement.lines.size == entries.size
       and every bill, line in statement.lines {
         line.entry == entries[bill]
-          and line.counted == units_counted(entries, bill, window.first, window.last + 1)
+          and line.counted == units_with(:counted, entries, bill, window.first, window.last + 1)
+          and line.superseded
+            == units_with(:superseded, entries, bill, window.first, window.last + 1)
+          and line.disputed == units_with(:disputed, entries, bill, window.first, window.last + 1)
           and line.share == entries[bill].usage.during(Period.of_year(year))
           and line.share == line.counted + line.superseded + line.disputed
       }
@@ -51,20 +68,27 @@ fn line_for(entries: [Entry], bill: Size, stretches: [Stretch], window: Period) 
   require bill < entries.size
   proved require is_timeline(stretches, entries, window.first, window.last + 1)
   claim result.entry == entries[bill]
-  claim result.counted == units_counted(entries, bill, window.first, window.last + 1)
+  claim result.counted == units_with(:counted, entries, bill, window.first, window.last + 1)
+  claim result.superseded == units_with(:superseded, entries, bill, window.first, window.last + 1)
+  claim result.disputed == units_with(:disputed, entries, bill, window.first, window.last + 1)
   claim result.share == entries[bill].usage.during(window)
   claim result.share == result.counted + result.superseded + result.disputed
 
   entry = entries[bill]
   var counted = 0, superseded = 0, disputed = 0
   for at, stretch in stretches {
-    invariant counted
-      == units_counted(entries, bill, window.first, start_of(stretches, window.first, at))
-    invariant counted + superseded + disputed
-      == entry.usage.before(start_of(stretches, window.first, at))
-        - entry.usage.before(window.first)
+    spec day = start_of(stretches, window.first, at)
 
-    proof stretch_counts_as_its_days(entries, bill, stretch, window.first, stretch.period.last + 1)
+    invariant counted == units_with(:counted, entries, bill, window.first, day)
+    invariant superseded == units_with(:superseded, entries, bill, window.first, day)
+    invariant disputed == units_with(:disputed, entries, bill, window.first, day)
+    invariant counted + superseded + disputed
+      == entry.usage.before(day) - entry.usage.before(window.first)
+
+    spec end = stretch.period.last + 1
+    proof stretch_goes_as_its_days(:counted, entries, bill, stretch, window.first, end)
+    proof stretch_goes_as_its_days(:superseded, entries, bill, stretch, window.first, end)
+    proof stretch_goes_as_its_days(:disputed, entries, bill, stretch, window.first, end)
     units = entry.usage.during(stretch.period)
     match stretch.counted {
       some(chosen) if chosen == bill => counted += units
@@ -76,7 +100,9 @@ fn line_for(entries: [Entry], bill: Size, stretches: [Stretch], window: Period) 
   Line { entry, share: entry.usage.during(window), counted, superseded, disputed }
 }
 
-proof fn stretch_counts_as_its_days(
+// A bill's units have one fate all through a stretch, so they can be taken together.
+proof fn stretch_goes_as_its_days(
+  fate: Fate,
   entries: [Entry],
   bill: Size,
   stretch: Stretch,
@@ -88,9 +114,9 @@ proof fn stretch_counts_as_its_days(
     describes(stretch, entries, day)
   }
 
-  claim units_counted(entries, bill, first, end)
-      - units_counted(entries, bill, first, stretch.period.first)
-    == if stretch.counted == bill {
+  claim units_with(fate, entries, bill, first, end)
+      - units_with(fate, entries, bill, first, stretch.period.first)
+    == if fate == fate_in(stretch, bill) {
       entries[bill].usage.before(end) - entries[bill].usage.before(stretch.period.first)
     } else {
       0
@@ -99,8 +125,21 @@ proof fn stretch_counts_as_its_days(
   decreases end - stretch.period.first
 
   if end > stretch.period.first {
-    stretch_counts_as_its_days(entries, bill, stretch, first, end - 1)
+    stretch_goes_as_its_days(fate, entries, bill, stretch, first, end - 1)
+    stretch_gives_fate(entries, bill, stretch, end - 1)
   }
+}
+
+proof fn stretch_gives_fate(entries: [Entry], bill: Size, stretch: Stretch, day: Int) {
+  require bill < entries.size, describes(stretch, entries, day)
+  claim fate_of(entries, bill, day) == fate_in(stretch, bill)
+
+  timeline.stretch_settles(entries, stretch, day)
+}
+
+spec fn fate_in(stretch: Stretch, bill: Int) -> Fate {
+  chosen = stretch.counted else return :disputed
+  if chosen == bill { :counted } else { :superseded }
 }
 
 // The figures that are added up for a meter, a site or the whole organization.

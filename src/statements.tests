@@ -47,9 +47,12 @@ data Drawn {
 
 fn Drawn.is_over(self, position: Int) -> Bool { @over.any(it => it == position) }
 
-// Works out a year's figures one day at a time, with nothing from the code that it checks.
-fn plain_figures(bills: [Drawn], first: Int, days: Int) -> Figures {
-  var figures = Figures {}
+// A bill's units that are counted, superseded and disputed.
+type Parts = (Int, Int, Int)
+
+// Works out a year one day at a time, with nothing from the code that it checks.
+fn plain_count(bills: [Drawn], first: Int, days: Int) -> (Figures, List<Parts>) {
+  var figures = Figures {}, parts = List<Parts>.filled(bills.size, (0, 0, 0))
   positions = List.filled_by(bills.size, at => at)
   for day in first..first + days {
     covering = positions.filter(at => bills[at].start <= day <= bills[at].start + bills[at].length)
@@ -67,12 +70,15 @@ fn plain_figures(bills: [Drawn], first: Int, days: Int) -> Figures {
       units = use_on(bills[winner], day)
       figures.total += units
       if bills[winner].reading is :estimated { figures.estimated += units }
+      parts[winner].0 += units
+      for at in covering.filter(at => at != winner) { parts[at].1 += use_on(bills[at], day) }
     } else {
       figures.overlap_days += 1
+      for at in covering { parts[at].2 += use_on(bills[at], day) }
     }
   }
 
-  figures
+  (figures, parts)
 }
 
 fn use_on(drawn: Drawn, day: Int) -> Int {
@@ -101,6 +107,9 @@ fn entries_for(bills: [Drawn]) -> List<Entry> {
 
 test "the figures agree with a count that goes day by day" (bills: List<Drawn>) {
   entries = entries_for(bills)
-  expect statement_of(entries, 2025).figures() == plain_figures(bills, 7 - 365, 365)
-  expect statement_of(entries, 2026).figures() == plain_figures(bills, 7, 365)
+  for (year, first) in [(Year(2025), 7 - 365), (2026, 7)] {
+    statement = statement_of(entries, year)
+    parts = statement.lines.map(line => (line.counted, line.superseded, line.disputed))
+    expect (statement.figures(), parts) == plain_count(bills, first, 365)
+  }
 }

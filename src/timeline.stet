@@ -53,6 +53,11 @@ pub spec fn is_counted(entries: [Entry], bill: Int, day: Int) -> Bool {
   }
 }
 
+// Some bill is counted for the day, so it's neither a gap nor an unresolved overlap.
+pub spec fn is_settled(entries: [Entry], day: Int) -> Bool {
+  any bill in 0..entries.size { is_counted(entries, bill, day) }
+}
+
 pub proof fn no_day_is_counted_twice(entries: [Entry], one: Int, other: Int, day: Int) {
   claim if is_counted(entries, one, day) and is_counted(entries, other, day) { one == other }
 }
@@ -76,7 +81,12 @@ pub proof fn a_sole_reading_is_counted(entries: [Entry], bill: Int, day: Int) {
 }
 
 // Nobody's decision is overruled: a bill isn't counted on a day of one that was chosen over it.
-pub proof fn a_rejected_bill_is_not_counted(entries: [Entry], chosen: Int, rejected: Int, day: Int) {
+pub proof fn a_rejected_bill_is_not_counted(
+  entries: [Entry],
+  chosen: Int,
+  rejected: Int,
+  day: Int,
+) {
   require chosen != rejected, covers(entries, chosen, day), covers(entries, rejected, day)
   require entries[chosen].reading == entries[rejected].reading
   require is_chosen_over(entries[chosen], entries[rejected])
@@ -100,6 +110,13 @@ pub spec fn describes(stretch: Stretch, entries: [Entry], day: Int) -> Bool {
       (any listed in stretch.bills { listed == bill }) == covers(entries, bill, day)
         and (stretch.counted is some(counted) and counted == bill) == is_counted(entries, bill, day)
     }
+}
+
+pub proof fn stretch_settles(entries: [Entry], stretch: Stretch, day: Int) {
+  require describes(stretch, entries, day)
+  claim is_settled(entries, day) == (stretch.counted is not none)
+
+  if stretch.counted is some(bill) { prove is_counted(entries, bill, day) }
 }
 
 // The stretches follow one another from `first` to the day before `end`, and each is right about
