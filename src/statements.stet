@@ -1,7 +1,12 @@
 // Works out one meter's figures for one reporting year, from its timeline.
+part proofs/statements
+
 import time { Year }
 import ./periods { Period }
-import ./timeline { Entry, Stretch, describes, is_counted, is_settled, is_timeline, start_of }
+import ./timeline {
+  Entry, Stretch, describes, has_no_bill, is_counted, is_settled, is_unresolved, is_timeline,
+  start_of,
+}
 
 // What became of a bill's share of the year. Each unit of it is in one of the other three fields.
 pub data Line {
@@ -39,23 +44,29 @@ spec fn units_with(fate: Fate, entries: [Entry], bill: Int, first: Int, end: Int
   earlier + units_on(entries, bill, end - 1)
 }
 
+// The statement has the right timeline for the days in `window`, and the right line for each entry.
+pub spec fn Statement.accounts_for(self, entries: [Entry], window: Period) -> Bool {
+  (first, end) = (window.first, window.last + 1)
+  is_timeline(@stretches, entries, first, end)
+    and @lines.size == entries.size
+    and every bill, line in @lines {
+      line.entry == entries[bill]
+        and line.counted == units_with(:counted, entries, bill, first, end)
+        and line.superseded == units_with(:superseded, entries, bill, first, end)
+        and line.disputed == units_with(:disputed, entries, bill, first, end)
+        and line.share == line.counted + line.superseded + line.disputed
+    }
+}
+
 // `service` is the days that the meter was in use. Returns none if the year has none of them.
 pub fn Statement.of(entries: [Entry], year: Year, service: Period) -> Statement? {
   require entries.all(entry => service.contains(entry.usage.period))
   claim (result is none) == not service.overlaps(Period.of_year(year))
   claim if result is some(statement)
       and service.intersection(Period.of_year(year)) is some(window) {
-    is_timeline(statement.stretches, entries, window.first, window.last + 1)
-      and statement.lines.size == entries.size
-      and every bill, line in statement.lines {
-        line.entry == entries[bill]
-          and line.counted == units_with(:counted, entries, bill, window.first, window.last + 1)
-          and line.superseded
-            == units_with(:superseded, entries, bill, window.first, window.last + 1)
-          and line.disputed == units_with(:disputed, entries, bill, window.first, window.last + 1)
-          and line.share == entries[bill].usage.during(Period.of_year(year))
-          and line.share == line.counted + line.superseded + line.disputed
-      }
+    statement.accounts_for(entries, window) and every line in statement.lines {
+      line.share == line.entry.usage.during(Period.of_year(year))
+    }
   }
 
   window = try service.intersection(Period.of_year(year))
@@ -100,48 +111,6 @@ fn line_for(entries: [Entry], bill: Size, stretches: [Stretch], window: Period) 
   Line { entry, share: entry.usage.during(window), counted, superseded, disputed }
 }
 
-// A bill's units have one fate all through a stretch, so they can be taken together.
-proof fn stretch_goes_as_its_days(
-  fate: Fate,
-  entries: [Entry],
-  bill: Size,
-  stretch: Stretch,
-  first: Int,
-  end: Int,
-) {
-  require bill < entries.size, first <= stretch.period.first <= end <= stretch.period.last + 1
-  require every day in stretch.period.first..=stretch.period.last {
-    describes(stretch, entries, day)
-  }
-
-  claim units_with(fate, entries, bill, first, end)
-      - units_with(fate, entries, bill, first, stretch.period.first)
-    == if fate == fate_in(stretch, bill) {
-      entries[bill].usage.before(end) - entries[bill].usage.before(stretch.period.first)
-    } else {
-      0
-    }
-
-  decreases end - stretch.period.first
-
-  if end > stretch.period.first {
-    stretch_goes_as_its_days(fate, entries, bill, stretch, first, end - 1)
-    stretch_gives_fate(entries, bill, stretch, end - 1)
-  }
-}
-
-proof fn stretch_gives_fate(entries: [Entry], bill: Size, stretch: Stretch, day: Int) {
-  require bill < entries.size, describes(stretch, entries, day)
-  claim fate_of(entries, bill, day) == fate_in(stretch, bill)
-
-  timeline.stretch_settles(entries, stretch, day)
-}
-
-spec fn fate_in(stretch: Stretch, bill: Int) -> Fate {
-  chosen = stretch.counted else return :disputed
-  if chosen == bill { :counted } else { :superseded }
-}
-
 // The figures that are added up for a meter, a site or the whole organization.
 pub data Figures { total: Int = 0, estimated: Int = 0, gap_days: Int = 0, overlap_days: Int = 0 }
 
@@ -155,10 +124,45 @@ pub fn Figures.plus(self, other: Figures) -> Figures {
 }
 
 pub fn Statement.figures(self) -> Figures {
+  claim result.total == @lines.sum(line => line.counted)
+  claim result.estimated
+    == @lines.filter(line => line.entry.reading is :estimated).sum(line => line.counted)
+
   Figures {
     total: @lines.sum(line => line.counted),
     estimated: @lines.sum(line => if line.entry.reading is :estimated { line.counted } else { 0 }),
     gap_days: @stretches.sum(it => if it.is_gap() { it.period.days() } else { 0 }),
     overlap_days: @stretches.sum(it => if it.is_overlap() { it.period.days() } else { 0 }),
   }
+}
+
+// The units that are counted for one day. `no_day_is_counted_twice` says that they're from one bill
+// at most.
+spec fn counted_on(entries: [Entry], day: Int) -> Int {
+  range_list(0, entries.size).sum(bill => counted_from(entries, bill, day))
+}
+
+spec fn counted_from(entries: [Entry], bill: Int, day: Int) -> Int {
+  if is_counted(entries, bill, day) { units_on(entries, bill, day) } else { 0 }
+}
+
+// A meter's figures are what you'd get by going through its days one at a time.
+pub proof fn figures_go_by_days(statement: Statement, entries: [Entry], window: Period) {
+  require statement.accounts_for(entries, window)
+
+  spec days = range_list(window.first, window.last + 1)
+  claim statement.figures().total == days.sum(day => counted_on(entries, day))
+  claim statement.figures().gap_days == days.count(day => has_no_bill(entries, day))
+  claim statement.figures().overlap_days == days.count(day => is_unresolved(entries, day))
+
+  bills_add_up_by_days(entries, window.first, window.last + 1)
+  prove statement.lines.sum(line => line.counted) == range_list(0, entries.size)
+    .sum(bill => units_with(:counted, entries, bill, window.first, window.last + 1))
+  stretches_add_up_by_days(
+    statement.stretches,
+    entries,
+    window.first,
+    window.last + 1,
+    statement.stretches.size,
+  )
 }

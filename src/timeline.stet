@@ -58,6 +58,14 @@ pub spec fn is_settled(entries: [Entry], day: Int) -> Bool {
   any bill in 0..entries.size { is_counted(entries, bill, day) }
 }
 
+pub spec fn has_no_bill(entries: [Entry], day: Int) -> Bool {
+  every bill in 0..entries.size { not covers(entries, bill, day) }
+}
+
+pub spec fn is_unresolved(entries: [Entry], day: Int) -> Bool {
+  not has_no_bill(entries, day) and not is_settled(entries, day)
+}
+
 pub proof fn no_day_is_counted_twice(entries: [Entry], one: Int, other: Int, day: Int) {
   claim if is_counted(entries, one, day) and is_counted(entries, other, day) { one == other }
 }
@@ -112,11 +120,15 @@ pub spec fn describes(stretch: Stretch, entries: [Entry], day: Int) -> Bool {
     }
 }
 
-pub proof fn stretch_settles(entries: [Entry], stretch: Stretch, day: Int) {
+// What a stretch says of itself is true of each of its days.
+pub proof fn stretch_tells_of_day(entries: [Entry], stretch: Stretch, day: Int) {
   require describes(stretch, entries, day)
   claim is_settled(entries, day) == (stretch.counted is not none)
+  claim has_no_bill(entries, day) == stretch.is_gap()
+  claim is_unresolved(entries, day) == stretch.is_overlap()
 
   if stretch.counted is some(bill) { prove is_counted(entries, bill, day) }
+  if stretch.bills.first() is some(bill) { prove covers(entries, bill, day) }
 }
 
 // The stretches follow one another from `first` to the day before `end`, and each is right about
