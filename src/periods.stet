@@ -35,6 +35,10 @@ pub fn Period.contains(self, other: Period) -> Bool {
 }
 
 pub fn Period.overlaps(self, other: Period) -> Bool {
+  claim result == any day in @first..=@last { other.first <= day <= other.last }
+
+  spec day = max(@first, other.first)
+  prove if @first <= other.last and other.first <= @last { @has(day) and other.has(day) }
   @first <= other.last and other.first <= @last
 }
 
@@ -61,6 +65,12 @@ pub fn Period.year_range(self) -> (Year, Year) {
 pub proof fn years_adjoin(year: Year) {
   require year < 9999
   claim Period.of_year(year + 1).first == Period.of_year(year).last + 1
+}
+
+// `year_range` has just the years that share a day with the period.
+pub proof fn year_range_is_exact(period: Period, year: Year) {
+  claim (period.year_range().0 <= year <= period.year_range().1)
+    == period.overlaps(Period.of_year(year))
 }
 
 // The latest date that it is anywhere, since a site may be up to 14 hours ahead of UTC.

@@ -37,6 +37,9 @@ pub data Meter {
 } where first_day.day_number() <= (last_day else first_day).day_number()
 
 pub fn Meter.service(self) -> Period {
+  claim result.first == time.epoch_day(@first_day)
+  claim result.last == time.epoch_day(@last_day else Date { year: 9999, month: 12, day: 31 })
+
   last_day = @last_day else Date { year: 9999, month: 12, day: 31 }
   Period { first: @first_day.day_number(), last: last_day.day_number() }
 }
@@ -67,9 +70,28 @@ pub data BillIndexes { meter: store.Index<Text>, meter_and_year: store.Index<(Te
 
 pub BillIndexes is store.Indexes<Text, Bill> {
   fn add_keys(edit self, _id: Text, bill: Bill) {
+    claim every meter: Text {
+      @meter.has(meter) == ((old @meter).has(meter) or meter == bill.meter)
+    }
+
+    claim every key: (Text, Int) {
+      @meter_and_year.has(key)
+        == ((old @meter_and_year).has(key)
+          or (key.0 == bill.meter
+            and bill.usage.period.year_range().0 <= key.1 <= bill.usage.period.year_range().1))
+    }
+
     @meter.add(bill.meter)
     (first_year, last_year) = bill.usage.period.year_range()
-    for year in first_year..=last_year { @meter_and_year.add((bill.meter, year)) }
+    for year in first_year..=last_year {
+      invariant every key: (Text, Int) {
+        @meter_and_year.has(key)
+          == ((old @meter_and_year).has(key)
+            or (key.0 == bill.meter and first_year <= key.1 < year))
+      }
+
+      @meter_and_year.add((bill.meter, year))
+    }
   }
 }
 

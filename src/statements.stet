@@ -44,6 +44,8 @@ spec fn units_with(fate: Fate, entries: [Entry], bill: Int, first: Int, end: Int
   earlier + units_on(entries, bill, end - 1)
 }
 
+pub spec fn Statement.entries(self) -> List<Entry> { @lines.map(line => line.entry) }
+
 // The statement has the right timeline for the days in `window`, and the right line for each entry.
 pub spec fn Statement.accounts_for(self, entries: [Entry], window: Period) -> Bool {
   (first, end) = (window.first, window.last + 1)
@@ -64,9 +66,11 @@ pub fn Statement.of(entries: [Entry], year: Year, service: Period) -> Statement?
   claim (result is none) == not service.overlaps(Period.of_year(year))
   claim if result is some(statement)
       and service.intersection(Period.of_year(year)) is some(window) {
-    statement.accounts_for(entries, window) and every line in statement.lines {
-      line.share == line.entry.usage.during(Period.of_year(year))
-    }
+    identical(statement.entries(), entries)
+      and statement.accounts_for(entries, window)
+      and every line in statement.lines {
+        line.share == line.entry.usage.during(Period.of_year(year))
+      }
   }
 
   window = try service.intersection(Period.of_year(year))
