@@ -44,6 +44,8 @@ pub spec fn are_bills_of(entries: [Entry], state: State, meter: Str, year: Year)
 
 // The report is worked out from those bills, over all of the meter's days of service in the year.
 pub spec fn is_meter_report(report: MeterReport, state: State, year: Year) -> Bool {
+  opaque
+
   statement = report.statement
   report.meter.service().intersection(Period.of_year(year)) is some(window)
     and are_bills_of(statement.entries(), state, report.id, year)
@@ -53,19 +55,82 @@ pub spec fn is_meter_report(report: MeterReport, state: State, year: Year) -> Bo
     }
 }
 
+// The meter with this id is at the site, and was in service in the year.
+pub spec fn is_meter_for(state: State, id: Str, site: Str, year: Year) -> Bool {
+  state.meters.row(id) is some(meter)
+    and meter.site == site
+    and meter.service().overlaps(Period.of_year(year))
+}
+
+// The report has each of those meters once, and no others.
+pub spec fn is_site_report(report: SiteReport, state: State, site: Str, year: Year) -> Bool {
+  report.meters.all_distinct(it => it.id)
+    and (every it in report.meters {
+      is_meter_for(state, it.id, site, year)
+        and state.meters.row(it.id) == it.meter
+        and is_meter_report(it, state, year)
+    })
+    and every id: Text {
+      if is_meter_for(state, id, site, year) {
+        any it in report.meters { it.id == id }
+      }
+    }
+}
+
+// There's one report for each site.
+pub spec fn are_drafts(reports: [(Text, SiteReport)], state: State, year: Year) -> Bool {
+  reports.all_distinct(it => it.0)
+    and (every (site, report) in reports {
+      state.sites.row(site) is not none and is_site_report(report, state, site, year)
+    })
+    and every site: Text {
+      if state.sites.row(site) is not none {
+        any it in reports { it.0 == site }
+      }
+    }
+}
+
+// These are just the reports that were stored when the year closed, each once.
+pub spec fn are_closed_reports(reports: [(Text, SiteReport)], state: State, year: Year) -> Bool {
+  reports.all_distinct(it => it.0)
+    and (every (site, report) in reports { state.closed_reports.row((year, site)) == report })
+    and every site: Text {
+      if state.closed_reports.row((year, site)) is not none {
+        any it in reports { it.0 == site }
+      }
+    }
+}
+
 // Returns none if there's no such site, or it was added after the year was closed.
 pub fn for_site(state: State, year: Year, id: Str) -> SiteReport? {
+  claim if state.closed_years.has(year) {
+    result == state.closed_reports.row((year, id))
+  } else if result is some(report) {
+    is_site_report(report, state, id, year)
+  } else {
+    not state.sites.has(id)
+  }
+
   if state.closed_years.has(year) { return state.closed_reports.get((year, id)) }
   draft(state, year, id, try state.sites.get(id))
 }
 
 // Every site's report, with the site's id.
 pub fn for_year(state: State, year: Year) -> List<(Text, SiteReport)> {
-  if state.closed_years.has(year) {
-    return state.closed_reports.all().under(year).map(row => (row.key().1, row.value()))
+  claim if state.closed_years.has(year) {
+    are_closed_reports(result, state, year)
+  } else {
+    are_drafts(result, state, year)
   }
 
-  state.sites.all().map(row => (row.key(), draft(state, year, row.key(), row.value())))
+  if state.closed_years.has(year) {
+    keys = state.closed_reports.all().under(year).keys()
+    prove every key in keys { key.0 == year }
+    prove keys.all_distinct(key => key)
+    return keys.map(key => (key.1, state.closed_reports.get(key) else panic("it was just listed")))
+  }
+
+  state.sites.all().to_list().map(((id, site)) => (id, draft(state, year, id, site)))
 }
 
 // The site's bills that have days in a closed year, but came after it was closed.
@@ -90,9 +155,48 @@ pub fn is_complete(report: SiteReport) -> Bool {
 
 // The report as the site's bills stand now.
 fn draft(state: State, year: Year, id: Str, site: Site) -> SiteReport {
-  rows = state.meters.all_with_key(it => it.site, id).to_list()
-  meters = rows.filter_map(((meter_id, meter)) => draft_meter(state, year, meter_id, meter))
+  claim result.name == site.name and is_site_report(result, state, id, year)
+
+  rows = meters_at(state, id)
+  var meters = List<MeterReport>()
+  for at, (meter_id, meter) in rows {
+    invariant meters.all_distinct(it => it.id)
+    invariant every it in meters {
+      any i in 0..at { rows[i].0 == it.id }
+    }
+
+    invariant every it in meters {
+      is_meter_for(state, it.id, id, year)
+        and state.meters.row(it.id) == it.meter
+        and is_meter_report(it, state, year)
+    }
+
+    invariant every i in 0..at {
+      if is_meter_for(state, rows[i].0, id, year) {
+        any it in meters { it.id == rows[i].0 }
+      }
+    }
+
+    if draft_meter(state, year, meter_id, meter) is some(report) { meters.push(report) }
+  }
+
   SiteReport { name: site.name, meters }
+}
+
+// The site's meters, with their ids.
+fn meters_at(state: State, site: Str) -> List<(Text, Meter)> {
+  claim result.all_distinct(row => row.0)
+  claim every (id, meter) in result {
+    identical(state.meters.row(id), some(meter)) and meter.site == site
+  }
+
+  claim every id: Text {
+    if state.meters.row(id) is some(meter) and meter.site == site {
+      any row in result { row.0 == id }
+    }
+  }
+
+  state.meters.all_with_key(it => it.site, site).to_list()
 }
 
 // Returns none if the meter wasn't in service that year.
