@@ -92,6 +92,8 @@ fn upload(caller: SignedIn<Text>, edit out: http.Stream, request: Request, id: S
       meter.site
     },
     (state, tx, file) => {
+      // A proof can't see that the check above has just passed on this same state.
+      check_service(error.found(state.meters.get(id)), period)
       error.check(file.blob.size > 0, "the body has to be the bill's scan", code: "empty_file")
       bill = Bill {
         meter: id,
@@ -116,16 +118,19 @@ fn check_period(state: State, meter_id: Str, meter: Meter, period: Period, now: 
     fail error.bad_request("last_day is in the future", code: "bad_period")
   }
 
-  if not meter.service().contains(period) {
-    fail error.conflict("the meter wasn't in service on all of those days", code: "out_of_service")
-  }
-
+  check_service(meter, period)
   (first_year, last_year) = period.year_range()
   for year in first_year..=last_year {
     if state.bills.count_by(it => it.meter_and_year, (meter_id, year))
         >= max_bills_per_meter_and_year {
       fail error.conflict("a meter can have at most 1,000 bills in a year", code: "too_many_bills")
     }
+  }
+}
+
+fn check_service(meter: Meter, period: Period) {
+  if not meter.service().contains(period) {
+    fail error.conflict("the meter wasn't in service on all of those days", code: "out_of_service")
   }
 }
 

@@ -69,7 +69,9 @@ fn create(caller: Staff<Text>, request: Request, id: Str, details: MeterDetails)
       fail error.conflict("there can be at most 10,000 meters", code: "too_many_meters")
     }
 
-    Created(save(edit state, tx.new_id(), meter_at(id, details))).respond()
+    meter_id = tx.new_id()
+    if state.meters.has(meter_id) { panic("a new id isn't in use") }
+    Created(save(edit state, meter_id, meter_at(id, details))).respond()
   })
 }
 

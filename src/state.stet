@@ -177,6 +177,15 @@ fn State.is_in_service(self, bill: Bill) -> Bool {
 // Whether a meter's bills, if it has any, would mean the same if it were replaced by `new_meter`,
 // or removed if that's none.
 pub fn State.bills_allow(self, id: Str, old_meter: Meter, new_meter: Meter?) -> Bool {
+  claim result == every bill_id: Text {
+    if @bills.row(bill_id) is some(bill) and bill.meter == id {
+      new_meter is some(meter)
+        and (meter.site, meter.utility, meter.unit)
+          == (old_meter.site, old_meter.utility, old_meter.unit)
+        and meter.service().contains(bill.usage.period)
+    }
+  }
+
   @bills.all_with_key(it => it.meter, id).values().all(bill => {
     new_meter is some(meter)
       and (meter.site, meter.utility, meter.unit)
@@ -184,6 +193,21 @@ pub fn State.bills_allow(self, id: Str, old_meter: Meter, new_meter: Meter?) -> 
       and meter.service().contains(bill.usage.period)
   })
 }
+
+// Reports go from sites to meters to bills, and over each meter's days of service. So this is what
+// it takes for every day of every bill to be in one.
+pub spec fn State.has_no_strays(self) -> Bool {
+  (every id: Text {
+    if @meters.row(id) is some(meter) { @sites.row(meter.site) is not none }
+  })
+    and every id: Text {
+      if @bills.row(id) is some(bill) {
+        @meters.row(bill.meter) is some(meter) and meter.service().contains(bill.usage.period)
+      }
+    }
+}
+
+pub proof fn new_state_has_no_strays() { claim State {}.has_no_strays() }
 
 pub State is saved_state.Stored {
   keeps_members = true
@@ -229,7 +253,17 @@ pub State is saved_state.Stored {
         old_meter is not some(meter) or after.bills_allow(id, meter, new_meter)
       })
 
-    tx.guard_rule("a bill keeps its meter, its unit and its days of service", fits_meter)
+    kept_meter =
+      tx.keeps_rule("a bill keeps its meter, its unit and its days of service", fits_meter)
+    proved require kept_meter
+
+    has_site = meters.all_new_values(before.meters, meter => meter.site, site => sites.has(site))
+      and sites.all_changes(
+        before.sites,
+        (id, _, _) => sites.has(id) or meters.count_by(it => it.site, id) == 0,
+      )
+    kept_site = tx.keeps_rule("every meter is at a site", has_site)
+    proved require kept_site
 
     is_final = closed_years.all_old_rows(before.closed_years, _ => false)
       and closed_reports.all_changes(before.closed_reports, ((year, _), old_report, _) => {
@@ -246,5 +280,10 @@ pub State is saved_state.Stored {
     kept_evidence =
       tx.keeps_rule("a bill that a closed year cites is kept, with its file", is_evidence_kept)
     proved require kept_evidence
+
+    // These look at rows that the change didn't touch, so they're proved and never run.
+    if not tx.skips_proof {
+      proved require if before.has_no_strays() { after.has_no_strays() }
+    }
   }
 }

@@ -95,6 +95,16 @@ test "a bill keeps its meter, its unit and its days of service" {
   }
 }
 
+test "every meter is at a site" {
+  stray = Meter { ..gas_meter, site: "lab", serial: "E-2" }
+  expect not is_allowed("office", state => state.meters.put("stray", stray))
+  expect not is_allowed("office", state => state.sites.remove("depot"))
+  expect is_allowed("office", state => {
+    state.sites.put("lab", Site { name: "Lab" })
+    state.meters.put("stray", stray)
+  })
+}
+
 test "no bill is edited, and one that's cited isn't removed" {
   for id in ["open", "cited"] {
     expect not is_allowed("office", state => {
