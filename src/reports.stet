@@ -3,7 +3,7 @@ import time { Year }
 import ./periods { Period }
 import ./state { Bill, Meter, MeterReport, Site, SiteReport, State }
 import ./statements { Statement }
-import ./timeline { Entry }
+import ./timeline { Entry, is_settled }
 
 // The bill with this id is the meter's, and has a day in the year.
 pub spec fn is_bill_for(state: State, id: Str, meter: Str, year: Year) -> Bool {
@@ -148,9 +148,33 @@ pub fn late_bills(state: State, year: Year, site: Str) -> List<(Text, Bill)> {
   })
 }
 
-// Whether it has no gaps and no unresolved overlaps.
-pub fn is_complete(report: SiteReport) -> Bool {
-  report.meters.all(meter => meter.statement.stretches.all(stretch => stretch.counted is not none))
+// Each of the meter's days of service in the year is counted from a bill.
+pub spec fn has_every_day(report: MeterReport, year: Year) -> Bool {
+  every day in Period.of_year(year).first..=Period.of_year(year).last {
+    if report.meter.service().has(day) { is_settled(report.statement.entries(), day) }
+  }
+}
+
+// Whether none of the reports has a gap or an unresolved overlap.
+pub fn are_complete(reports: [(Text, SiteReport)]) -> Bool {
+  claim result == every (_, report) in reports {
+    every meter in report.meters { meter.statement.is_complete() }
+  }
+
+  reports.all(((_, report)) => report.meters.all(meter => meter.statement.is_complete()))
+}
+
+pub proof fn complete_means_it_has_every_day(report: MeterReport, state: State, year: Year) {
+  require is_meter_report(report, state, year)
+  claim report.statement.is_complete() == has_every_day(report, year)
+
+  if report.meter.service().intersection(Period.of_year(year)) is some(window) {
+    statements.complete_means_every_day_is_counted(
+      report.statement,
+      report.statement.entries(),
+      window,
+    )
+  }
 }
 
 // The report as the site's bills stand now.

@@ -115,6 +115,34 @@ fn line_for(entries: [Entry], bill: Size, stretches: [Stretch], window: Period) 
   Line { entry, share: entry.usage.during(window), counted, superseded, disputed }
 }
 
+// Whether it has no gaps and no unresolved overlaps.
+pub fn Statement.is_complete(self) -> Bool {
+  @stretches.all(stretch => stretch.counted is not none)
+}
+
+pub proof fn complete_means_every_day_is_counted(
+  statement: Statement,
+  entries: [Entry],
+  window: Period,
+) {
+  require statement.accounts_for(entries, window)
+  claim statement.is_complete()
+    == every day in window.first..=window.last { is_settled(entries, day) }
+
+  timeline.stretches_divide_the_days(statement.stretches, entries, window.first, window.last + 1)
+  prove every stretch in statement.stretches {
+    every day in stretch.period.first..=stretch.period.last {
+      is_settled(entries, day) == (stretch.counted is not none)
+    }
+  } by {
+    timeline.stretch_tells_of_day(entries, stretch, day)
+  }
+
+  prove every stretch in statement.stretches {
+    is_settled(entries, stretch.period.first) == (stretch.counted is not none)
+  }
+}
+
 // The figures that are added up for a meter, a site or the whole organization.
 pub data Figures { total: Int = 0, estimated: Int = 0, gap_days: Int = 0, overlap_days: Int = 0 }
 

@@ -147,6 +147,32 @@ pub spec fn start_of(stretches: [Stretch], first: Int, count: Int) -> Int {
   if 0 < count <= stretches.size { stretches[count - 1].period.last + 1 } else { first }
 }
 
+// Each day is in exactly one stretch, and no stretch has any other day.
+pub proof fn stretches_divide_the_days(
+  stretches: [Stretch],
+  entries: [Entry],
+  first: Int,
+  end: Int,
+) {
+  require is_timeline(stretches, entries, first, end)
+  claim every day in first..end {
+    any stretch in stretches { stretch.period.has(day) }
+  }
+
+  claim every stretch in stretches { first <= stretch.period.first and stretch.period.last < end }
+  claim every later in 0..stretches.size {
+    every earlier in 0..later {
+      stretches[earlier].period.last < stretches[later].period.first
+    }
+  }
+
+  decreases stretches.size
+
+  if stretches.last() is some(last) {
+    stretches_divide_the_days(stretches[..stretches.size - 1], entries, first, last.period.first)
+  }
+}
+
 pub fn lay_out(entries: [Entry], window: Period) -> List<Stretch> {
   claim is_timeline(result, entries, window.first, window.last + 1)
 

@@ -7,6 +7,7 @@ import server/http { Request, Response, SignedIn, Staff }
 import server/verbs { Verbs }
 import ./access
 import ./bills { BillView }
+import ./closing
 import ./periods { Period }
 import ./report_views
 import ./reports
@@ -69,27 +70,8 @@ data ClosedYear is Json { year: Int, closed: Closing }
 
 fn close(caller: Staff<Text>, request: Request, year: Year, wanted: CloseRequest) -> Response {
   database.write(request, caller, (state, tx) => {
-    if state.closed_years.has(year) {
-      fail error.conflict("that year is already closed", code: "closed")
-    }
-
-    if year >= time.date(tx.now).year {
-      fail error.conflict("that year hasn't ended", code: "not_ended")
-    }
-
-    for (site, report) in reports.for_year(state, year) {
-      if not wanted.accept_incomplete and not reports.is_complete(report) {
-        fail error.conflict(
-          "that year has gaps or overlaps, so closing it needs accept_incomplete",
-          code: "incomplete",
-        )
-      }
-
-      state.closed_reports.insert((year, site), report)
-    }
-
     closed = Closing { closed_by: author_name(tx), closed_at: tx.now }
-    state.closed_years.insert(year, closed)
+    closing.close_year(edit state, year, wanted.accept_incomplete, closed)
     http.json_of(200, ClosedYear { year, closed })
   })
 }

@@ -108,6 +108,22 @@ test "the office closes a year once, after it ends, and has to accept its gaps a
   })
 }
 
+test "one day's gap at any site holds up closing, but a day out of service doesn't" {
+  with_depot(depot => {
+    office = depot.office
+    lab_meter = add_meter(office, add_site(office, "Lab"), "E-2")
+    _ = depot.add_bill("2026-01-01", "2026-12-31", 365)
+    expect send_bill(office, lab_meter, "2026-01-01", "2026-12-30", 364).status() == 201
+    refused = office.post("/years/2026/close", `{"accept_incomplete":false}`)
+    expect refused.text_at("error") == "incomplete"
+
+    meter = json.object().put("serial", "E-2").put("utility", "electricity").put("unit", "kWh")
+    retired = meter.put("first_day", "2020-01-01").put("last_day", "2026-12-30").finish()
+    expect office.put("/meters/{lab_meter}", retired).status() == 200
+    expect office.post("/years/2026/close", `{"accept_incomplete":false}`).status() == 200
+  })
+}
+
 test "a closed year keeps its manifest and every file that it cites, whatever happens next" {
   with_depot(depot => {
     Depot { office, ann, site, meter } = depot

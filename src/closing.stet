@@ -1,0 +1,62 @@
+// Closes a year, which stores its reports for good.
+import error
+import time { Year }
+import ./reports { has_every_day, is_site_report }
+import ./state { Closing, SiteReport, State }
+
+// No meter has a gap or an unresolved overlap in the year's reports.
+spec fn is_complete(drafts: [(Text, SiteReport)], year: Year) -> Bool {
+  every (_, report) in drafts {
+    every meter in report.meters { has_every_day(meter, year) }
+  }
+}
+
+pub fn close_year(edit state: State, year: Year, accept_incomplete: Bool, closing: Closing) {
+  // It's refused for these three reasons and no other.
+  claim fails
+    == ((old state).closed_years.has(year)
+      or year >= time.date(closing.closed_at).year
+      or (not accept_incomplete and not is_complete(reports.for_year(old state, year), year)))
+
+  // Each site's report is stored as it stood.
+  claim if succeeds {
+    state.closed_years.row(year) == closing and every site: Text {
+      if (old state).sites.has(site) {
+        state.closed_reports.row((year, site)) is some(report)
+          and is_site_report(report, old state, site, year)
+      }
+    }
+  }
+
+  if state.closed_years.has(year) {
+    fail error.conflict("that year is already closed", code: "closed")
+  }
+
+  if year >= time.date(closing.closed_at).year {
+    fail error.conflict("that year hasn't ended", code: "not_ended")
+  }
+
+  drafts = reports.for_year(state, year)
+  prove every (_, report) in drafts {
+    every meter in report.meters { meter.statement.is_complete() == has_every_day(meter, year) }
+  } by {
+    reports.complete_means_it_has_every_day(meter, state, year)
+  }
+
+  if not accept_incomplete and not reports.are_complete(drafts) {
+    fail error.conflict(
+      "that year has gaps or overlaps, so closing it needs accept_incomplete",
+      code: "incomplete",
+    )
+  }
+
+  for at, (site, report) in drafts {
+    invariant every i in 0..at {
+      identical(state.closed_reports.row((year, drafts[i].0)), some(drafts[i].1))
+    }
+
+    state.closed_reports.insert((year, site), report)
+  }
+
+  state.closed_years.insert(year, closing)
+}
