@@ -3,6 +3,7 @@ import error
 import time { Year }
 import ./reports { has_every_day, is_site_report }
 import ./state { Closing, SiteReport, State }
+import ./periods { Period }
 
 // No meter has a gap or an unresolved overlap in the year's reports.
 spec fn is_complete(drafts: [(Text, SiteReport)], year: Year) -> Bool {
@@ -28,6 +29,8 @@ pub fn close_year(edit state: State, year: Year, accept_incomplete: Bool, closin
     }
   }
 
+  claim if succeeds and (old state).has_no_strays() { state.cites_every_bill_of(year) }
+
   if state.closed_years.has(year) {
     fail error.conflict("that year is already closed", code: "closed")
   }
@@ -41,6 +44,16 @@ pub fn close_year(edit state: State, year: Year, accept_incomplete: Bool, closin
     every meter in report.meters { meter.statement.is_complete() == has_every_day(meter, year) }
   } by {
     reports.complete_means_it_has_every_day(meter, state, year)
+  }
+
+  prove every id: Text {
+    if state.has_no_strays()
+        and state.bills.row(id) is some(bill)
+        and bill.usage.period.overlaps(Period.of_year(year)) {
+      any (_, report) in drafts { report.cites(id) }
+    }
+  } by {
+    reports.drafts_cite_every_bill(drafts, state, year, id)
   }
 
   if not accept_incomplete and not reports.are_complete(drafts) {

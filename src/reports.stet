@@ -1,4 +1,6 @@
 // Gathers the stored bills into a site's report for a year.
+part proofs/reports
+
 import time { Year }
 import ./periods { Period }
 import ./state { Bill, Meter, MeterReport, Site, SiteReport, State }
@@ -162,19 +164,6 @@ pub fn are_complete(reports: [(Text, SiteReport)]) -> Bool {
   }
 
   reports.all(((_, report)) => report.meters.all(meter => meter.statement.is_complete()))
-}
-
-pub proof fn complete_means_it_has_every_day(report: MeterReport, state: State, year: Year) {
-  require is_meter_report(report, state, year)
-  claim report.statement.is_complete() == has_every_day(report, year)
-
-  if report.meter.service().intersection(Period.of_year(year)) is some(window) {
-    statements.complete_means_every_day_is_counted(
-      report.statement,
-      report.statement.entries(),
-      window,
-    )
-  }
 }
 
 // The report as the site's bills stand now.

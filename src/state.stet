@@ -1,6 +1,6 @@
 // The stored data, and the rules that every change to it has to follow.
 import json { Json }
-import time { Date }
+import time { Date, Year }
 import unicode
 import server/attachments
 import server/saved_state { Tx }
@@ -207,6 +207,17 @@ pub spec fn State.has_no_strays(self) -> Bool {
     }
 }
 
+// Every bill that has a day in the year is listed in one of that year's stored reports.
+pub spec fn State.cites_every_bill_of(self, year: Year) -> Bool {
+  every id: Text {
+    if @bills.row(id) is some(bill) and bill.usage.period.overlaps(Period.of_year(year)) {
+      any site: Text {
+        @closed_reports.row((year, site)) is some(report) and report.cites(id)
+      }
+    }
+  }
+}
+
 pub proof fn new_state_has_no_strays() { claim State {}.has_no_strays() }
 
 pub State is saved_state.Stored {
@@ -284,6 +295,13 @@ pub State is saved_state.Stored {
     // These look at rows that the change didn't touch, so they're proved and never run.
     if not tx.skips_proof {
       proved require if before.has_no_strays() { after.has_no_strays() }
+
+      // So the rule above keeps the file of every bill that a year had when it closed.
+      proved require every year: Year {
+        if before.has_no_strays() and closed_years.has(year) and not before.closed_years.has(year) {
+          after.cites_every_bill_of(year)
+        }
+      }
     }
   }
 }

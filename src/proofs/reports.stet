@@ -1,0 +1,71 @@
+// What follows from the claims in reports.stet.
+part of reports
+
+pub proof fn complete_means_it_has_every_day(report: MeterReport, state: State, year: Year) {
+  require is_meter_report(report, state, year)
+  claim report.statement.is_complete() == has_every_day(report, year)
+
+  if report.meter.service().intersection(Period.of_year(year)) is some(window) {
+    statements.complete_means_every_day_is_counted(
+      report.statement,
+      report.statement.entries(),
+      window,
+    )
+  }
+}
+
+// No bill is left out of a year that it has a day in.
+pub proof fn drafts_cite_every_bill(
+  drafts: [(Text, SiteReport)],
+  state: State,
+  year: Year,
+  id: Str,
+) {
+  require state.has_no_strays(), are_drafts(drafts, state, year)
+  claim if state.bills.row(id) is some(bill) and bill.usage.period.overlaps(Period.of_year(year)) {
+    any (_, report) in drafts { report.cites(id) }
+  }
+
+  if state.bills.row(id) is some(bill)
+      and bill.usage.period.overlaps(Period.of_year(year))
+      and state.meters.row(bill.meter) is some(meter) {
+    prove is_meter_for(state, bill.meter, meter.site, year)
+    prove any it in drafts { it.0 == meter.site }
+    if drafts.first_where(it => it.0 == meter.site) is some((_, report)) {
+      prove is_site_report(report, state, meter.site, year)
+      prove any it in report.meters { it.id == bill.meter }
+      if report.meters.first_where(it => it.id == bill.meter) is some(found) {
+        prove is_meter_report(found, state, year)
+        prove is_bill_for(state, id, found.id, year)
+        prove any entry in found.statement.entries() { entry.id == id }
+        prove any line in found.statement.lines { line.entry.id == id }
+        prove report.cites(id)
+      }
+    }
+  }
+}
+
+pub proof fn no_meter_is_at_two_sites(
+  drafts: [(Text, SiteReport)],
+  state: State,
+  year: Year,
+  i: Int,
+  j: Int,
+) {
+  require are_drafts(drafts, state, year), 0 <= i < j < drafts.size
+  claim every one in drafts[i].1.meters {
+    every other in drafts[j].1.meters { one.id != other.id }
+  }
+}
+
+pub proof fn no_bill_is_under_two_meters(
+  one: MeterReport,
+  other: MeterReport,
+  state: State,
+  year: Year,
+) {
+  require is_meter_report(one, state, year), is_meter_report(other, state, year), one.id != other.id
+  claim every entry in one.statement.entries() {
+    every second in other.statement.entries() { entry.id != second.id }
+  }
+}
