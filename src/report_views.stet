@@ -7,6 +7,7 @@ import ./periods { Period }
 import ./state { Closing, MeterReport, SiteReport, State, Utility }
 import ./statements { Figures, Line, Statement }
 import ./timeline { Preference, Stretch }
+import ./totals { adds_up, Tally, Total }
 
 pub data Manifest { year: Year, closed: Closing?, totals: List<Total>, sites: List<SiteView> }
 pub Manifest is Json { writes_null = true }
@@ -19,9 +20,6 @@ pub data SiteView is Json {
   overlaps: List<Finding>,
   meters: List<MeterView>,
 }
-
-// Units aren't converted, so there's a total for each utility and unit.
-pub data Total is Json { utility: Utility, unit: Text, figures: Flat<Figures>, meters: List<Text> }
 
 // A gap, which has no bills, or an unresolved overlap.
 pub data Finding is Json { meter: Text, serial: Text, days: Flat<Days>, bills: List<Text> }
@@ -54,44 +52,33 @@ pub data StretchView { days: Flat<Days>, status: Evidence, counted_from: Text?, 
 pub StretchView is Json { writes_null = true }
 
 pub fn manifest(state: State, year: Year, reports: [(Text, SiteReport)]) -> Manifest {
+  claim adds_up(result.totals, result.sites.flat_map(site => site.meters))
+
   sites = reports.map(((id, report)) => site_view(state, id, report))
-  Manifest {
-    year,
-    closed: state.closed_years.get(year),
-    totals: add_up(sites.flat_map(site => site.totals)),
-    sites,
+  var tally = Tally()
+  for at, site in sites {
+    invariant identical(tally.meters, sites[..at].flat_map(it => it.meters))
+
+    tally.add_all(site.meters)
   }
+
+  Manifest { year, closed: state.closed_years.get(year), totals: tally.finish(), sites }
 }
 
 pub fn site_view(state: State, id: Str, report: SiteReport) -> SiteView {
+  claim adds_up(result.totals, result.meters)
+
   meters = report.meters.map(meter => meter_view(state, meter))
+  var tally = Tally()
+  tally.add_all(meters)
   SiteView {
     id,
     name: report.name,
-    totals: add_up(meters.map(meter => meter.total())),
+    totals: tally.finish(),
     gaps: meters.flat_map(meter => meter.findings(:gap)),
     overlaps: meters.flat_map(meter => meter.findings(:overlap)),
     meters,
   }
-}
-
-// Merges the totals that have the same utility and unit.
-fn add_up(parts: [Total]) -> List<Total> {
-  var totals = Map<(Utility, Text), Total>()
-  for part in parts {
-    if edit totals.get((part.utility, part.unit)) is some(total) {
-      total.figures = Flat(total.figures.value.plus(part.figures.value))
-      total.meters.extend(part.meters)
-    } else {
-      totals[(part.utility, part.unit)] = part
-    }
-  }
-
-  totals.values()
-}
-
-fn MeterView.total(self) -> Total {
-  Total { utility: @utility, unit: @unit, figures: @figures, meters: [@id] }
 }
 
 fn MeterView.findings(self, status: Evidence) -> List<Finding> {

@@ -1,6 +1,8 @@
 import json
 import server/scenarios { Reply, day, power_loss, start, wait }
-import ./scenes { add_meter, add_site, close_year, Depot, new_person, scan, send_bill, with_depot }
+import ./scenes {
+  add_meter, add_site, close_year, created_id, Depot, new_person, scan, send_bill, with_depot,
+}
 
 with scenarios
 
@@ -62,6 +64,28 @@ test "a site's report adds up only its own meters, and only those with the same 
     expect report.int_at("totals.1.total") == 300 and report.text_at("totals.1.unit") == "MWh"
     expect depot.ann.get("/years/2019/sites/{site}").int_at("meters.size") == 0
     expect depot.ann.get("/years/2026/sites/{lab}").status() == 404
+  })
+}
+
+test "the manifest adds up each figure across sites, and keeps utilities with one unit apart" {
+  with_depot(depot => {
+    office = depot.office
+    lab = add_site(office, "Lab")
+    gas = `{"serial":"G-1","utility":"gas","unit":"kWh","first_day":"2020-01-01"}`
+    gas_meter = created_id(office.post("/sites/{lab}/meters", gas))
+    lab_meter = add_meter(office, lab, "E-2")
+    for (meter, daily) in [(depot.meter[..], 1), (gas_meter, 10), (lab_meter, 100)] {
+      _ = created_id(send_bill(office, meter, "2026-01-01", "2026-01-03", daily * 3, "estimated"))
+      _ = created_id(send_bill(office, meter, "2026-01-04", "2026-01-06", daily * 3))
+      _ = created_id(send_bill(office, meter, "2026-01-06", "2026-01-06", daily))
+    }
+
+    manifest = office.get("/years/2026/manifest")
+    figures = ["total", "estimated", "gap_days", "overlap_days"]
+    expect manifest.int_at("totals.size") == 2 and manifest.text_at("totals.1.utility") == "gas"
+    expect figures.map(it => manifest.int_at("totals.0.{it}")) == [505, 303, 2 * 359, 2]
+    expect figures.map(it => manifest.int_at("totals.1.{it}")) == [50, 30, 359, 1]
+    expect manifest.json_at("totals.0.meters") == json.encode([depot.meter, lab_meter])
   })
 }
 
