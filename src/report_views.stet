@@ -51,7 +51,91 @@ pub data StretchView { days: Flat<Days>, status: Evidence, counted_from: Text?, 
 
 pub StretchView is Json { writes_null = true }
 
+// The view has each of the report's meters, their totals, and their gaps and overlaps.
+pub spec fn shows_site(view: SiteView, report: SiteReport) -> Bool {
+  view.name == report.name
+    and view.meters.size == report.meters.size
+    and (every at, meter in view.meters { shows_meter(meter, report.meters[at]) })
+    and adds_up(view.totals, view.meters)
+    and lists(view.gaps, view.meters, :gap)
+    and lists(view.overlaps, view.meters, :overlap)
+}
+
+// The findings are just the stretches of these meters that have this status.
+spec fn lists(findings: [Finding], meters: [MeterView], status: Evidence) -> Bool {
+  (every meter in meters {
+    every stretch in meter.timeline {
+      if stretch.status == status {
+        any finding in findings { is_about(finding, meter, stretch) }
+      }
+    }
+  })
+    and every finding in findings {
+      any meter in meters {
+        any stretch in meter.timeline {
+          stretch.status == status and is_about(finding, meter, stretch)
+        }
+      }
+    }
+}
+
+spec fn is_about(finding: Finding, meter: MeterView, stretch: StretchView) -> Bool {
+  finding.meter == meter.id
+    and finding.serial == meter.serial
+    and finding.days.value == stretch.days.value
+    and finding.bills == stretch.bills
+}
+
+spec fn shows_meter(view: MeterView, report: MeterReport) -> Bool {
+  (meter, statement) = (report.meter, report.statement)
+  view.id == report.id
+    and view.serial == meter.serial
+    and view.utility == meter.utility
+    and view.unit == meter.unit
+    and statement.has_figures(view.figures.value)
+    and view.bills.size == statement.lines.size
+    and (every at, line in view.bills { shows_line(line, statement.lines[at]) })
+    and view.timeline.size == statement.stretches.size
+    and every at, stretch in view.timeline {
+      shows_stretch(stretch, statement.stretches[at], statement.lines)
+    }
+}
+
+spec fn shows_line(view: LineView, line: Line) -> Bool {
+  view.bill.value.id == line.entry.id
+    and (view.share, view.counted, view.superseded, view.disputed)
+      == (line.share, line.counted, line.superseded, line.disputed)
+    and view.preferred_over == line.entry.preferences
+}
+
+spec fn shows_stretch(view: StretchView, stretch: Stretch, lines: [Line]) -> Bool {
+  view.days.value.are(stretch.period)
+    and view.bills.size == stretch.bills.size
+    and (every at, id in view.bills {
+      lines.get(stretch.bills[at]) is some(line) and line.entry.id == id
+    })
+    and if stretch.counted is some(bill) {
+      lines.get(bill) is some(line)
+        and view.counted_from == line.entry.id
+        and view.status == if line.entry.reading is :actual { Evidence.actual } else { :estimated }
+    } else {
+      view.counted_from is none
+        and view.status == if stretch.bills.is_empty() { Evidence.gap } else { :overlap }
+    }
+}
+
+spec fn Days.are(self, period: Period) -> Bool {
+  time.epoch_day(@first_day) == period.first
+    and time.epoch_day(@last_day) == period.last
+    and @days == period.last - period.first + 1
+}
+
 pub fn manifest(state: State, year: Year, reports: [(Text, SiteReport)]) -> Manifest {
+  claim result.year == year and result.closed == state.closed_years.row(year)
+  claim result.sites.size == reports.size and every at, site in result.sites {
+    site.id == reports[at].0 and shows_site(site, reports[at].1)
+  }
+
   claim adds_up(result.totals, result.sites.flat_map(site => site.meters))
 
   sites = reports.map(((id, report)) => site_view(state, id, report))
@@ -66,7 +150,7 @@ pub fn manifest(state: State, year: Year, reports: [(Text, SiteReport)]) -> Mani
 }
 
 pub fn site_view(state: State, id: Str, report: SiteReport) -> SiteView {
-  claim adds_up(result.totals, result.meters)
+  claim result.id == id and shows_site(result, report)
 
   meters = report.meters.map(meter => meter_view(state, meter))
   var tally = Tally()
@@ -75,13 +159,31 @@ pub fn site_view(state: State, id: Str, report: SiteReport) -> SiteView {
     id,
     name: report.name,
     totals: tally.finish(),
-    gaps: meters.flat_map(meter => meter.findings(:gap)),
-    overlaps: meters.flat_map(meter => meter.findings(:overlap)),
+    gaps: findings_in(meters, :gap),
+    overlaps: findings_in(meters, :overlap),
     meters,
   }
 }
 
+fn findings_in(meters: [MeterView], status: Evidence) -> List<Finding> {
+  claim lists(result, meters, status)
+
+  meters.flat_map(meter => meter.findings(status))
+}
+
 fn MeterView.findings(self, status: Evidence) -> List<Finding> {
+  claim every stretch in @timeline {
+    if stretch.status == status {
+      any finding in result { is_about(finding, self, stretch) }
+    }
+  }
+
+  claim every finding in result {
+    any stretch in @timeline {
+      stretch.status == status and is_about(finding, self, stretch)
+    }
+  }
+
   found = @timeline.filter(stretch => stretch.status == status)
   found.map(stretch => Finding {
     meter: @id,
@@ -92,6 +194,8 @@ fn MeterView.findings(self, status: Evidence) -> List<Finding> {
 }
 
 fn meter_view(state: State, report: MeterReport) -> MeterView {
+  claim shows_meter(result, report)
+
   MeterReport { id, meter, statement } = report
   MeterView {
     id,
@@ -105,6 +209,8 @@ fn meter_view(state: State, report: MeterReport) -> MeterView {
 }
 
 fn line_view(state: State, line: Line) -> LineView {
+  claim shows_line(result, line)
+
   Line { entry, share, counted, superseded, disputed } = line
   bill = state.bills.get(entry.id) else panic("a report only cites bills that are stored")
   LineView {
@@ -118,6 +224,8 @@ fn line_view(state: State, line: Line) -> LineView {
 }
 
 fn stretch_view(statement: Statement, stretch: Stretch) -> StretchView {
+  claim shows_stretch(result, stretch, statement.lines)
+
   counted = stretch.counted.map(bill => statement.lines[bill].entry)
   status: Evidence = match counted?.reading {
     some(:actual) => :actual
@@ -134,5 +242,7 @@ fn stretch_view(statement: Statement, stretch: Stretch) -> StretchView {
 }
 
 fn days_of(period: Period) -> Days {
+  claim result.are(period)
+
   Days { first_day: period.first_day(), last_day: period.last_day(), days: period.days() }
 }

@@ -155,10 +155,17 @@ pub fn Figures.plus(self, other: Figures) -> Figures {
   }
 }
 
+pub spec fn Statement.has_figures(self, figures: Figures) -> Bool {
+  figures.total == @lines.sum(line => line.counted)
+    and figures.estimated
+      == @lines.filter(line => line.entry.reading is :estimated).sum(line => line.counted)
+    and figures.gap_days == @stretches.sum(it => if it.is_gap() { it.period.days() } else { 0 })
+    and figures.overlap_days
+      == @stretches.sum(it => if it.is_overlap() { it.period.days() } else { 0 })
+}
+
 pub fn Statement.figures(self) -> Figures {
-  claim result.total == @lines.sum(line => line.counted)
-  claim result.estimated
-    == @lines.filter(line => line.entry.reading is :estimated).sum(line => line.counted)
+  claim @has_figures(result)
 
   Figures {
     total: @lines.sum(line => line.counted),
@@ -179,13 +186,18 @@ spec fn counted_from(entries: [Entry], bill: Int, day: Int) -> Int {
 }
 
 // A meter's figures are what you'd get by going through its days one at a time.
-pub proof fn figures_go_by_days(statement: Statement, entries: [Entry], window: Period) {
-  require statement.accounts_for(entries, window)
+pub proof fn figures_go_by_days(
+  figures: Figures,
+  statement: Statement,
+  entries: [Entry],
+  window: Period,
+) {
+  require statement.has_figures(figures), statement.accounts_for(entries, window)
 
   spec days = range_list(window.first, window.last + 1)
-  claim statement.figures().total == days.sum(day => counted_on(entries, day))
-  claim statement.figures().gap_days == days.count(day => has_no_bill(entries, day))
-  claim statement.figures().overlap_days == days.count(day => is_unresolved(entries, day))
+  claim figures.total == days.sum(day => counted_on(entries, day))
+  claim figures.gap_days == days.count(day => has_no_bill(entries, day))
+  claim figures.overlap_days == days.count(day => is_unresolved(entries, day))
 
   bills_add_up_by_days(entries, window.first, window.last + 1)
   prove statement.lines.sum(line => line.counted) == range_list(0, entries.size)
