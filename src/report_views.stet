@@ -1,4 +1,6 @@
 // A report as it's sent: each total leads to its meters, their bills and the bills' files.
+part proofs/report_views
+
 import format { Flat }
 import json { Json }
 import time { Date, Year }
@@ -6,7 +8,7 @@ import ./bills { BillView }
 import ./periods { Period }
 import ./state { Closing, MeterReport, SiteReport, State, Utility }
 import ./statements { Figures, Line, Statement }
-import ./timeline { Preference, Stretch }
+import ./timeline { has_no_bill, is_unresolved, Preference, Stretch }
 import ./totals { adds_up, Tally, Total }
 
 pub data Manifest { year: Year, closed: Closing?, totals: List<Total>, sites: List<SiteView> }
