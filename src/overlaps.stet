@@ -5,9 +5,9 @@ import error
 import json { Json }
 import server/http { Request, Response, SignedIn }
 import server/verbs { Verbs }
-import ./access
+import ./access { Viewer }
 import ./names { Reason }
-import ./state { author_name, Bill, database }
+import ./state { author_name, Bill, database, State }
 import ./timeline { Preference }
 
 pub fn add_routes(edit router: http.Router<Text>) {
@@ -26,15 +26,6 @@ fn prefer(
 ) -> Response {
   database.write(request, caller, (state, tx) => {
     viewer = access.viewer_for(state, caller)
-    (bill, other_bill) =
-      (access.bill_to_change(state, viewer, id), access.bill(state, viewer, other))
-    if id == other or not clash(bill, other_bill) {
-      fail error.conflict(
-        "the two bills have to share a meter and a day, and both be actual or both estimated",
-        code: "no_overlap",
-      )
-    }
-
     preference = Preference {
       over: other,
       reason: why.reason,
@@ -42,10 +33,36 @@ fn prefer(
       decided_at: tx.now,
     }
 
-    state.preferences.remove((other, id))
-    state.preferences.put((id, other), preference)
+    decide(edit state, viewer, id, preference)
     http.json_of(200, preference)
   })
+}
+
+// Records that the bill `id` is to be counted instead of `preference.over`.
+fn decide(edit state: State, viewer: Viewer, id: Str, preference: Preference) {
+  claim if succeeds {
+    state.preferences.row((id, preference.over)) == preference
+      and state.preferences.row((preference.over, id)) is none
+  }
+
+  // No other decision is touched.
+  claim every ids: (Text, Text) {
+    ids == (id, preference.over)
+      or ids == (preference.over, id)
+      or state.preferences.row(ids) == (old state).preferences.row(ids)
+  }
+
+  other = preference.over
+  (bill, other_bill) = (access.bill_to_change(state, viewer, id), access.bill(state, viewer, other))
+  if id == other or not clash(bill, other_bill) {
+    fail error.conflict(
+      "the two bills have to share a meter and a day, and both be actual or both estimated",
+      code: "no_overlap",
+    )
+  }
+
+  state.preferences.remove((other, id))
+  state.preferences.put((id, other), preference)
 }
 
 fn clash(one: Bill, other: Bill) -> Bool {

@@ -5,7 +5,7 @@ import time { Year }
 import ./periods { Period }
 import ./state { Bill, Meter, MeterReport, Site, SiteReport, State }
 import ./statements { Statement }
-import ./timeline { Entry, is_settled }
+import ./timeline { Entry, is_chosen_over, is_settled }
 
 // The bill with this id is the meter's, and has a day in the year.
 pub spec fn is_bill_for(state: State, id: Str, meter: Str, year: Year) -> Bool {

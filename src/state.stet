@@ -218,7 +218,16 @@ pub spec fn State.cites_every_bill_of(self, year: Year) -> Bool {
   }
 }
 
-pub proof fn new_state_has_no_strays() { claim State {}.has_no_strays() }
+// The timeline goes by a preference's `over`, and withdrawing one goes by its key.
+pub spec fn State.preferences_match_keys(self) -> Bool {
+  every ids: (Text, Text) {
+    if @preferences.row(ids) is some(preference) { preference.over == ids.1 }
+  }
+}
+
+pub proof fn new_state_is_valid() {
+  claim State {}.has_no_strays(), State {}.preferences_match_keys()
+}
 
 pub State is saved_state.Stored {
   keeps_members = true
@@ -276,6 +285,15 @@ pub State is saved_state.Stored {
     kept_site = tx.keeps_rule("every meter is at a site", has_site)
     proved require kept_site
 
+    is_filed = preferences.all_changes(before.preferences, ((id, other), _, new_preference) => {
+      new_preference is not some(preference)
+        or (preference.over == other and not preferences.has((other, id)))
+    })
+
+    kept_filed =
+      tx.keeps_rule("a preference is kept under its two bills, and has no opposite", is_filed)
+    proved require kept_filed
+
     is_final = closed_years.all_old_rows(before.closed_years, _ => false)
       and closed_reports.all_changes(before.closed_reports, ((year, _), old_report, _) => {
         old_report is none and closed_years.has(year) and not before.closed_years.has(year)
@@ -295,6 +313,7 @@ pub State is saved_state.Stored {
     // These look at rows that the change didn't touch, so they're proved and never run.
     if not tx.skips_proof {
       proved require if before.has_no_strays() { after.has_no_strays() }
+      proved require if before.preferences_match_keys() { after.preferences_match_keys() }
 
       // So the rule above keeps the file of every bill that a year had when it closed.
       proved require every year: Year {

@@ -26,6 +26,10 @@ const gas_meter = Meter {
 
 const closing = Closing { closed_by: "office", closed_at: Moment.epoch() }
 
+fn preference_over(bill: Str) -> Preference {
+  Preference { over: bill, reason: "x", decided_by: "ann", decided_at: Moment.epoch() }
+}
+
 fn State.close(edit self, year: time.Year) {
   for (site, report) in reports.for_year(self, year) { @closed_reports.put((year, site), report) }
   @closed_years.put(year, closing)
@@ -68,13 +72,7 @@ test "only the office and a site's managers change its bills" {
   user = each("office", "ann", "bo", "ida", "")
   may = user == "office" or user == "ann"
   new_bill = bill_for("2026-02-01", "2026-02-28")
-  preference = Preference {
-    over: "cited",
-    reason: "x",
-    decided_by: user,
-    decided_at: Moment.epoch(),
-  }
-
+  preference = preference_over("cited")
   expect is_allowed(user, state => state.bills.put("new", new_bill)) == may
   expect is_allowed(user, state => state.bills.remove("open")) == may
   expect is_allowed(user, state => state.preferences.put(("open", "cited"), preference)) == may
@@ -102,6 +100,17 @@ test "every meter is at a site" {
   expect is_allowed("office", state => {
     state.sites.put("lab", Site { name: "Lab" })
     state.meters.put("stray", stray)
+  })
+}
+
+test "a preference is kept under its two bills, and has no opposite" {
+  expect not is_allowed(
+    "ann",
+    state => state.preferences.put(("open", "cited"), preference_over("open")),
+  )
+  expect not is_allowed("ann", state => {
+    state.preferences.put(("open", "cited"), preference_over("cited"))
+    state.preferences.put(("cited", "open"), preference_over("open"))
   })
 }
 
