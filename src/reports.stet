@@ -135,19 +135,75 @@ pub fn for_year(state: State, year: Year) -> List<(Text, SiteReport)> {
   state.sites.all().to_list().map(((id, site)) => (id, draft(state, year, id, site)))
 }
 
+// The bill is the site's and has a day in a closed year, whose report doesn't list it.
+pub spec fn is_late(state: State, id: Str, site: Str, year: Year) -> Bool {
+  state.closed_years.has(year)
+    and state.bills.row(id) is some(bill)
+    and bill.usage.period.overlaps(Period.of_year(year))
+    and state.meters.row(bill.meter) is some(meter)
+    and meter.site == site
+    and not (state.closed_reports.row((year, site)) is some(report) and report.cites(id))
+}
+
 // The site's bills that have days in a closed year, but came after it was closed.
 pub fn late_bills(state: State, year: Year, site: Str) -> List<(Text, Bill)> {
-  if not state.closed_years.has(year) { return [] }
-  var cited = Set<Text>()
-  if state.closed_reports.get((year, site)) is some(report) {
-    for meter in report.meters {
-      cited.extend(meter.statement.lines.map(line => line.entry.id))
+  claim result.all_distinct(row => row.0)
+  claim every (id, bill) in result {
+    identical(state.bills.row(id), some(bill)) and is_late(state, id, site, year)
+  }
+
+  claim every id: Text {
+    if is_late(state, id, site, year) {
+      any row in result { row.0 == id }
     }
   }
 
-  state.meters.all_with_key(it => it.site, site).keys().flat_map(meter => {
-    bills_for(state, year, meter).filter(((id, _)) => not cited.has(id))
-  })
+  if not state.closed_years.has(year) { return [] }
+  cited = cited_ids(state, year, site)
+  meters = meters_at(state, site)
+  var late = List<(Text, Bill)>()
+  for at, (meter, _) in meters {
+    invariant late.all_distinct(row => row.0)
+    invariant every (_, bill) in late {
+      any i in 0..at { meters[i].0 == bill.meter }
+    }
+
+    invariant every (id, bill) in late {
+      identical(state.bills.row(id), some(bill)) and is_late(state, id, site, year)
+    }
+
+    invariant every id: Text {
+      every i in 0..at {
+        if is_bill_for(state, id, meters[i].0, year) and not cited.has(id) {
+          any row in late { row.0 == id }
+        }
+      }
+    }
+
+    late.append(bills_for(state, year, meter).filter(((id, _)) => not cited.has(id)))
+  }
+
+  late
+}
+
+fn cited_ids(state: State, year: Year, site: Str) -> Set<Text> {
+  claim every id: Text {
+    result.has(id) == (state.closed_reports.row((year, site)) is some(report) and report.cites(id))
+  }
+
+  var cited = Set<Text>()
+  report = state.closed_reports.get((year, site)) else return cited
+  for at, meter in report.meters {
+    invariant every id: Text {
+      cited.has(id) == any i in 0..at {
+        any line in report.meters[i].statement.lines { line.entry.id == id }
+      }
+    }
+
+    cited.extend(meter.statement.lines.map(line => line.entry.id))
+  }
+
+  cited
 }
 
 // Each of the meter's days of service in the year is counted from a bill.
