@@ -2,13 +2,37 @@
 // exist.
 import error
 import server/http
-import ./roles { Action, Role }
+import ./roles { Action, office_rank, Role }
 import ./state { Bill, Meter, Site, State }
 
 // Who is asking. Each read or change makes its own, so a change of role applies at once.
 pub check Viewer { role: Role }
 
+// The rule for reading, from the stored grants and not from `Role.may`.
+pub spec fn sees(state: State, caller: http.SignedIn<Text>, site_id: Str) -> Bool {
+  sees_all(state, caller)
+    or (state.grants.row(caller.id) is some(:manager(own)) and own.has(site_id))
+}
+
+pub spec fn sees_all(state: State, caller: http.SignedIn<Text>) -> Bool {
+  caller.role >= office_rank or state.grants.row(caller.id) is some(:auditor)
+}
+
+pub spec fn sees_meter(state: State, caller: http.SignedIn<Text>, id: Str) -> Bool {
+  state.meters.row(id) is some(found) and sees(state, caller, found.site)
+}
+
+pub spec fn sees_bill(state: State, caller: http.SignedIn<Text>, id: Str) -> Bool {
+  state.bills.row(id) is some(found) and sees_meter(state, caller, found.meter)
+}
+
+// A refusal that's the same for what's hidden as for what doesn't exist.
+pub spec fn tells_nothing(refusal: error.Error) -> Bool { identical(refusal, error.not_found()) }
+
 pub fn viewer_for(state: State, caller: http.SignedIn<Text>) -> Viewer {
+  claim result.may(:see_manifest) == sees_all(state, caller)
+  claim every id: Text { result.may(:see_site(id)) == sees(state, caller, id) }
+
   Viewer { role: state.role_of(caller.id, caller.role) }
 }
 

@@ -46,6 +46,13 @@ pub data BillView is Json {
 }
 
 pub fn view_of(id: Str, bill: Bill) -> BillView {
+  claim result.id == id and result.meter == bill.meter
+  claim result.quantity == bill.usage.quantity and result.reading == bill.reading
+  claim time.epoch_day(result.first_day) == bill.usage.period.first
+  claim time.epoch_day(result.last_day) == bill.usage.period.last
+  claim result.shares.sum(share => share.quantity) == result.quantity
+  claim result.file.sha256 == bill.file.sha256
+
   BillView {
     id,
     meter: bill.meter,
@@ -142,22 +149,25 @@ BillList is Json { writes_null = true }
 
 fn list(caller: SignedIn<Text>, request: Request, id: Str, wanted: PageWanted) -> BillList {
   database.read(request, state => {
+    claim succeeds == access.sees_meter(state, caller, id)
+    claim if fails refusal { access.tells_nothing(refusal) }
+    claim if succeeds {
+      every bill in result.bills { access.sees_bill(state, caller, bill.id) }
+    }
+
     _ = access.meter(state, access.viewer_for(state, caller), id)
     rows = state.bills.all_with_key(it => it.meter, id)
-    page = rows.page(wanted.from, wanted.limit, (bill_id, bill) => view_of(bill_id, bill))
-    BillList { bills: page.items, next: page.next }
+    page = rows.page(wanted.from, wanted.limit, (bill_id, bill) => (bill_id, bill))
+    BillList { bills: page.items.map(((bill_id, bill)) => view_of(bill_id, bill)), next: page.next }
   })
 }
 
 fn show(caller: SignedIn<Text>, request: Request, id: Str) -> BillView {
-  database.read(
-    request,
-    state => view_of(id, access.bill(state, access.viewer_for(state, caller), id)),
-  )
+  database.read(request, state => view_of(id, readable(state, caller, id)))
 }
 
 fn download(caller: SignedIn<Text>, edit out: http.Stream, request: Request, id: Str) {
-  bill = database.read(request, state => access.bill(state, access.viewer_for(state, caller), id))
+  bill = database.read(request, state => readable(state, caller, id))
   attachments.send(
     request,
     database.upload_folder(),
@@ -166,6 +176,14 @@ fn download(caller: SignedIn<Text>, edit out: http.Stream, request: Request, id:
     bill.file_name,
     edit out,
   )
+}
+
+fn readable(state: State, caller: SignedIn<Text>, id: Str) -> Bill {
+  claim succeeds == access.sees_bill(state, caller, id)
+  claim if succeeds { identical(state.bills.row(id), some(result)) }
+  claim if fails refusal { access.tells_nothing(refusal) }
+
+  access.bill(state, access.viewer_for(state, caller), id)
 }
 
 fn delete(caller: SignedIn<Text>, request: Request, id: Str) -> Response {

@@ -49,17 +49,25 @@ fn view_of(id: Str, meter: Meter) -> MeterView {
 
 fn list(caller: SignedIn<Text>, request: Request, id: Str) -> MeterList {
   database.read(request, state => {
+    claim succeeds == (state.sites.has(id) and access.sees(state, caller, id))
+    claim if fails refusal { access.tells_nothing(refusal) }
+    claim if succeeds {
+      every meter in result.meters { access.sees_meter(state, caller, meter.id) }
+    }
+
     _ = access.site(state, access.viewer_for(state, caller), id)
-    rows = state.meters.all_with_key(it => it.site, id)
-    MeterList { meters: rows.map(row => view_of(row.key(), row.value())) }
+    rows = state.meters.all_with_key(it => it.site, id).to_list()
+    MeterList { meters: rows.map(((meter_id, meter)) => view_of(meter_id, meter)) }
   })
 }
 
 fn show(caller: SignedIn<Text>, request: Request, id: Str) -> MeterView {
-  database.read(
-    request,
-    state => view_of(id, access.meter(state, access.viewer_for(state, caller), id)),
-  )
+  database.read(request, state => {
+    claim succeeds == access.sees_meter(state, caller, id)
+    claim if fails refusal { access.tells_nothing(refusal) }
+
+    view_of(id, access.meter(state, access.viewer_for(state, caller), id))
+  })
 }
 
 fn create(caller: Staff<Text>, request: Request, id: Str, details: MeterDetails) -> Response {

@@ -53,6 +53,15 @@ pub data StretchView { days: Flat<Days>, status: Evidence, counted_from: Text?, 
 
 pub StretchView is Json { writes_null = true }
 
+// The manifest has each site's report, and the totals of all their meters.
+pub spec fn shows_year(view: Manifest, reports: [(Text, SiteReport)]) -> Bool {
+  view.sites.size == reports.size
+    and (every at, site in view.sites {
+      site.id == reports[at].0 and shows_site(site, reports[at].1)
+    })
+    and adds_up(view.totals, view.sites.flat_map(site => site.meters))
+}
+
 // The view has each of the report's meters, their totals, and their gaps and overlaps.
 pub spec fn shows_site(view: SiteView, report: SiteReport) -> Bool {
   view.name == report.name
@@ -134,11 +143,7 @@ spec fn Days.are(self, period: Period) -> Bool {
 
 pub fn manifest(state: State, year: Year, reports: [(Text, SiteReport)]) -> Manifest {
   claim result.year == year and result.closed == state.closed_years.row(year)
-  claim result.sites.size == reports.size and every at, site in result.sites {
-    site.id == reports[at].0 and shows_site(site, reports[at].1)
-  }
-
-  claim adds_up(result.totals, result.sites.flat_map(site => site.meters))
+  claim shows_year(result, reports)
 
   sites = reports.map(((id, report)) => site_view(state, id, report))
   var tally = Tally()

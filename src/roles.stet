@@ -11,7 +11,13 @@ pub type Action =
   | change_bills(Text)  // at that site
 
 pub fn Role.may(self, action: Action) -> Bool {
-  claim if self is :auditor and action is :change_bills(_) { not result }
+  claim if self is :office { result }
+  claim if self is :auditor { result == (action is not :change_bills(_)) }
+
+  // A manager may do all that's about their own sites, and nothing else.
+  claim if self is :manager(own) {
+    result == any site in own { action == :see_site(site) or action == :change_bills(site) }
+  }
 
   match (self, action) {
     (:office, _) | (:auditor, :see_manifest | :see_site(_)) => true

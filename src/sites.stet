@@ -20,6 +20,13 @@ data SiteList is Json { sites: List<SiteView> }
 
 fn list(caller: SignedIn<Text>, request: Request) -> SiteList {
   database.read(request, state => {
+    claim every site in result.sites { access.sees(state, caller, site.id) }
+    claim every id: Text {
+      if state.sites.has(id) and access.sees(state, caller, id) {
+        any site in result.sites { site.id == id }
+      }
+    }
+
     viewer = access.viewer_for(state, caller)
     visible = state.sites.all().to_list().filter(((id, _)) => viewer.may(:see_site(id)))
     SiteList { sites: visible.map(((id, site)) => SiteView { id, name: site.name }) }
@@ -28,6 +35,9 @@ fn list(caller: SignedIn<Text>, request: Request) -> SiteList {
 
 fn show(caller: SignedIn<Text>, request: Request, id: Str) -> SiteView {
   database.read(request, state => {
+    claim succeeds == (state.sites.has(id) and access.sees(state, caller, id))
+    claim if fails refusal { access.tells_nothing(refusal) }
+
     SiteView { id, name: access.site(state, access.viewer_for(state, caller), id).name }
   })
 }

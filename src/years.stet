@@ -9,9 +9,9 @@ import ./access
 import ./bills { BillView }
 import ./closing
 import ./periods { Period }
-import ./report_views
+import ./report_views { Manifest, SiteView }
 import ./reports
-import ./state { author_name, Closing, database }
+import ./state { author_name, Closing, database, State }
 
 // These routes may go through every bill of a year.
 const whole_year = http.Options { cpu: 30s, time_limit: 120s, memory: 2 << 30 }
@@ -29,20 +29,36 @@ pub fn add_routes(edit router: http.Router<Text>) {
 
 // A reply is encoded inside `read`, where a long one doesn't hold up other requests.
 fn show_site(caller: SignedIn<Text>, request: Request, year: Year, id: Str) -> Response {
-  database.read(request, state => {
-    _ = access.site(state, access.viewer_for(state, caller), id)
-    http.json_of(
-      200,
-      report_views.site_view(state, id, error.found(reports.for_site(state, year, id))),
-    )
-  })
+  database.read(request, state => http.json_of(200, site_for(state, caller, year, id)))
+}
+
+fn site_for(state: State, caller: SignedIn<Text>, year: Year, id: Str) -> SiteView {
+  claim succeeds
+    == (state.sites.has(id)
+      and access.sees(state, caller, id)
+      and reports.for_site(state, year, id) is not none)
+  claim if fails refusal { access.tells_nothing(refusal) }
+  claim if succeeds {
+    reports.for_site(state, year, id) is some(report) and report_views.shows_site(result, report)
+  }
+
+  _ = access.site(state, access.viewer_for(state, caller), id)
+  report_views.site_view(state, id, error.found(reports.for_site(state, year, id)))
 }
 
 fn show_manifest(caller: SignedIn<Text>, request: Request, year: Year) -> Response {
-  database.read(request, state => {
-    if not access.viewer_for(state, caller).may(:see_manifest) { fail error.forbidden() }
-    http.json_of(200, report_views.manifest(state, year, reports.for_year(state, year)))
-  })
+  database.read(request, state => http.json_of(200, manifest_for(state, caller, year)))
+}
+
+fn manifest_for(state: State, caller: SignedIn<Text>, year: Year) -> Manifest {
+  claim succeeds == access.sees_all(state, caller)
+  claim if fails refusal { identical(refusal, error.forbidden()) }
+  claim if succeeds {
+    result.year == year and report_views.shows_year(result, reports.for_year(state, year))
+  }
+
+  if not access.viewer_for(state, caller).may(:see_manifest) { fail error.forbidden() }
+  report_views.manifest(state, year, reports.for_year(state, year))
 }
 
 // `share` is the part of the bill that falls in the closed year, and so is in no total.
@@ -50,18 +66,31 @@ data LateBill is Json { bill: Flat<BillView>, site: Text, share: Int }
 data LateBills is Json { bills: List<LateBill> }
 
 fn list_late(caller: SignedIn<Text>, request: Request, year: Year) -> Response {
-  database.read(request, state => {
-    viewer = access.viewer_for(state, caller)
-    sites = state.sites.all().keys().filter(site => viewer.may(:see_site(site)))
-    late = sites.flat_map(site => reports.late_bills(state, year, site).map(((id, bill)) => {
-      LateBill {
-        bill: Flat(bills.view_of(id, bill)),
-        site,
-        share: bill.usage.during(Period.of_year(year)),
-      }
-    }))
+  database.read(request, state => http.json_of(200, LateBills {
+    bills: late_for(state, caller, year),
+  }))
+}
 
-    http.json_of(200, LateBills { bills: late })
+fn late_for(state: State, caller: SignedIn<Text>, year: Year) -> List<LateBill> {
+  claim every late in result {
+    access.sees_bill(state, caller, late.bill.value.id)
+      and reports.is_late(state, late.bill.value.id, late.site, year)
+  }
+
+  viewer = access.viewer_for(state, caller)
+  sites = state.sites.all().keys().filter(site => viewer.may(:see_site(site)))
+  sites.flat_map(site => late_at(state, year, site))
+}
+
+fn late_at(state: State, year: Year, site: Str) -> List<LateBill> {
+  claim every late in result {
+    late.site == site and reports.is_late(state, late.bill.value.id, site, year)
+  }
+
+  reports.late_bills(state, year, site).map(((id, bill)) => LateBill {
+    bill: Flat(bills.view_of(id, bill)),
+    site,
+    share: bill.usage.during(Period.of_year(year)),
   })
 }
 
