@@ -2,6 +2,7 @@
 // exist.
 import error
 import server/http
+import server/saved_state { Tx }
 import ./roles { Action, office_rank, Role }
 import ./state { Bill, Meter, Site, State }
 
@@ -34,6 +35,11 @@ pub fn viewer_for(state: State, caller: http.SignedIn<Text>) -> Viewer {
   claim every id: Text { result.may(:see_site(id)) == sees(state, caller, id) }
 
   Viewer { role: state.role_of(caller.id, caller.role) }
+}
+
+// Who is making a change. It goes by `tx` as the store's rules do, so a proof can match the two.
+pub fn author_of(state: State, tx: Tx) -> Viewer {
+  Viewer { role: state.role_of(tx.user_id, tx.role) }
 }
 
 pub fn Viewer.may(self, action: Action) -> Bool { @role.may(action) }

@@ -94,13 +94,13 @@ fn upload(caller: SignedIn<Text>, edit out: http.Stream, request: Request, id: S
     database,
     // This runs before the scan is read, and again in the change that saves it.
     (state, tx) => {
-      meter = access.meter_to_bill(state, access.viewer_for(state, caller), id)
+      meter = access.meter_to_bill(state, access.author_of(state, tx), id)
       check_period(state, id, meter, period, tx.now)
       meter.site
     },
     (state, tx, file) => {
-      // A proof can't see that the check above has just passed on this same state.
-      check_service(error.found(state.meters.get(id)), period)
+      // A proof can't see that the checks above have just passed on this same state.
+      check_service(access.meter_to_bill(state, access.author_of(state, tx), id), period)
       error.check(file.blob.size > 0, "the body has to be the bill's scan", code: "empty_file")
       bill = Bill {
         meter: id,
@@ -187,8 +187,8 @@ fn readable(state: State, caller: SignedIn<Text>, id: Str) -> Bill {
 }
 
 fn delete(caller: SignedIn<Text>, request: Request, id: Str) -> Response {
-  database.write(request, caller, (state, _) => {
-    _ = access.bill_to_change(state, access.viewer_for(state, caller), id)
+  database.write(request, caller, (state, tx) => {
+    _ = access.bill_to_change(state, access.author_of(state, tx), id)
     if state.is_cited(id) {
       fail error.conflict("a closed year cites this bill", code: "cited")
     }

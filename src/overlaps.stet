@@ -25,7 +25,6 @@ fn prefer(
   why: Explanation,
 ) -> Response {
   database.write(request, caller, (state, tx) => {
-    viewer = access.viewer_for(state, caller)
     preference = Preference {
       over: other,
       reason: why.reason,
@@ -33,7 +32,7 @@ fn prefer(
       decided_at: tx.now,
     }
 
-    decide(edit state, viewer, id, preference)
+    decide(edit state, access.author_of(state, tx), id, preference)
     http.json_of(200, preference)
   })
 }
@@ -72,8 +71,8 @@ fn clash(one: Bill, other: Bill) -> Bool {
 }
 
 fn withdraw(caller: SignedIn<Text>, request: Request, id: Str, other: Str) -> Response {
-  database.write(request, caller, (state, _) => {
-    _ = access.bill_to_change(state, access.viewer_for(state, caller), id)
+  database.write(request, caller, (state, tx) => {
+    _ = access.bill_to_change(state, access.author_of(state, tx), id)
     if not state.preferences.has((id, other)) { fail error.not_found() }
     state.preferences.remove((id, other))
     http.empty(204)

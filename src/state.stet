@@ -137,6 +137,14 @@ pub State is store.Tables
 pub const database = saved_state.Database<State>.new()
 
 pub fn State.role_of(self, account: Str, rank: Int) -> Role {
+  claim (result is :office) == (rank >= office_rank)
+  claim if result is :auditor { @grants.row(account) is some(:auditor) }
+  claim if result is :manager(sites) {
+    every site in sites {
+      @grants.row(account) is some(:manager(own)) and own.has(site)
+    }
+  }
+
   if rank >= office_rank { return :office }
   match @grants.get(account) {
     some(:auditor) => :auditor
@@ -218,15 +226,21 @@ pub spec fn State.cites_every_bill_of(self, year: Year) -> Bool {
   }
 }
 
-// The timeline goes by a preference's `over`, and withdrawing one goes by its key.
-pub spec fn State.preferences_match_keys(self) -> Bool {
+// Each preference is between two stored bills of one meter. The timeline goes by its `over`, and
+// withdrawing it goes by its key, so those have to agree.
+pub spec fn State.has_sound_preferences(self) -> Bool {
   every ids: (Text, Text) {
-    if @preferences.row(ids) is some(preference) { preference.over == ids.1 }
+    if @preferences.row(ids) is some(preference) {
+      preference.over == ids.1
+        and @bills.row(ids.0) is some(chosen)
+        and @bills.row(ids.1) is some(rejected)
+        and chosen.meter == rejected.meter
+    }
   }
 }
 
 pub proof fn new_state_is_valid() {
-  claim State {}.has_no_strays(), State {}.preferences_match_keys()
+  claim State {}.has_no_strays(), State {}.has_sound_preferences()
 }
 
 pub State is saved_state.Stored {
@@ -313,7 +327,8 @@ pub State is saved_state.Stored {
     // These look at rows that the change didn't touch, so they're proved and never run.
     if not tx.skips_proof {
       proved require if before.has_no_strays() { after.has_no_strays() }
-      proved require if before.preferences_match_keys() { after.preferences_match_keys() }
+      proved require if before.has_sound_preferences() { after.has_sound_preferences() }
+      proved require if before.has_sound_preferences() { is_own_site }
 
       // So the rule above keeps the file of every bill that a year had when it closed.
       proved require every year: Year {
