@@ -30,6 +30,7 @@ pub fn close_year(edit state: State, year: Year, accept_incomplete: Bool, closin
   }
 
   claim if succeeds and (old state).has_no_strays() { state.cites_every_bill_of(year) }
+  claim if succeeds and (old state).has_what_is_cited() { state.has_what_is_cited() }
 
   if state.closed_years.has(year) {
     fail error.conflict("that year is already closed", code: "closed")
@@ -56,6 +57,14 @@ pub fn close_year(edit state: State, year: Year, accept_incomplete: Bool, closin
     reports.drafts_cite_every_bill(drafts, state, year, id)
   }
 
+  prove every (site, report) in drafts {
+    every id: Text {
+      if report.cites(id) { state.bills.row(id) is not none }
+    }
+  } by {
+    reports.a_draft_cites_stored_bills(report, state, site, year, id)
+  }
+
   if not accept_incomplete and not reports.are_complete(drafts) {
     fail error.conflict(
       "that year has gaps or overlaps, so closing it needs accept_incomplete",
@@ -64,6 +73,7 @@ pub fn close_year(edit state: State, year: Year, accept_incomplete: Bool, closin
   }
 
   for at, (site, report) in drafts {
+    invariant if (old state).has_what_is_cited() { state.has_what_is_cited() }
     invariant every i in 0..at {
       identical(state.closed_reports.row((year, drafts[i].0)), some(drafts[i].1))
     }

@@ -9,7 +9,7 @@ import ./periods { Period }
 import ./state { Closing, MeterReport, SiteReport, State, Utility }
 import ./statements { Figures, Line, Statement }
 import ./timeline { has_no_bill, is_unresolved, Preference, Stretch }
-import ./totals { adds_up, Tally, Total }
+import ./totals { adds_up, Total }
 
 pub data Manifest { year: Year, closed: Closing?, totals: List<Total>, sites: List<SiteView> }
 pub Manifest is Json { writes_null = true }
@@ -146,26 +146,17 @@ pub fn manifest(state: State, year: Year, reports: [(Text, SiteReport)]) -> Mani
   claim shows_year(result, reports)
 
   sites = reports.map(((id, report)) => site_view(state, id, report))
-  var tally = Tally()
-  for at, site in sites {
-    invariant identical(tally.meters, sites[..at].flat_map(it => it.meters))
-
-    tally.add_all(site.meters)
-  }
-
-  Manifest { year, closed: state.closed_years.get(year), totals: tally.finish(), sites }
+  Manifest { year, closed: state.closed_years.get(year), totals: totals.of_sites(sites), sites }
 }
 
 pub fn site_view(state: State, id: Str, report: SiteReport) -> SiteView {
   claim result.id == id and shows_site(result, report)
 
   meters = report.meters.map(meter => meter_view(state, meter))
-  var tally = Tally()
-  tally.add_all(meters)
   SiteView {
     id,
     name: report.name,
-    totals: tally.finish(),
+    totals: totals.of_meters(meters),
     gaps: findings_in(meters, :gap),
     overlaps: findings_in(meters, :overlap),
     meters,

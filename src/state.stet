@@ -239,8 +239,19 @@ pub spec fn State.has_sound_preferences(self) -> Bool {
   }
 }
 
+// Whatever a closed year links to is there to download.
+pub spec fn State.has_what_is_cited(self) -> Bool {
+  every key: (Int, Text) {
+    every id: Text {
+      if @closed_reports.row(key) is some(report) and report.cites(id) {
+        @bills.row(id) is not none
+      }
+    }
+  }
+}
+
 pub proof fn new_state_is_valid() {
-  claim State {}.has_no_strays(), State {}.has_sound_preferences()
+  claim State {}.has_no_strays(), State {}.has_sound_preferences(), State {}.has_what_is_cited()
 }
 
 pub State is saved_state.Stored {
@@ -329,6 +340,7 @@ pub State is saved_state.Stored {
       proved require if before.has_no_strays() { after.has_no_strays() }
       proved require if before.has_sound_preferences() { after.has_sound_preferences() }
       proved require if before.has_sound_preferences() { is_own_site }
+      proved require if before.has_what_is_cited() { after.has_what_is_cited() }
 
       // So the rule above keeps the file of every bill that a year had when it closed.
       proved require every year: Year {

@@ -1,7 +1,7 @@
 // Adds up meters' figures, for a site or for the whole manifest.
 import format { Flat }
 import json { Json }
-import ./report_views { MeterView }
+import ./report_views { MeterView, SiteView }
 import ./state { Utility }
 import ./statements { Figures }
 
@@ -30,10 +30,31 @@ spec fn is_sum_of(total: Total, meters: [MeterView]) -> Bool {
     and sum.overlap_days == meters.sum(it => it.figures.value.overlap_days)
 }
 
+pub fn of_meters(meters: [MeterView]) -> List<Total> {
+  claim adds_up(result, meters)
+
+  var tally = Tally {}
+  tally.add_all(meters)
+  tally.finish()
+}
+
+pub fn of_sites(sites: [SiteView]) -> List<Total> {
+  claim adds_up(result, sites.flat_map(site => site.meters))
+
+  var tally = Tally {}
+  for at, site in sites {
+    invariant identical(tally.meters, sites[..at].flat_map(it => it.meters))
+
+    tally.add_all(site.meters)
+  }
+
+  tally.finish()
+}
+
 // The totals of the meters that have been added so far.
-pub type Tally {
+type Tally {
   totals: Map<(Utility, Text), Total> = Map(),
-  pub readonly meters: ProofOnly<List<MeterView>> = proof_only([]),
+  meters: ProofOnly<List<MeterView>> = proof_only([]),
 }
   claim every meter in @meters { @totals.has((meter.utility, meter.unit)) }
   claim every key, total in @totals {
@@ -43,12 +64,6 @@ pub type Tally {
         @meters.filter(it => it.utility == total.utility and it.unit == total.unit),
       )
   }
-
-pub fn Tally.new() -> Tally {
-  claim result.meters.is_empty()
-
-  Tally {}
-}
 
 fn Tally.add(edit self, meter: MeterView) {
   claim identical(@meters, old @meters + [meter])
@@ -64,7 +79,7 @@ fn Tally.add(edit self, meter: MeterView) {
   @meters = proof_only(@meters + [meter])
 }
 
-pub fn Tally.add_all(edit self, meters: [MeterView]) {
+fn Tally.add_all(edit self, meters: [MeterView]) {
   claim identical(@meters, old @meters + meters)
 
   for at, meter in meters {
@@ -74,7 +89,7 @@ pub fn Tally.add_all(edit self, meters: [MeterView]) {
   }
 }
 
-pub fn Tally.finish(self) -> List<Total> {
+fn Tally.finish(self) -> List<Total> {
   claim adds_up(result, @meters)
 
   @totals.values()

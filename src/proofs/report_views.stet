@@ -75,3 +75,80 @@ proof fn timeline_tells_of_day(view: MeterView, report: MeterReport, window: Per
     timeline.stretch_tells_of_day(entries, stretch, day)
   }
 }
+
+// A report reads the same in any two states that agree on the bills that it cites. The store's
+// rules keep those bills, and the report itself, once its year is closed.
+pub proof fn a_report_reads_the_same(then: State, now: State, id: Str, report: SiteReport) {
+  require every bill: Text {
+    if report.cites(bill) { identical(now.bills.row(bill), then.bills.row(bill)) }
+  }
+
+  claim if site_view(then, id, report) returns was and site_view(now, id, report) returns view {
+    identical(view, was)
+  }
+
+  prove every meter in report.meters {
+    every line in meter.statement.lines {
+      identical(now.bills.row(line.entry.id), then.bills.row(line.entry.id))
+    }
+  }
+
+  prove every meter in report.meters {
+    if meter_view(then, meter) returns was and meter_view(now, meter) returns view {
+      identical(view, was)
+    }
+  } by {
+    a_meter_reads_the_same(then, now, meter)
+  }
+}
+
+pub proof fn a_manifest_reads_the_same(
+  then: State,
+  now: State,
+  year: Year,
+  reports: [(Text, SiteReport)],
+) {
+  require identical(now.closed_years.row(year), then.closed_years.row(year))
+  require every (_, report) in reports {
+    every bill: Text {
+      if report.cites(bill) { identical(now.bills.row(bill), then.bills.row(bill)) }
+    }
+  }
+
+  claim if manifest(then, year, reports) returns was and manifest(now, year, reports) returns view {
+    identical(view, was)
+  }
+
+  prove every (id, report) in reports {
+    if site_view(then, id, report) returns was and site_view(now, id, report) returns view {
+      identical(view, was)
+    }
+  } by {
+    a_report_reads_the_same(then, now, id, report)
+  }
+}
+
+proof fn a_meter_reads_the_same(then: State, now: State, meter: MeterReport) {
+  require every line in meter.statement.lines {
+    identical(now.bills.row(line.entry.id), then.bills.row(line.entry.id))
+  }
+
+  claim if meter_view(then, meter) returns was and meter_view(now, meter) returns view {
+    identical(view, was)
+  }
+
+  prove every line in meter.statement.lines {
+    if line_view(then, line) returns was and line_view(now, line) returns view {
+      identical(view, was)
+    }
+  } by {
+    a_line_reads_the_same(then, now, line)
+  }
+}
+
+proof fn a_line_reads_the_same(then: State, now: State, line: Line) {
+  require identical(now.bills.row(line.entry.id), then.bills.row(line.entry.id))
+  claim if line_view(then, line) returns was and line_view(now, line) returns view {
+    identical(view, was)
+  }
+}

@@ -76,3 +76,21 @@ pub proof fn choices_are_the_stored_preferences(chosen: Entry, rejected: Entry, 
   claim is_chosen_over(chosen, rejected)
     == (state.preferences.row((chosen.id, rejected.id)) is not none)
 }
+
+pub proof fn a_draft_cites_stored_bills(
+  report: SiteReport,
+  state: State,
+  site: Str,
+  year: Year,
+  id: Str,
+) {
+  require is_site_report(report, state, site, year)
+  claim if report.cites(id) { state.bills.row(id) is not none }
+
+  prove every meter in report.meters {
+    every at, line in meter.statement.lines {
+      meter.statement.entries()[at].id == line.entry.id
+        and state.bills.row(line.entry.id) is not none
+    }
+  }
+}
