@@ -1,0 +1,71 @@
+// Each test runs twice, with and without something at Ann's depot, and compares all that's sent to
+// Bo, who manages the lab. That finds a leak through a count, an order or a refusal.
+import server/scenarios { Reply, anonymous }
+import server/two_worlds
+import ./scenes {
+  add_meter, add_site, close_year, created_id, Depot, log_in, new_person, send_bill, with_server,
+}
+
+with scenarios
+
+// `secret` is also given the ids of two bills at the depot that clash.
+fn is_hidden_from_bo(secret: fn(Depot, Str, Str) -> Reply) {
+  two_worlds.run(with_server, worlds => {
+    office = log_in("admin")
+    (site, lab) = (add_site(office, "Depot"), add_site(office, "Lab"))
+    (ann, bo) =
+      (new_person(office, "ann", "manager", [site]), new_person(office, "bo", "manager", [lab]))
+    depot = Depot { office, ann, site, meter: add_meter(office, site, "E-1") }
+    lab_meter = add_meter(office, lab, "E-2")
+    expect close_year(office, 2025).status() == 200
+    _ = created_id(send_bill(bo, lab_meter, "2025-12-01", "2026-01-31", 62))
+    ids = [10, 20].map(quantity => depot.add_bill("2026-01-01", "2026-01-10", quantity))
+
+    _ = worlds.secretly(
+      owner: office,
+      outsiders: [bo, anonymous()],
+      () => secret(depot, ids[0], ids[1]),
+    )
+
+    // two_worlds can't make these two requests up.
+    expect bo.delete("/meters/{depot.meter}").status() == 403
+    wrong = `{"password":"not his password","new_password":"a new password"}`
+    expect bo.post("/password", wrong).status() == 403
+    for year in [2025, 2026] {
+      worlds.also_get([
+        "/years/{year}/late-bills",
+        "/years/{year}/manifest",
+        "/years/{year}/sites/{site}",
+        "/years/{year}/sites/{lab}",
+      ])
+    }
+  })
+}
+
+test "a manager can't tell that another site has a new bill, even a late one" {
+  set_time_limit(5m)
+  is_hidden_from_bo(
+    (depot, _, _) => send_bill(depot.ann, depot.meter, "2025-12-22", "2026-01-10", 777)
+  )
+}
+
+test "a manager can't tell that another site has resolved an overlap" {
+  set_time_limit(5m)
+  is_hidden_from_bo(
+    (depot, one, other) => depot.ann.put(
+      "/bills/{one}/preferred-over/{other}",
+      `{"reason":"reissued"}`,
+    )
+  )
+}
+
+test "a manager can't tell that another site has a new meter" {
+  set_time_limit(5m)
+  meter = `{"serial":"G-1","utility":"gas","unit":"m3","first_day":"2020-01-01"}`
+  is_hidden_from_bo((depot, _, _) => depot.office.post("/sites/{depot.site}/meters", meter))
+}
+
+test "a manager can't tell that there's a new site" {
+  set_time_limit(5m)
+  is_hidden_from_bo((depot, _, _) => depot.office.post("/sites", `{"name":"Yard"}`))
+}
