@@ -1,0 +1,253 @@
+// Runs generated actions on the real server and on a plain model, and compares the manifests that
+// are sent. That covers what the proofs leave out, which is reading requests and writing JSON. The
+// model goes by NOTES.md, a day at a time, and calls none of the program's code.
+import json
+import time { Date }
+import server/scenarios { Reply, TestClient, kill, start }
+import ./scenes { add_site, created_id, log_in, scan, send_bill, with_server }
+
+with scenarios
+
+// Every meter is in service for these six days, of which the first three are in 2025.
+type Day = Int where 0 <= it <= 5
+
+fn date_of(day: Int) -> Text {
+  "{Date { year: 2025, month: 12, day: 29 }.plus_days(day) else panic("that's far from 2025")}"
+}
+
+table Year | number: Int | first: Int | last: Int {
+  earlier  | 2025        | 0          | 2
+  later    | 2026        | 3          | 5
+}
+
+// Each is the only meter at its site, and they're in one total.
+type Meter = depot | lab
+type Reading = actual | estimated
+type Quantity = Int where 0 <= it <= 1_000
+data Upload { meter: Meter, one_end: Day, other_end: Day, quantity: Quantity, reading: Reading }
+
+// A bill is picked by its place among those that are stored, going round if there are fewer.
+type Pick = Int where 0 <= it <= 5
+
+type Action =
+  | remove(Pick)
+  | upload(Upload)
+  | prefer(Pick, Pick)
+  | withdraw(Pick)
+  | close(Year, accept_incomplete: Bool)
+  | crash
+
+data Bill { id: Text, meter: Meter, first: Int, last: Int, quantity: Int, reading: Reading }
+
+fn Bill.is_in(self, year: Year) -> Bool { @first <= year.last and year.first <= @last }
+
+fn Bill.units_on(self, day: Int) -> Int { @used_in(day - @first + 1) - @used_in(day - @first) }
+
+fn Bill.used_in(self, days: Int) -> Int {
+  @quantity.mul_div(days, @last - @first + 1, :half_up) else panic("it's at most the quantity")
+}
+
+// The bills, and the ids of each one that's preferred and the one that it's preferred over.
+data Books { bills: List<Bill> = [], preferences: List<(Text, Text)> = [] }
+
+fn Books.covering(self, meter: Meter, day: Int) -> List<Bill> {
+  @bills.filter(bill => bill.meter == meter and bill.first <= day <= bill.last)
+}
+
+fn Books.counted(self, meter: Meter, day: Int) -> Bill? {
+  covering = @covering(meter, day)
+  actual = covering.filter(bill => bill.reading is :actual)
+  rivals = if actual.is_empty() { covering } else { actual }
+  rivals.first_where(
+    bill => rivals.all(other => other == bill or @preferences.has((bill.id, other.id)))
+  )
+}
+
+fn Books.is_complete(self, year: Year) -> Bool {
+  Meter.all.all(meter => days_of(year).all(day => @counted(meter, day) is not none))
+}
+
+fn days_of(year: Year) -> List<Int> {
+  List.filled_by(year.last - year.first + 1, i => year.first + i)
+}
+
+// A closed year keeps the books as they were.
+type Model {
+  office: TestClient,
+  meters: List<Text>,
+  books: Books = Books {},
+  closed: Map<Year, Books> = Map(),
+}
+
+fn Model.pick(self, place: Pick) -> Bill? {
+  if @books.bills.is_empty() { none } else { @books.bills[place % @books.bills.size] }
+}
+
+fn Model.act(edit self, action: Action) {
+  match action {
+    :upload(Upload { meter, one_end, other_end, quantity, reading }) => {
+      (first, last) = (min(one_end, other_end), max(one_end, other_end))
+      reply = send_bill(
+        @office,
+        @meters[Int(meter)],
+        date_of(first),
+        date_of(last),
+        quantity,
+        reading.name,
+      )
+      @books.bills.push(Bill { id: created_id(reply), meter, first, last, quantity, reading })
+    }
+    :remove(place) => {
+      bill = @pick(place) else return
+      is_cited = @closed.any((year, books) => books.bills.has(bill) and bill.is_in(year))
+      expect @office.delete("/bills/{bill.id}").status() == if is_cited { 409 } else { 204 }
+      if is_cited { return }
+      @books.bills.retain(other => other != bill)
+      @books.preferences.retain(((chosen, rejected)) => chosen != bill.id and rejected != bill.id)
+    }
+    :prefer(place, other_place) => {
+      bill = @pick(place) else return
+      other = @pick(other_place) else return
+      is_clash = bill != other
+        and (bill.meter, bill.reading) == (other.meter, other.reading)
+        and max(bill.first, other.first) <= min(bill.last, other.last)
+      reply = @office.put("/bills/{bill.id}/preferred-over/{other.id}", `{"reason":"x"}`)
+      expect reply.status() == if is_clash { 200 } else { 409 }
+      if not is_clash { return }
+      @books.preferences.retain(ids => ids != (other.id, bill.id))
+      @books.preferences.push_unique((bill.id, other.id))
+    }
+    :withdraw(place) => {
+      if @books.preferences.is_empty() { return }
+      (chosen, rejected) = @books.preferences.remove(place % @books.preferences.size)
+      expect @office.delete("/bills/{chosen}/preferred-over/{rejected}").status() == 204
+    }
+    :close(year, accept_incomplete) => {
+      may_close = not @closed.has(year) and (accept_incomplete or @books.is_complete(year))
+      body = json.object().put("accept_incomplete", accept_incomplete).finish()
+      expect @office.post("/years/{year.number}/close", body).status()
+        == if may_close { 200 } else { 409 }
+      if may_close { @closed[year] = @books }
+    }
+    :crash => {
+      kill()
+      start([])
+    }
+  }
+}
+
+fn items_at(reply: Reply, path: Str) -> List<Text> {
+  List.filled_by(reply.int_at("{path}.size"), i => "{path}.{i}")
+}
+
+// Each day of the findings at `path`, as a date.
+fn dates_at(manifest: Reply, path: Str) -> List<Text> {
+  dates = List.filled_by(6, day => date_of(day))
+  items_at(manifest, path).flat_map(it => {
+    dates.filter(
+      date => manifest.text_at("{it}.first_day") <= date <= manifest.text_at("{it}.last_day")
+    )
+  })
+}
+
+// Returns the site's total.
+fn check_site(manifest: Reply, books: Books, year: Year, meter: Meter) -> Int {
+  site = "sites.{Int(meter)}"
+  unsettled = days_of(year).filter(day => books.counted(meter, day) is none)
+  gaps = unsettled.filter(day => books.covering(meter, day).is_empty())
+  overlaps = unsettled.filter(day => not gaps.has(day))
+  expect dates_at(manifest, "{site}.gaps") == gaps.map(day => date_of(day))
+  expect dates_at(manifest, "{site}.overlaps") == overlaps.map(day => date_of(day))
+
+  bills = books.bills.filter(bill => bill.meter == meter and bill.is_in(year))
+  lines = bills.map(bill => {
+    var parts = [0, 0, 0]
+    for day in max(bill.first, year.first)..=min(bill.last, year.last) {
+      part = if books.counted(meter, day) is some(counted) {
+        if counted == bill { 0 } else { 1 }
+      } else {
+        2
+      }
+
+      parts[part] += bill.units_on(day)
+    }
+
+    (bill.id, parts[0], parts[1], parts[2])
+  })
+
+  sent = items_at(manifest, "{site}.meters.0.bills").map(
+    it => (
+      manifest.text_at("{it}.id"),
+      manifest.int_at("{it}.counted"),
+      manifest.int_at("{it}.superseded"),
+      manifest.int_at("{it}.disputed"),
+    )
+  )
+
+  expect sent.sorted() == lines.sorted()
+  total = lines.sum(line => line.1)
+  expect manifest.int_at("{site}.totals.0.total") == total
+  total
+}
+
+fn Model.check_year(self, year: Year) {
+  books = @closed.get(year) else @books
+  manifest = @office.get("/years/{year.number}/manifest")
+  total = Meter.all.map(meter => check_site(manifest, books, year, meter)).sum()
+  expect manifest.int_at("totals.0.total") == total
+
+  late = @books.bills.filter(bill => bill.is_in(year) and not books.bills.has(bill))
+  reply = @office.get("/years/{year.number}/late-bills")
+  sent = items_at(reply, "bills").map(it => reply.text_at("{it}.id"))
+  expect sent.sorted() == late.map(bill => bill.id).sorted()
+}
+
+fn play(actions: [Action]) {
+  with_server(() => {
+    office = log_in("admin")
+    meters = Meter.all.map(meter => {
+      details = json.object().put("serial", meter.name).put("utility", "gas").put("unit", "kWh")
+      body = details.put("first_day", date_of(0)).put("last_day", date_of(5)).finish()
+      created_id(office.post("/sites/{add_site(office, meter.name)}/meters", body))
+    })
+
+    var model = Model { office, meters }
+    for action in actions {
+      model.act(action)
+      for year in Year.all { model.check_year(year) }
+    }
+
+    for bill in model.books.bills {
+      expect office.get("/bills/{bill.id}/file").body == scan(date_of(bill.first), bill.quantity)
+    }
+  })
+}
+
+// Starting with some bills gives the other actions something to work on.
+type Uploads = List<Upload> where 2 <= it.size <= 6
+type Actions = List<Action> where it.size <= 12
+
+test "the server agrees with a plain model" (uploads: Uploads, actions: Actions) {
+  set_time_limit(5m)
+  play(uploads.map(upload => Action.upload(upload)) + actions)
+}
+
+fn whole_span(meter: Meter, quantity: Quantity) -> Action {
+  :upload(Upload { meter, one_end: 0, other_end: 5, quantity, reading: :actual })
+}
+
+// Generated actions seldom leave a year complete.
+test "a year closes unforced once its overlap is resolved, and keeps that decision" {
+  play([
+    whole_span(:depot, 7),
+    whole_span(:depot, 61),
+    whole_span(:lab, 500),
+    :close(:earlier, accept_incomplete: false),
+    :prefer(1, 0),
+    :close(:earlier, accept_incomplete: false),
+    :prefer(0, 1),
+    :withdraw(0),
+    :close(:later, accept_incomplete: false),
+    :remove(0),
+  ])
+}
