@@ -1,9 +1,9 @@
 // Closes a year, which stores its reports for good.
 import error
 import time { Year }
+import ./periods { Period }
 import ./reports { has_every_day, is_site_report }
 import ./state { Closing, SiteReport, State }
-import ./periods { Period }
 
 // No meter has a gap or an unresolved overlap in the year's reports.
 spec fn is_complete(drafts: [(Text, SiteReport)], year: Year) -> Bool {
@@ -29,6 +29,7 @@ pub fn close_year(edit state: State, year: Year, accept_incomplete: Bool, closin
     }
   }
 
+  // Those reports cite all of the year's bills, and none that isn't stored.
   claim if succeeds and (old state).has_no_strays() { state.cites_every_bill_of(year) }
   claim if succeeds and (old state).has_what_is_cited() { state.has_what_is_cited() }
 
@@ -73,7 +74,6 @@ pub fn close_year(edit state: State, year: Year, accept_incomplete: Bool, closin
   }
 
   for at, (site, report) in drafts {
-    invariant if (old state).has_what_is_cited() { state.has_what_is_cited() }
     invariant every i in 0..at {
       identical(state.closed_reports.row((year, drafts[i].0)), some(drafts[i].1))
     }

@@ -37,8 +37,6 @@ pub fn Period.contains(self, other: Period) -> Bool {
 pub fn Period.overlaps(self, other: Period) -> Bool {
   claim result == any day in @first..=@last { other.first <= day <= other.last }
 
-  spec day = max(@first, other.first)
-  prove if @first <= other.last and other.first <= @last { @has(day) and other.has(day) }
   @first <= other.last and other.first <= @last
 }
 

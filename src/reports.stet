@@ -229,15 +229,15 @@ fn draft(state: State, year: Year, id: Str, site: Site) -> SiteReport {
   rows = meters_at(state, id)
   var meters = List<MeterReport>()
   for at, (meter_id, meter) in rows {
-    invariant meters.all_distinct(it => it.id)
-    invariant every it in meters {
-      any i in 0..at { rows[i].0 == it.id }
-    }
-
-    invariant every it in meters {
+    // What's there so far is right, and has no meter twice.
+    invariant meters.all_distinct(it => it.id) and every it in meters {
       is_meter_for(state, it.id, id, year)
         and state.meters.row(it.id) == it.meter
         and is_meter_report(it, state, year)
+    }
+
+    invariant every it in meters {
+      any i in 0..at { rows[i].0 == it.id }
     }
 
     invariant every i in 0..at {
@@ -284,7 +284,6 @@ fn entries_for(state: State, year: Year, meter: Str) -> List<Entry> {
 
   rows = bills_for(state, year, meter)
   var entries = rows.map(((id, bill)) => entry_for(state, id, bill))
-  prove are_bills_of(entries, state, meter, year)
   entries.sort_by(entry => entry.usage.period.first)
   entries
 }
@@ -300,13 +299,6 @@ fn bills_for(state: State, year: Year, meter: Str) -> List<(Text, Bill)> {
     if is_bill_for(state, id, meter, year) {
       any row in result { row.0 == id }
     }
-  }
-
-  prove every period: Period {
-    (period.year_range().0 <= year <= period.year_range().1)
-      == period.overlaps(Period.of_year(year))
-  } by {
-    periods.year_range_is_exact(period, year)
   }
 
   state.bills.all_with_key(it => it.meter_and_year, (meter, year)).to_list()

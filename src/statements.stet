@@ -200,8 +200,6 @@ pub proof fn figures_go_by_days(
   claim figures.overlap_days == days.count(day => is_unresolved(entries, day))
 
   bills_add_up_by_days(entries, window.first, window.last + 1)
-  prove statement.lines.sum(line => line.counted) == range_list(0, entries.size)
-    .sum(bill => units_with(:counted, entries, bill, window.first, window.last + 1))
   stretches_add_up_by_days(
     statement.stretches,
     entries,

@@ -128,7 +128,6 @@ pub proof fn stretch_tells_of_day(entries: [Entry], stretch: Stretch, day: Int) 
   claim is_unresolved(entries, day) == stretch.is_overlap()
 
   if stretch.counted is some(bill) { prove is_counted(entries, bill, day) }
-  if stretch.bills.first() is some(bill) { prove covers(entries, bill, day) }
 }
 
 // The stretches follow one another from `first` to the day before `end`, and each is right about

@@ -82,11 +82,7 @@ fn Tally.add(edit self, meter: MeterView) {
 fn Tally.add_all(edit self, meters: [MeterView]) {
   claim identical(@meters, old @meters + meters)
 
-  for at, meter in meters {
-    invariant identical(@meters, old @meters + meters[..at])
-
-    @add(meter)
-  }
+  for meter in meters { @add(meter) }
 }
 
 fn Tally.finish(self) -> List<Total> {

@@ -30,26 +30,11 @@ pub proof fn every_gap_and_overlap_is_listed(
   claim is_listed(view.gaps, meter.id, day) == (window.has(day) and has_no_bill(entries, day))
   claim is_listed(view.overlaps, meter.id, day) == (window.has(day) and is_unresolved(entries, day))
 
-  prove every i, it in view.meters { it.id == report.meters[i].id }
-  prove view.meters.all_distinct(it => it.id)
-  findings_follow_the_timeline(view.gaps, view.meters, :gap, at, day)
-  findings_follow_the_timeline(view.overlaps, view.meters, :overlap, at, day)
   timeline_tells_of_day(view.meters[at], meter, window, day)
 }
 
 spec fn has_status(meter: MeterView, status: Evidence, day: Int) -> Bool {
   any stretch in meter.timeline { stretch.status == status and stretch.days.value.has(day) }
-}
-
-proof fn findings_follow_the_timeline(
-  findings: [Finding],
-  meters: [MeterView],
-  status: Evidence,
-  at: Int,
-  day: Int,
-) {
-  require lists(findings, meters, status), meters.all_distinct(it => it.id), 0 <= at < meters.size
-  claim is_listed(findings, meters[at].id, day) == has_status(meters[at], status, day)
 }
 
 proof fn timeline_tells_of_day(view: MeterView, report: MeterReport, window: Period, day: Int) {
@@ -88,17 +73,9 @@ pub proof fn a_report_reads_the_same(then: State, now: State, id: Str, report: S
   }
 
   prove every meter in report.meters {
-    every line in meter.statement.lines {
-      identical(now.bills.row(line.entry.id), then.bills.row(line.entry.id))
-    }
-  }
-
-  prove every meter in report.meters {
     if meter_view(then, meter) returns was and meter_view(now, meter) returns view {
       identical(view, was)
     }
-  } by {
-    a_meter_reads_the_same(then, now, meter)
   }
 }
 
@@ -125,30 +102,5 @@ pub proof fn a_manifest_reads_the_same(
     }
   } by {
     a_report_reads_the_same(then, now, id, report)
-  }
-}
-
-proof fn a_meter_reads_the_same(then: State, now: State, meter: MeterReport) {
-  require every line in meter.statement.lines {
-    identical(now.bills.row(line.entry.id), then.bills.row(line.entry.id))
-  }
-
-  claim if meter_view(then, meter) returns was and meter_view(now, meter) returns view {
-    identical(view, was)
-  }
-
-  prove every line in meter.statement.lines {
-    if line_view(then, line) returns was and line_view(now, line) returns view {
-      identical(view, was)
-    }
-  } by {
-    a_line_reads_the_same(then, now, line)
-  }
-}
-
-proof fn a_line_reads_the_same(then: State, now: State, line: Line) {
-  require identical(now.bills.row(line.entry.id), then.bills.row(line.entry.id))
-  claim if line_view(then, line) returns was and line_view(now, line) returns view {
-    identical(view, was)
   }
 }

@@ -26,19 +26,14 @@ pub proof fn drafts_cite_every_bill(
     any (_, report) in drafts { report.cites(id) }
   }
 
+  // Go from the bill up to its meter and site, and then back down through the site's report.
   if state.bills.row(id) is some(bill)
       and bill.usage.period.overlaps(Period.of_year(year))
       and state.meters.row(bill.meter) is some(meter) {
-    prove is_meter_for(state, bill.meter, meter.site, year)
-    prove any it in drafts { it.0 == meter.site }
     if drafts.first_where(it => it.0 == meter.site) is some((_, report)) {
       prove is_site_report(report, state, meter.site, year)
-      prove any it in report.meters { it.id == bill.meter }
       if report.meters.first_where(it => it.id == bill.meter) is some(found) {
-        prove is_meter_report(found, state, year)
-        prove is_bill_for(state, id, found.id, year)
         prove any entry in found.statement.entries() { entry.id == id }
-        prove any line in found.statement.lines { line.entry.id == id }
         prove report.cites(id)
       }
     }
@@ -86,11 +81,4 @@ pub proof fn a_draft_cites_stored_bills(
 ) {
   require is_site_report(report, state, site, year)
   claim if report.cites(id) { state.bills.row(id) is not none }
-
-  prove every meter in report.meters {
-    every at, line in meter.statement.lines {
-      meter.statement.entries()[at].id == line.entry.id
-        and state.bills.row(line.entry.id) is not none
-    }
-  }
 }
