@@ -72,6 +72,16 @@ fn list_late(caller: SignedIn<Text>, request: Request, year: Year) -> Response {
 }
 
 fn late_for(state: State, caller: SignedIn<Text>, year: Year) -> List<LateBill> {
+  claim every site: Text {
+    every id: Text {
+      if state.sites.has(site)
+          and access.sees(state, caller, site)
+          and reports.is_late(state, id, site, year) {
+        any late in result { late.bill.value.id == id }
+      }
+    }
+  }
+
   claim every late in result {
     access.sees_bill(state, caller, late.bill.value.id)
       and reports.is_late(state, late.bill.value.id, late.site, year)
@@ -83,6 +93,12 @@ fn late_for(state: State, caller: SignedIn<Text>, year: Year) -> List<LateBill> 
 }
 
 fn late_at(state: State, year: Year, site: Str) -> List<LateBill> {
+  claim every id: Text {
+    if reports.is_late(state, id, site, year) {
+      any late in result { late.bill.value.id == id }
+    }
+  }
+
   claim every late in result {
     late.site == site and reports.is_late(state, late.bill.value.id, site, year)
   }
