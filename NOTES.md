@@ -17,6 +17,9 @@
 5. A file cited by a closed year is never removed or altered.
 6. A closed year's manifest never changes.
 7. A site manager sees and changes only their own sites, and an auditor changes nothing.
+8. A total is the sum of what's counted, with each bill and each meter in it once.
+9. A year with a gap or an unresolved overlap closes only with `accept_incomplete`.
+10. A closed year cites every bill that had a day in it when it closed, even one that was superseded.
 
 ## Other rules that a user would notice
 - A bill covers both its first and its last day, so two bills that share a reading date overlap by
@@ -29,8 +32,7 @@
 - When two actual readings clash, an estimate for those days isn't counted either. It's listed in
   the overlap with them.
 - In the current year, the days that are still to come are shown as a gap.
-- A closed year cites every bill that had a day in it when it closed, even one that was superseded.
-  If a cited bill is wrong about an open year, upload the right one and prefer it.
+- If a cited bill is wrong about an open year, upload the right one and prefer it.
 - Preferring a bill reverses any opposite preference. It has no effect on a closed year.
 - A year can be closed once it has ended in UTC, and years can be closed in any order. Closing stops
   other writes while it runs.

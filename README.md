@@ -65,23 +65,57 @@ one year, and 10,000 meters. With that many meters and monthly bills, the manife
 closing each take up to about a second (slow/full_year.stet), and the server needs about 400 MB.
 
 ## What's proved, and what isn't
-Proved, for any bills that a meter's year is worked out from:
-- No day is counted from two bills. What's counted of a bill is the sum of its units on the days
-  that are counted from it.
-- An estimate is never counted on a day that has an actual reading, and a day's only actual reading
-  is always counted.
-- The timeline has each day of service in the year once, with just the bills that cover it.
+The proofs trust Stet's libraries, such as the store and its indexes. They say nothing of a request
+that panics or runs out of time. `stet prove --list-claims` lists the claims.
+
+**Proved of an open year's reports,** from the stored rows to the values that are sent:
+- The manifest has each site once. A site has each of its meters that was in service that year once,
+  and a meter has each of its bills with a day in the year once. There are no others.
+- No day is counted from two bills. An estimate is never counted on a day that has an actual
+  reading, and a day's only actual reading is always counted.
+- Of two actual readings for a day, or two estimates, one is counted only if it's preferred to the
+  other. Preferring a bill stores just that decision and removes its opposite, and the timeline goes
+  by what's stored.
 - A bill's whole-unit shares of the years add up exactly to its quantity, and each is less than one
-  unit from its exact share by days. A year's share is its counted, superseded and disputed units.
+  unit from its exact share by days. A year's share is split by day: `counted` where the bill is
+  counted, `superseded` where another is, and `disputed` where none is.
+- A meter's total is the sum of what's counted on each of its days. A site and the manifest have one
+  total for each utility and unit, which is the sum of just those meters' figures.
+- The timeline has each day of service in the year once, with just the bills that cover it. A day is
+  in `gaps` just if it has no bill, and in `overlaps` just if it has bills and none is counted.
 
-Proved of every route, trusting the store, and checked again at each change:
-- No bill is edited, and no bill that a closed year cites is removed. The store keeps a file while
-  its bill is there. It can't stop someone who can edit the data folder, so compare the `sha256`.
+**Proved of closing a year:**
+- It's refused just if the year is closed, hasn't ended, or has a gap or an unresolved overlap
+  without `accept_incomplete`. Otherwise each site's report is stored as it stood.
+- A closed year is shown from those stored reports. They read the same for as long as the bills that
+  they cite are unchanged, which the rules below ensure.
+- The late bills that someone is sent are just those of their sites that the closed year lacks.
+
+**Proved of every route that writes,** including any that's added later:
+- A year that closes cites every bill that has a day in it, and every bill that it cites stays
+  stored. No bill is edited. The store keeps a file while its bill is there. It can't stop someone
+  who can edit the data folder, so compare the `sha256`.
 - A closed year's stored reports never change.
+- Every meter is at a site. A bill keeps its meter and its unit, and stays within the meter's service.
+- Only the office and a site's managers change its bills and preferences.
+- A preference is between two stored bills of one meter, and has no opposite.
 
-Checked at each change, and tested: who may change what, and that a bill stays within its meter's
-service and keeps its unit.
+Most of those are also checked at each change. These three aren't, and assume that the data has only
+ever been changed by this program: that a year cites every bill, that what it cites was stored when
+it closed, and that a preference's bills are stored and share a meter.
 
-Only tested: finding a meter's bills for a year, which of two bills a preference favors, adding
-bills up into totals, the lists of gaps, overlaps and late bills, the JSON that's sent (so also that
-a closed manifest reads the same each time), who may read what, and surviving crashes and races.
+**Proved of each route that reads sites, meters, bills, files or reports:** it answers only the
+office, an auditor or that site's manager, and lists only rows that they may see. What's hidden gets
+the same 404 as what doesn't exist. A manager is refused the manifest. These claims are on today's
+routes, so a new one needs its own. They take the caller from sign-in, and say nothing of timing.
+
+**Checked at each change, and tested:** only the office changes roles, sites and meters, and closes
+years.
+
+**Only tested:**
+- Reading a request and writing the JSON, and so that a bill is stored as it was sent and that a
+  closed manifest is the same byte for byte. src/model.tests compares the server with a plain model.
+- That a valid upload, removal, preference or other change is accepted, apart from closing a year.
+- That a file's link leads to the scan that was uploaded, the order of lists, and their pages.
+- That nothing else in a manager's replies depends on another site (src/access.tests).
+- Accounts, signing in and giving out roles, the limits, and surviving crashes and races.
