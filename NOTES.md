@@ -19,7 +19,7 @@
 7. A site manager sees and changes only their own sites, and an auditor changes nothing.
 8. A total is the sum of what's counted, with each bill and each meter in it once.
 9. A year with a gap or an unresolved overlap closes only with `accept_incomplete`.
-10. A closed year cites every bill that had a day in it when it closed, even one that was superseded.
+10. A closed year cites every bill that had a day in it when it closed, even a superseded one.
 
 ## Other rules that a user would notice
 - A bill covers both its first and its last day, so two bills that share a reading date overlap by

@@ -96,7 +96,7 @@ that panics or runs out of time. `stet prove --list-claims` lists the claims.
   stored. No bill is edited. The store keeps a file while its bill is there. It can't stop someone
   who can edit the data folder, so compare the `sha256`.
 - A closed year's stored reports never change.
-- Every meter is at a site. A bill keeps its meter and its unit, and stays within the meter's service.
+- Every meter is at a site. A bill keeps its meter and its unit, and stays within its service.
 - Only the office and a site's managers change its bills and preferences.
 - A preference is between two stored bills of one meter, and has no opposite.
 
