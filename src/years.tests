@@ -211,3 +211,19 @@ test "a bill that comes after a year is closed counts in the next, and the rest 
     expect ann.delete("/bills/{id}").status() == 204
   })
 }
+
+test "a closed year doesn't name a bill that can still be removed" {
+  with_depot(depot => {
+    Depot { office, ann, .. } = depot
+    crossing = depot.add_bill("2025-12-15", "2026-01-14", 1000)
+    next = depot.add_bill("2026-01-14", "2026-02-13", 900)
+    expect ann.put("/bills/{crossing}/preferred-over/{next}", `{"reason":"x"}`).status() == 200
+    expect close_year(office, 2025).status() == 200
+
+    // The decision is about a day of 2026, so it's in that year's manifest alone.
+    path = "sites.0.meters.0.bills.0.preferred_over"
+    expect office.get("/years/2026/manifest").text_at("{path}.0.over") == next
+    expect ann.delete("/bills/{next}").status() == 204
+    expect not office.get("/years/2025/manifest").contains(next)
+  })
+}
