@@ -44,6 +44,15 @@ pub spec fn are_bills_of(entries: [Entry], state: State, meter: Str, year: Year)
     }
 }
 
+// A closed year keeps only the bills that it lists, so its decisions mustn't name any other.
+pub spec fn names_no_other_bill(entries: [Entry]) -> Bool {
+  every entry in entries {
+    every preference in entry.preferences {
+      any other in entries { other.id == preference.over }
+    }
+  }
+}
+
 // The report is worked out from those bills, over all of the meter's days of service in the year.
 pub spec fn is_meter_report(report: MeterReport, state: State, year: Year) -> Bool {
   opaque
@@ -51,6 +60,7 @@ pub spec fn is_meter_report(report: MeterReport, state: State, year: Year) -> Bo
   statement = report.statement
   report.meter.service().intersection(Period.of_year(year)) is some(window)
     and are_bills_of(statement.entries(), state, report.id, year)
+    and names_no_other_bill(statement.entries())
     and statement.accounts_for(statement.entries(), window)
     and every line in statement.lines {
       line.share == line.entry.usage.during(Period.of_year(year))
@@ -281,6 +291,7 @@ fn draft_meter(state: State, year: Year, id: Str, meter: Meter) -> MeterReport? 
 
 fn entries_for(state: State, year: Year, meter: Str) -> List<Entry> {
   claim are_bills_of(result, state, meter, year)
+  claim names_no_other_bill(result)
 
   rows = bills_for(state, year, meter)
   var entries = rows.map(((id, bill)) => entry_for(state, id, bill))
