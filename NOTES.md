@@ -19,7 +19,8 @@
 7. A site manager sees and changes only their own sites, and an auditor changes nothing.
 8. A total is the sum of what's counted, with each bill and each meter in it once.
 9. A year with a gap or an unresolved overlap closes only with `accept_incomplete`.
-10. A closed year cites every bill that had a day in it when it closed, even a superseded one.
+10. A closed year cites every bill that had a day in it when it closed, even a superseded one, and
+    names no other.
 
 ## Other rules that a user would notice
 - A bill covers both its first and its last day, so two bills that share a reading date overlap by
@@ -34,6 +35,7 @@
 - In the current year, the days that are still to come are shown as a gap.
 - If a cited bill is wrong about an open year, upload the right one and prefer it.
 - Preferring a bill reverses any opposite preference. It has no effect on a closed year.
+- A year's report shows a preference only if both of its bills have a day in that year.
 - A year can be closed once it has ended in UTC, and years can be closed in any order. Closing stops
   other writes while it runs.
 - Sites' names are unique, as are the serials of one utility's meters, ignoring case. A site can be

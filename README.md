@@ -75,7 +75,7 @@ that panics or runs out of time. `stet prove --list-claims` lists the claims.
   reading, and a day's only actual reading is always counted.
 - Of two actual readings for a day, or two estimates, one is counted only if it's preferred to the
   other. Preferring a bill stores just that decision and removes its opposite, and the timeline goes
-  by what's stored.
+  by what's stored. A report's preferences name only bills that it lists.
 - A bill's whole-unit shares of the years add up exactly to its quantity, and each is less than one
   unit from its exact share by days. A year's share is split by day: `counted` where the bill is
   counted, `superseded` where another is, and `disputed` where none is.

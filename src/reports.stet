@@ -14,8 +14,9 @@ pub spec fn is_bill_for(state: State, id: Str, meter: Str, year: Year) -> Bool {
     and bill.usage.period.overlaps(Period.of_year(year))
 }
 
-// The entry says what its stored bill does, and has just the preferences that are stored for it.
-pub spec fn is_as_stored(entry: Entry, state: State) -> Bool {
+// The entry says what its stored bill does. Its preferences are stored ones, and it has all of
+// those that are over another of the year's bills.
+pub spec fn is_as_stored(entry: Entry, state: State, year: Year) -> Bool {
   state.bills.row(entry.id) is some(bill)
     and entry.usage == bill.usage
     and entry.reading == bill.reading
@@ -25,7 +26,8 @@ pub spec fn is_as_stored(entry: Entry, state: State) -> Bool {
       }
     })
     and every other: Text {
-      if state.preferences.row((entry.id, other)) is some(preference) {
+      if state.preferences.row((entry.id, other)) is some(preference)
+          and is_bill_for(state, preference.over, bill.meter, year) {
         entry.preferences.has(preference)
       }
     }
@@ -35,7 +37,7 @@ pub spec fn is_as_stored(entry: Entry, state: State) -> Bool {
 pub spec fn are_bills_of(entries: [Entry], state: State, meter: Str, year: Year) -> Bool {
   entries.all_distinct(entry => entry.id)
     and (every entry in entries {
-      is_bill_for(state, entry.id, meter, year) and is_as_stored(entry, state)
+      is_bill_for(state, entry.id, meter, year) and is_as_stored(entry, state, year)
     })
     and every id: Text {
       if is_bill_for(state, id, meter, year) {
@@ -294,7 +296,7 @@ fn entries_for(state: State, year: Year, meter: Str) -> List<Entry> {
   claim names_no_other_bill(result)
 
   rows = bills_for(state, year, meter)
-  var entries = rows.map(((id, bill)) => entry_for(state, id, bill))
+  var entries = rows.map(((id, bill)) => entry_for(state, year, id, bill))
   entries.sort_by(entry => entry.usage.period.first)
   entries
 }
@@ -315,10 +317,18 @@ fn bills_for(state: State, year: Year, meter: Str) -> List<(Text, Bill)> {
   state.bills.all_with_key(it => it.meter_and_year, (meter, year)).to_list()
 }
 
-fn entry_for(state: State, id: Str, bill: Bill) -> Entry {
+fn entry_for(state: State, year: Year, id: Str, bill: Bill) -> Entry {
   claim result.id == id
-  claim if identical(state.bills.row(id), some(bill)) { is_as_stored(result, state) }
+  claim if identical(state.bills.row(id), some(bill)) { is_as_stored(result, state, year) }
+  claim every preference in result.preferences {
+    is_bill_for(state, preference.over, bill.meter, year)
+  }
 
-  preferences = state.preferences.all().under(id).values()
+  preferences = state.preferences.all().under(id).values().filter(preference => {
+    state.bills.get(preference.over) is some(other)
+      and other.meter == bill.meter
+      and other.usage.period.overlaps(Period.of_year(year))
+  })
+
   Entry { id, usage: bill.usage, reading: bill.reading, preferences }
 }

@@ -66,8 +66,16 @@ pub proof fn no_bill_is_under_two_meters(
 }
 
 // A timeline takes one bill to be chosen over another just if that preference is stored.
-pub proof fn choices_are_the_stored_preferences(chosen: Entry, rejected: Entry, state: State) {
-  require state.has_sound_preferences(), is_as_stored(chosen, state), is_as_stored(rejected, state)
+pub proof fn choices_are_the_stored_preferences(
+  chosen: Entry,
+  rejected: Entry,
+  entries: [Entry],
+  state: State,
+  meter: Str,
+  year: Year,
+) {
+  require state.has_sound_preferences(), are_bills_of(entries, state, meter, year)
+  require entries.has(chosen), entries.has(rejected)
   claim is_chosen_over(chosen, rejected)
     == (state.preferences.row((chosen.id, rejected.id)) is not none)
 }
