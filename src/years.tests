@@ -1,4 +1,5 @@
 import json
+import time { Date }
 import server/scenarios { Reply, day, power_loss, start, wait }
 import ./scenes {
   add_meter, add_site, close_year, created_id, Depot, new_person, scan, send_bill, with_depot,
@@ -225,5 +226,22 @@ test "a closed year doesn't name a bill that can still be removed" {
     expect office.get("/years/2026/manifest").text_at("{path}.0.over") == next
     expect ann.delete("/bills/{next}").status() == 204
     expect not office.get("/years/2025/manifest").contains(next)
+  })
+}
+
+test "a manager can't swell the manifest by piling bills on the same days" {
+  with_depot(depot => {
+    // Each bill lies just inside the one before, so each adds two stretches to the timeline.
+    sent = 100
+    date = Date { year: 2026, month: 7, day: 1 }
+    for i in 0..sent {
+      first_day = date.plus_days(i - sent) else panic("it's in 2026")
+      last_day = date.plus_days(sent - i) else panic("it's in 2026")
+      _ = send_bill(depot.ann, depot.meter, "{first_day}", "{last_day}", 1)
+    }
+
+    // A bill that overlaps no other takes about 700 bytes.
+    size = depot.office.get("/years/2026/manifest").body.size
+    expect size < sent * 2_000
   })
 }
