@@ -182,6 +182,25 @@ fn State.is_in_service(self, bill: Bill) -> Bool {
   @meters.get(bill.meter) is some(meter) and meter.service().contains(bill.usage.period)
 }
 
+// A timeline lists all of a day's bills and compares them in pairs, so this keeps a report's size
+// and time in proportion to its bills. It's room for an estimate that's reissued every month.
+pub const max_bills_per_day = 20
+
+// The most of the meter's bills that cover any one day of `period`.
+pub fn State.most_bills_on_a_day(self, meter: Str, period: Period) -> Int {
+  var most = 0
+  (first_year, last_year) = period.year_range()
+  for year in first_year..=last_year {
+    bills = @bills.all_with_key(it => it.meter_and_year, (meter, year)).values()
+    parts = bills.filter_map(bill => bill.usage.period.intersection(period))
+
+    // The count only goes up on a day when one of them begins.
+    for one in parts { most = max(most, parts.count(other => other.has(one.first))) }
+  }
+
+  most
+}
+
 // Whether a meter's bills, if it has any, would mean the same if it were replaced by `new_meter`,
 // or removed if that's none.
 pub fn State.bills_allow(self, id: Str, old_meter: Meter, new_meter: Meter?) -> Bool {
@@ -301,6 +320,13 @@ pub State is saved_state.Stored {
     kept_meter =
       tx.keeps_rule("a bill keeps its meter, its unit and its days of service", fits_meter)
     proved require kept_meter
+
+    has_room = bills.all_changes(before.bills, (_, _, new_bill) => {
+      new_bill is not some(bill)
+        or after.most_bills_on_a_day(bill.meter, bill.usage.period) <= max_bills_per_day
+    })
+
+    tx.guard_rule("no day of a meter has too many bills", has_room)
 
     has_site = meters.all_new_values(before.meters, meter => meter.site, site => sites.has(site))
       and sites.all_changes(

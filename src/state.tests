@@ -50,10 +50,14 @@ fn sample() -> State {
 }
 
 fn is_allowed(user: Str, make_edit: fn(edit State)) -> Bool {
-  before = sample()
-  rank = if user == "office" { office_rank } else { 0 }
-  var after = copy before, tx = saved_state.fake_tx(user, Moment.epoch(), rank)
+  var after = sample()
   make_edit(edit after)
+  follows_rules(user, sample(), after)
+}
+
+fn follows_rules(user: Str, before: State, after: State) -> Bool {
+  rank = if user == "office" { office_rank } else { 0 }
+  var tx = saved_state.fake_tx(user, Moment.epoch(), rank)
   saved_state.run_rules(before, after, edit tx)
   tx.broken_rule is none
 }
@@ -90,6 +94,34 @@ test "a bill keeps its meter, its unit and its days of service" {
     Meter { ..gas_meter, last_day: date("2026-01-30") },
   ] {
     expect not is_allowed("office", state => state.meters.put("meter", changed))
+  }
+}
+
+// Some copies of a bill for one of two meters, within the six days around the end of 2026.
+type Offset = Int where 0 <= it <= 5
+type Copies = Int where 1 <= it <= 21
+data Pile { is_spare: Bool, one_end: Offset, other_end: Offset, copies: Copies, reading: Reading }
+type Piles = List<Pile> where it.size <= 8
+
+test "a bill is refused just if one of its days has 20 already" (piles: Piles) {
+  origin = period("2026-12-29", "2026-12-29").first
+  var state = sample(), counts = Map<(Text, Int), Int>()
+  state.meters.put("spare", Meter { ..gas_meter, serial: "E-2" })
+  for Pile { is_spare, one_end, other_end, copies, reading } in piles {
+    meter: Text = if is_spare { "spare" } else { "meter" }
+    (first, last) = (origin + min(one_end, other_end), origin + max(one_end, other_end))
+    days = List.filled_by(last - first + 1, i => (meter, first + i))
+    usage = Usage { period: Period { first, last }, quantity: 1 }
+    bill = Bill { ..bill_for("2026-12-29", "2026-12-29"), meter, usage, reading }
+    for _ in 0..copies {
+      var after = copy state
+      after.bills.insert("{state.bills.size()}", bill)
+      has_room = days.all(day => (counts.get(day) else 0) < 20)
+      expect follows_rules("ann", state, after) == has_room
+      if not has_room { break }
+      state = after
+      for day in days { counts.increment(day) }
+    }
   }
 }
 
