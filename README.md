@@ -61,8 +61,9 @@ its `share` of the year, split into `counted`, `superseded` and `disputed`. **A 
 unresolved overlap is counted from neither bill.** NOTES.md has the other decisions.
 
 The limits are 100 MiB a scan, 1 TiB of scans a site, 10¹² units a bill, 1,000 bills for a meter in
-one year, and 10,000 meters. With that many meters and monthly bills, the manifest is 92 MB, it and
-closing each take up to about a second (slow/full_year.stet), and the server needs about 400 MB.
+one year and 20 for one day, and 10,000 meters. With that many meters and monthly bills, the
+manifest is 92 MB, it and closing each take up to about a second (slow/full_year.stet), and the
+server needs about 400 MB.
 
 ## What's proved, and what isn't
 The proofs trust Stet's libraries, such as the store and its indexes. They say nothing of a request
@@ -110,7 +111,7 @@ the same 404 as what doesn't exist. A manager is refused the manifest. These cla
 routes, so a new one needs its own. They take the caller from sign-in, and say nothing of timing.
 
 **Checked at each change, and tested:** only the office changes roles, sites and meters, and closes
-years.
+years. No bill is added to a day that has 20.
 
 **Only tested:**
 - Reading a request and writing the JSON, and so that a bill is stored as it was sent and that a

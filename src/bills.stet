@@ -9,12 +9,12 @@ import server/verbs { Verbs }
 import ./access
 import ./names { Name }
 import ./periods { Period }
-import ./state { author_name, Bill, database, Meter, State }
+import ./state { author_name, Bill, database, max_bills_per_day, Meter, State }
 import ./usage { Quantity, Reading, Share, Usage }
 
 const max_scan_bytes = 100 << 20
 
-// This is room for a daily estimate and a daily reading, and it bounds the size of a timeline.
+// This is room for a daily estimate and a daily reading.
 const max_bills_per_meter_and_year = 1_000
 
 pub fn add_routes(edit router: http.Router<Text>) {
@@ -132,6 +132,10 @@ fn check_period(state: State, meter_id: Str, meter: Meter, period: Period, now: 
         >= max_bills_per_meter_and_year {
       fail error.conflict("a meter can have at most 1,000 bills in a year", code: "too_many_bills")
     }
+  }
+
+  if state.most_bills_on_a_day(meter_id, period) >= max_bills_per_day {
+    fail error.conflict("a meter can have at most 20 bills for one day", code: "too_many_overlaps")
   }
 }
 

@@ -1,5 +1,6 @@
 import codec
 import sha256
+import tasks
 import server/scenarios { anonymous, power_loss, start }
 import ./scenes { add_site, Depot, new_person, scan, send_bill, with_depot }
 
@@ -41,6 +42,38 @@ test "a bill that can't be right is refused" {
 
     // These are the first and last days that a bill can have.
     _ = depot.add_bill("2020-01-01", "2027-03-01", 0)
+  })
+}
+
+test "there's room for an estimate that's reissued monthly, and for readings and corrections" {
+  with_depot(depot => {
+    for month in 1..=12 {
+      (from, to) =
+        ("2026-{month.zero_pad(2)}-01", "{2026 + month / 12}-{(month % 12 + 1).zero_pad(2)}-01")
+      _ = depot.add_bill("2026-01-01", to, month, "estimated")
+      for quantity in [10, 11, 12] { _ = depot.add_bill(from, to, quantity) }
+    }
+
+    _ = depot.add_bill("2026-01-01", "2026-12-31", 144)
+  })
+}
+
+test "a day's twentieth bill is its last, even if two come at once, until one is removed" {
+  with_depot(depot => {
+    Depot { ann, meter, .. } = depot
+    ids = List.filled_by(19, quantity => depot.add_bill("2026-01-01", "2026-01-10", quantity))
+    replies = simulate(
+      only: [],
+      () => tasks.map_index(2, i => send_bill(ann, meter, "2026-01-10", "2026-01-20", i)),
+    )
+
+    expect replies.map(reply => reply.status()).sorted() == [201, 409]
+    refused = send_bill(ann, meter, "2025-12-01", "2026-01-31", 1, "estimated")
+    expect refused.text_at("error") == "too_many_overlaps"
+    _ = depot.add_bill("2026-01-11", "2026-01-31", 1)
+
+    expect ann.delete("/bills/{ids[0]}").status() == 204
+    _ = depot.add_bill("2025-12-01", "2026-01-31", 1, "estimated")
   })
 }
 

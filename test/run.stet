@@ -26,9 +26,11 @@ fn main() {
   scan = List.filled_by(100 << 20, i => u8(i % 251))
   largest = office.add_bill(meters[0], day_of_2025(0), day_of_2025(364), 1_000_000_000_000, scan)
 
-  // These all overlap, and a different set of them covers nearly every day.
+  // Seventeen cover the whole year, and the rest one day each. So every day has its own set of
+  // bills, and most have the 20 that are allowed.
   _ = tasks.map_index(1_000, max_tasks: 16, i => {
-    office.add_bill(meters[1], day_of_2025(i % 182), day_of_2025(364 - i % 181), 1, "scan {i}")
+    (first, last) = if i < 17 { (0, 364) } else { (i % 365, i % 365) }
+    office.add_bill(meters[1], day_of_2025(first), day_of_2025(last), 1, "scan {i}")
   })
 
   check(
