@@ -51,6 +51,7 @@ pub fn view_of(id: Str, bill: Bill) -> BillView {
   claim time.epoch_day(result.first_day) == bill.usage.period.first
   claim time.epoch_day(result.last_day) == bill.usage.period.last
   claim result.shares.sum(share => share.quantity) == result.quantity
+  claim result.shares == bill.usage.shares()
   claim result.file.sha256 == bill.file.sha256
 
   BillView {

@@ -208,6 +208,8 @@ fn meter_view(state: State, report: MeterReport) -> MeterView {
 
 fn line_view(state: State, line: Line) -> LineView {
   claim shows_line(result, line)
+  claim state.bills.row(line.entry.id) is some(stored)
+    and identical(result.bill.value, bills.view_of(line.entry.id, stored))
 
   Line { entry, share, counted, superseded, disputed } = line
   bill = state.bills.get(entry.id) else panic("a report only cites bills that are stored")

@@ -103,6 +103,11 @@ fn late_at(state: State, year: Year, site: Str) -> List<LateBill> {
     late.site == site and reports.is_late(state, late.bill.value.id, site, year)
   }
 
+  claim every late in result {
+    state.bills.row(late.bill.value.id) is some(bill)
+      and late.share == bill.usage.during(Period.of_year(year))
+  }
+
   reports.late_bills(state, year, site).map(((id, bill)) => LateBill {
     bill: Flat(bills.view_of(id, bill)),
     site,
