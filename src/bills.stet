@@ -168,10 +168,22 @@ fn list(caller: SignedIn<Text>, request: Request, id: Str, wanted: PageWanted) -
 }
 
 fn show(caller: SignedIn<Text>, request: Request, id: Str) -> BillView {
-  database.read(request, state => view_of(id, readable(state, caller, id)))
+  database.read(request, state => {
+    claim succeeds == access.sees_bill(state, caller, id)
+    claim if fails refusal { access.tells_nothing(refusal) }
+
+    view_of(id, readable(state, caller, id))
+  })
 }
 
 fn download(caller: SignedIn<Text>, edit out: http.Stream, request: Request, id: Str) {
+  // The only file that's sent is this bill's, and only to someone who may read it.
+  claim before attachments.send(_, _, file, _, _, _) {
+    any readable(_, reader, wanted) returned found {
+      identical(reader, caller) and wanted == id and identical(file, found.file)
+    }
+  }
+
   bill = database.read(request, state => readable(state, caller, id))
   attachments.send(
     request,

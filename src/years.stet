@@ -29,7 +29,12 @@ pub fn add_routes(edit router: http.Router<Text>) {
 
 // A reply is encoded inside `read`, where a long one doesn't hold up other requests.
 fn show_site(caller: SignedIn<Text>, request: Request, year: Year, id: Str) -> Response {
-  database.read(request, state => http.json_of(200, site_for(state, caller, year, id)))
+  database.read(request, state => {
+    claim if succeeds { access.sees(state, caller, id) }
+    claim if fails refusal { access.tells_nothing(refusal) }
+
+    http.json_of(200, site_for(state, caller, year, id))
+  })
 }
 
 fn site_for(state: State, caller: SignedIn<Text>, year: Year, id: Str) -> SiteView {
@@ -47,7 +52,11 @@ fn site_for(state: State, caller: SignedIn<Text>, year: Year, id: Str) -> SiteVi
 }
 
 fn show_manifest(caller: SignedIn<Text>, request: Request, year: Year) -> Response {
-  database.read(request, state => http.json_of(200, manifest_for(state, caller, year)))
+  database.read(request, state => {
+    claim succeeds == access.sees_all(state, caller)
+
+    http.json_of(200, manifest_for(state, caller, year))
+  })
 }
 
 fn manifest_for(state: State, caller: SignedIn<Text>, year: Year) -> Manifest {
@@ -66,9 +75,13 @@ data LateBill is Json { bill: Flat<BillView>, site: Text, share: Int }
 data LateBills is Json { bills: List<LateBill> }
 
 fn list_late(caller: SignedIn<Text>, request: Request, year: Year) -> Response {
-  database.read(request, state => http.json_of(200, LateBills {
-    bills: late_for(state, caller, year),
-  }))
+  database.read(request, state => {
+    claim before http.json_of<LateBills>(_, sent) {
+      every late in sent.bills { access.sees_bill(state, caller, late.bill.value.id) }
+    }
+
+    http.json_of(200, LateBills { bills: late_for(state, caller, year) })
+  })
 }
 
 fn late_for(state: State, caller: SignedIn<Text>, year: Year) -> List<LateBill> {
