@@ -63,7 +63,7 @@ unresolved overlap is counted from neither bill.** NOTES.md has the other decisi
 The limits are 100 MiB a scan, 1 TiB of scans a site, 10¹² units a bill, 1,000 bills for a meter in
 one year and 20 for one day, and 10,000 meters. With that many meters and monthly bills, the
 manifest is 92 MB, it and closing each take up to about a second (slow/full_year.stet), and the
-server needs about 400 MB.
+server needs about 400 MB. A manifest of over about 700 MB can't be sent (see NOTES.md).
 
 ## What's proved, and what isn't
 The proofs trust Stet's libraries, such as the store and its indexes. They say nothing of a request
@@ -90,7 +90,8 @@ that panics or runs out of time. `stet prove --list-claims` lists the claims.
   without `accept_incomplete`. Otherwise each site's report is stored as it stood.
 - A closed year is shown from those stored reports. They read the same for as long as the bills that
   they cite are unchanged, which the rules below ensure.
-- The late bills that someone is sent are just those of their sites that the closed year lacks.
+- The late bills that someone is sent are just those of their sites that the closed year lacks,
+  each with its share of that year.
 
 **Proved of every route that writes,** including any that's added later:
 - A year that closes cites every bill that has a day in it, and every bill that it cites stays
