@@ -85,3 +85,13 @@ pub fn Depot.add_bill(
 pub fn close_year(client: TestClient, year: Int) -> Reply {
   client.post("/years/{year}/close", `{"accept_incomplete":true}`)
 }
+
+pub fn void_bill(client: TestClient, id: Str, reason: Str = "mistyped") -> Reply {
+  client.post("/bills/{id}/void", json.object().put("reason", reason).finish())
+}
+
+// Has the office change the meter's days of service.
+pub fn Depot.set_service(self, first_day: Str, last_day: Text? = none) -> Reply {
+  meter = json.object().put("serial", "E-1").put("utility", "electricity").put("unit", "kWh")
+  @office.put("/meters/{@meter}", meter.put("first_day", first_day).put("last_day", last_day).finish())
+}

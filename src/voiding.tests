@@ -1,0 +1,84 @@
+import json
+import server/scenarios { Reply, TestClient, power_loss, start }
+import ./scenes { close_year, Depot, scan, void_bill, with_depot }
+
+with scenarios
+
+// The bill that `scene` is given should have ended on 14 January, and the closed 2025 cites it.
+fn with_mistyped_bill(scene: fn(Depot, Str)) {
+  with_depot(depot => {
+    expect depot.set_service("2025-12-01").status() == 200
+    wrong = depot.add_bill("2025-12-15", "2026-11-14", 1000)
+    expect close_year(depot.office, 2025).status() == 200
+    expect depot.office.get("/years/2025/manifest").int_at("totals.0.total") == 51
+    scene(depot, wrong)
+  })
+}
+
+fn prefer(client: TestClient, id: Str, other: Str) -> Reply {
+  client.put("/bills/{id}/preferred-over/{other}", `{"reason":"x"}`)
+}
+
+test "voiding a mistyped bill puts the open year right, and leaves the closed one as it was" {
+  with_mistyped_bill((depot, wrong) => {
+    office = depot.office
+    closed = office.get("/years/2025/manifest")
+    right = depot.add_bill("2025-12-15", "2026-01-14", 1000)
+    expect prefer(office, right, wrong).status() == 200
+    expect office.get("/years/2026/manifest").int_at("totals.0.total") == 1359
+
+    voided = void_bill(office, wrong)
+    expect office.get("/years/2026/manifest").int_at("totals.0.total") == 452
+    expect voided.status() == 200 and voided.text_at("id") == wrong
+    expect voided.text_at("void.reason") == "mistyped"
+      and voided.text_at("void.voided_by") == "admin"
+    expect voided.text_at("void.voided_at").starts_with("2027-03-01T")
+    expect voided.json_at("shares") == `[{"year":2025,"quantity":51},{"year":2026,"quantity":949}]`
+
+    if each(false, true) {
+      power_loss()
+      start([])
+    }
+
+    report = depot.ann.get("/years/2026/sites/{depot.site}")
+    expect office.get("/years/2026/manifest").json_at("sites.0") == report.body
+    expect report.int_at("totals.0.total") == 452 and report.int_at("totals.0.overlap_days") == 0
+    expect report.int_at("gaps.size") == 1 and report.int_at("gaps.0.days") == 351
+    expect report.text_at("gaps.0.first_day") == "2026-01-15"
+    expect report.int_at("meters.0.bills.size") == 1
+      and report.text_at("meters.0.bills.0.id") == right
+    expect report.json_at("meters.0.bills.0.preferred_over") == "[]"
+    expect not report.json_at("meters").contains(wrong)
+    expect report.int_at("voided.size") == 1 and report.text_at("voided.0.id") == wrong
+    expect report.int_at("voided.0.share") == 949
+    expect report.json_at("voided.0.void") == voided.json_at("void")
+    expect office.get(report.text_at("voided.0.file.url")).body == scan("2025-12-15", 1000)
+
+    expect office.get("/years/2025/manifest").body == closed.body
+    late = office.get("/years/2025/late-bills")
+    expect late.int_at("bills.size") == 1 and late.text_at("bills.0.id") == right
+    expect late.int_at("bills.0.share") == 548
+
+    expect depot.ann.get("/bills/{wrong}").body == voided.body
+    expect depot.ann.get("/meters/{depot.meter}/bills").json_at("bills.0") == voided.body
+    expect not depot.ann.get("/bills/{right}").contains("void")
+    expect office.delete("/bills/{wrong}").text_at("error") == "cited"
+  })
+}
+
+test "a meter is retired after its last good bill, and the year closes with the voided one listed" {
+  with_mistyped_bill((depot, wrong) => {
+    office = depot.office
+    expect prefer(office, depot.add_bill("2025-12-15", "2026-01-14", 1000), wrong).status() == 200
+    _ = void_bill(office, wrong)
+    expect depot.set_service("2025-12-01", "2026-01-13").text_at("error") == "has_bills"
+    expect depot.set_service("2025-12-01", "2026-01-14").status() == 200
+    expect office.post("/years/2026/close", "\{}").status() == 200
+
+    manifest = office.get("/years/2026/manifest")
+    expect manifest.int_at("totals.0.total") == 452 and manifest.json_at("sites.0.gaps") == "[]"
+    expect manifest.text_at("sites.0.voided.0.id") == wrong
+    expect manifest.int_at("sites.0.voided.0.share") == 949
+    expect office.get("/years/2026/late-bills").json_at("bills") == "[]"
+  })
+}
