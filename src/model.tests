@@ -4,7 +4,7 @@
 import json
 import time { Date }
 import server/scenarios { Reply, TestClient, kill, start }
-import ./scenes { add_site, created_id, log_in, scan, send_bill, with_server }
+import ./scenes { add_site, created_id, log_in, scan, send_bill, void_bill, with_server }
 
 with scenarios
 
@@ -34,6 +34,7 @@ type Action =
   | upload(Upload)
   | prefer(Pick, Pick)
   | withdraw(Pick)
+  | void(Pick)
   | close(Year, accept_incomplete: Bool)
   | crash
 
@@ -47,11 +48,16 @@ fn Bill.used_in(self, days: Int) -> Int {
   @quantity.mul_div(days, @last - @first + 1, :half_up) else panic("it's at most the quantity")
 }
 
-// The bills, and the ids of each one that's preferred and the one that it's preferred over.
-data Books { bills: List<Bill> = [], preferences: List<(Text, Text)> = [] }
+data Books {
+  bills: List<Bill> = [],                // in order of upload
+  preferences: List<(Text, Text)> = [],  // the ids of a bill and the one that it's preferred over
+  voided: List<Bill> = [],
+}
+
+fn Books.standing(self) -> List<Bill> { @bills.filter(bill => not @voided.has(bill)) }
 
 fn Books.covering(self, meter: Meter, day: Int) -> List<Bill> {
-  @bills.filter(bill => bill.meter == meter and bill.first <= day <= bill.last)
+  @standing().filter(bill => bill.meter == meter and bill.first <= day <= bill.last)
 }
 
 fn Books.counted(self, meter: Meter, day: Int) -> Bill? {
@@ -71,12 +77,17 @@ fn days_of(year: Year) -> List<Int> {
   List.filled_by(year.last - year.first + 1, i => year.first + i)
 }
 
-// A closed year keeps the books as they were.
+// A closed year keeps the books as they were, and the manifest that was first sent for it.
 type Model {
   office: TestClient,
   meters: List<Text>,
   books: Books = Books {},
   closed: Map<Year, Books> = Map(),
+  manifests: Map<Year, Text> = Map(),
+}
+
+fn Model.is_cited(self, bill: Bill) -> Bool {
+  @closed.any((year, books) => books.bills.has(bill) and bill.is_in(year))
 }
 
 fn Model.pick(self, place: Pick) -> Bill? {
@@ -99,7 +110,7 @@ fn Model.act(edit self, action: Action) {
     }
     :remove(place) => {
       bill = @pick(place) else return
-      is_cited = @closed.any((year, books) => books.bills.has(bill) and bill.is_in(year))
+      is_cited = @is_cited(bill)
       expect @office.delete("/bills/{bill.id}").status() == if is_cited { 409 } else { 204 }
       if is_cited { return }
       @books.bills.retain(other => other != bill)
@@ -112,6 +123,11 @@ fn Model.act(edit self, action: Action) {
         and (bill.meter, bill.reading) == (other.meter, other.reading)
         and max(bill.first, other.first) <= min(bill.last, other.last)
       reply = @office.put("/bills/{bill.id}/preferred-over/{other.id}", `{"reason":"x"}`)
+      if @books.voided.has(bill) or @books.voided.has(other) {
+        expect reply.status() == 409 and reply.text_at("error") == "voided"
+        return
+      }
+
       expect reply.status() == if is_clash { 200 } else { 409 }
       if not is_clash { return }
       @books.preferences.retain(ids => ids != (other.id, bill.id))
@@ -122,12 +138,20 @@ fn Model.act(edit self, action: Action) {
       (chosen, rejected) = @books.preferences.remove(place % @books.preferences.size)
       expect @office.delete("/bills/{chosen}/preferred-over/{rejected}").status() == 204
     }
+    :void(place) => {
+      bill = @pick(place) else return
+      may_void = @is_cited(bill) and not @books.voided.has(bill)
+      expect void_bill(@office, bill.id).status() == if may_void { 200 } else { 409 }
+      if may_void { @books.voided.push(bill) }
+    }
     :close(year, accept_incomplete) => {
       may_close = not @closed.has(year) and (accept_incomplete or @books.is_complete(year))
       body = json.object().put("accept_incomplete", accept_incomplete).finish()
       expect @office.post("/years/{year.number}/close", body).status()
         == if may_close { 200 } else { 409 }
-      if may_close { @closed[year] = @books }
+      if not may_close { return }
+      @closed[year] = @books
+      @manifests[year] = @office.get("/years/{year.number}/manifest").body
     }
     :crash => {
       kill()
@@ -159,7 +183,7 @@ fn check_site(manifest: Reply, books: Books, year: Year, meter: Meter) -> Int {
   expect dates_at(manifest, "{site}.gaps") == gaps.map(day => date_of(day))
   expect dates_at(manifest, "{site}.overlaps") == overlaps.map(day => date_of(day))
 
-  bills = books.bills.filter(bill => bill.meter == meter and bill.is_in(year))
+  bills = books.standing().filter(bill => bill.meter == meter and bill.is_in(year))
   lines = bills.map(bill => {
     var parts = [0, 0, 0]
     for day in max(bill.first, year.first)..=min(bill.last, year.last) {
@@ -190,13 +214,34 @@ fn check_site(manifest: Reply, books: Books, year: Year, meter: Meter) -> Int {
   total
 }
 
+// A voided bill is named under `voided`, with its share, and nowhere else.
+fn check_voided(manifest: Reply, books: Books, year: Year, meter: Meter) {
+  site = "sites.{Int(meter)}"
+  expect books.voided.all(bill => not manifest.json_at("{site}.meters").contains(bill.id))
+
+  voided = books.bills.filter(it => books.voided.has(it) and it.meter == meter and it.is_in(year))
+  if voided.is_empty() {
+    expect not manifest.json_at(site).contains("void")
+    return
+  }
+
+  sent = items_at(manifest, "{site}.voided")
+  expect sent.map(it => manifest.text_at("{it}.id")) == voided.map(bill => bill.id)
+  for at, bill in voided {
+    days = days_of(year).filter(day => bill.first <= day <= bill.last)
+    expect manifest.int_at("{sent[at]}.share") == days.sum(day => bill.units_on(day))
+  }
+}
+
 fn Model.check_year(self, year: Year) {
   books = @closed.get(year) else @books
   manifest = @office.get("/years/{year.number}/manifest")
   total = Meter.all.map(meter => check_site(manifest, books, year, meter)).sum()
   expect manifest.int_at("totals.0.total") == total
+  for meter in Meter.all { check_voided(manifest, books, year, meter) }
+  if @manifests.get(year) is some(first_sent) { expect manifest.body == first_sent }
 
-  late = @books.bills.filter(bill => bill.is_in(year) and not books.bills.has(bill))
+  late = @books.standing().filter(bill => bill.is_in(year) and not books.bills.has(bill))
   reply = @office.get("/years/{year.number}/late-bills")
   sent = items_at(reply, "bills").map(it => reply.text_at("{it}.id"))
   expect sent.sorted() == late.map(bill => bill.id).sorted()
@@ -230,6 +275,23 @@ type Actions = List<Action> where it.size <= 12
 test "the server agrees with a plain model" (uploads: Uploads, actions: Actions) {
   set_time_limit(5m)
   play(uploads.map(upload => Action.upload(upload)) + actions)
+}
+
+// Generated actions seldom void a bill by themselves, since a closed year has to cite it first.
+test "the server agrees with the model once a bill is voided" (
+  uploads: Uploads,
+  preferred: (Pick, Pick),
+  closed: Year,
+  voided: Pick,
+  actions: Actions,
+) {
+  set_time_limit(5m)
+  voiding: List<Action> = [
+    :prefer(preferred.0, preferred.1),
+    :close(closed, accept_incomplete: true),
+    :void(voided),
+  ]
+  play(uploads.map(upload => Action.upload(upload)) + voiding + actions)
 }
 
 fn whole_span(meter: Meter, quantity: Quantity) -> Action {
