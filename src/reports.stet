@@ -3,15 +3,16 @@ part proofs/reports
 
 import time { Year }
 import ./periods { Period }
-import ./state { Bill, Meter, MeterReport, Site, SiteReport, State }
+import ./state { Bill, Meter, MeterReport, Site, SiteReport, State, VoidedBill }
 import ./statements { Statement }
 import ./timeline { Entry, is_chosen_over, is_settled }
 
-// The bill with this id is the meter's, and has a day in the year.
+// The bill with this id is the meter's, has a day in the year, and hasn't been voided.
 pub spec fn is_bill_for(state: State, id: Str, meter: Str, year: Year) -> Bool {
   state.bills.row(id) is some(bill)
     and bill.meter == meter
     and bill.usage.period.overlaps(Period.of_year(year))
+    and state.voids.row(id) is none
 }
 
 // The entry says what its stored bill does. Its preferences are stored ones, and it has all of
@@ -33,7 +34,7 @@ pub spec fn is_as_stored(entry: Entry, state: State, year: Year) -> Bool {
     }
 }
 
-// The entries are all of the meter's bills that have a day in the year, each once, and no others.
+// The entries are all of the meter's bills for the year, each once, and no others.
 pub spec fn are_bills_of(entries: [Entry], state: State, meter: Str, year: Year) -> Bool {
   entries.all_distinct(entry => entry.id)
     and (every entry in entries {
@@ -76,9 +77,35 @@ pub spec fn is_meter_for(state: State, id: Str, site: Str, year: Year) -> Bool {
     and meter.service().overlaps(Period.of_year(year))
 }
 
-// The report has each of those meters once, and no others.
+// The bill with this id is the site's, has a day in the year, and has been voided.
+pub spec fn is_voided_for(state: State, id: Str, site: Str, year: Year) -> Bool {
+  state.voids.row(id) is not none
+    and state.bills.row(id) is some(bill)
+    and bill.usage.period.overlaps(Period.of_year(year))
+    and state.meters.row(bill.meter) is some(meter)
+    and meter.site == site
+}
+
+// The list has each of those bills once, with its voiding and its share, and no others.
+pub spec fn are_voided_of(voided: [VoidedBill], state: State, site: Str, year: Year) -> Bool {
+  voided.all_distinct(it => it.id)
+    and (every it in voided {
+      is_voided_for(state, it.id, site, year)
+        and state.voids.row(it.id) == it.void
+        and state.bills.row(it.id) is some(bill)
+        and it.share == bill.usage.during(Period.of_year(year))
+    })
+    and every id: Text {
+      if is_voided_for(state, id, site, year) {
+        any it in voided { it.id == id }
+      }
+    }
+}
+
+// The report has each of the site's meters and voided bills for the year once, and no others.
 pub spec fn is_site_report(report: SiteReport, state: State, site: Str, year: Year) -> Bool {
-  report.meters.all_distinct(it => it.id)
+  are_voided_of(report.voided, state, site, year)
+    and report.meters.all_distinct(it => it.id)
     and (every it in report.meters {
       is_meter_for(state, it.id, site, year)
         and state.meters.row(it.id) == it.meter
@@ -147,9 +174,10 @@ pub fn for_year(state: State, year: Year) -> List<(Text, SiteReport)> {
   state.sites.all().to_list().map(((id, site)) => (id, draft(state, year, id, site)))
 }
 
-// The bill is the site's and has a day in a closed year, whose report doesn't list it.
+// The bill is the site's, isn't voided, and has a day in a closed year whose report lacks it.
 pub spec fn is_late(state: State, id: Str, site: Str, year: Year) -> Bool {
   state.closed_years.has(year)
+    and state.voids.row(id) is none
     and state.bills.row(id) is some(bill)
     and bill.usage.period.overlaps(Period.of_year(year))
     and state.meters.row(bill.meter) is some(meter)

@@ -101,10 +101,16 @@ pub PreferenceIndexes is store.Indexes<(Text, Text), Preference> {
   fn add_keys(edit self, _ids: (Text, Text), preference: Preference) { @over.add(preference.over) }
 }
 
+// The office's decision that a bill is no evidence for the years that are still open.
+pub data Voiding is Json { reason: Text, voided_by: Text, voided_at: Moment }
+
+// `share` is the part of the bill that falls in a report's year, and so is in no total.
+pub data VoidedBill { id: Text, void: Voiding, share: Int }
+
 pub data MeterReport { id: Text, meter: Meter, statement: Statement }
 
 // One site's part of a year's report.
-pub data SiteReport { name: Name, meters: List<MeterReport> }
+pub data SiteReport { name: Name, meters: List<MeterReport>, voided: List<VoidedBill> = [] }
 
 pub fn SiteReport.cites(self, bill: Str) -> Bool {
   claim result == any meter in @meters {
@@ -125,6 +131,8 @@ pub type State {
   // By the ids of the bill that's preferred and the one that isn't.
   pub preferences: store.Table<(Text, Text), Preference, store.InMemory, PreferenceIndexes> =
     store.Table(),
+
+  pub voids: store.Table<Text, Voiding> = store.Table(),  // by bill id
 
   pub closed_years: store.Table<Int, Closing> = store.Table(),
 
@@ -280,7 +288,7 @@ pub State is saved_state.Stored {
   // This runs after every change, whichever route made it. If a rule is broken, nothing is saved.
   fn rules(before: State, after: State, edit tx: Tx) {
     // A new table won't compile until it's listed here.
-    State { grants, sites, meters, bills, preferences, closed_years, closed_reports } = after
+    State { grants, sites, meters, bills, preferences, voids, closed_years, closed_reports } = after
 
     role = before.role_of(tx.user_id, tx.role)
     is_office_work = grants.all_changes(before.grants, (_, _, _) => role is :office)
@@ -360,6 +368,13 @@ pub State is saved_state.Stored {
     kept_evidence =
       tx.keeps_rule("a bill that a closed year cites is kept, with its file", is_evidence_kept)
     proved require kept_evidence
+
+    is_voided_rightly =
+      voids.all_changes(before.voids, (id, _, _) => role is :office and before.is_cited(id))
+    tx.guard_rule("only the office voids a bill, and only a cited one", is_voided_rightly)
+
+    kept_voided = tx.keeps_rule("voiding is final", voids.all_old_rows(before.voids, _ => false))
+    proved require kept_voided
 
     // These look at rows that the change didn't touch, so they're proved and never run.
     if not tx.skips_proof {

@@ -160,6 +160,32 @@ test "no bill is edited, and one that's cited isn't removed" {
   })
 }
 
+const voiding = Voiding { reason: "x", voided_by: "office", voided_at: Moment.epoch() }
+
+test "only the office voids a bill, and only a cited one" {
+  user = each("office", "ann", "ida", "")
+  expect is_allowed(user, state => state.voids.put("cited", voiding)) == (user == "office")
+  for id in ["open", "unknown"] {
+    expect not is_allowed(user, state => state.voids.put(id, voiding))
+  }
+}
+
+fn is_allowed_once_voided(make_edit: fn(edit State)) -> Bool {
+  var before = sample()
+  before.bills.remove("open")
+  before.voids.put("cited", voiding)
+  var after = copy before
+  make_edit(edit after)
+  follows_rules("office", before, after)
+}
+
+test "voiding is final" {
+  reworded = Voiding { ..voiding, reason: "y" }
+  expect not is_allowed_once_voided(state => state.voids.put("cited", reworded))
+  expect not is_allowed_once_voided(state => state.voids.remove("cited"))
+  expect not is_allowed_once_voided(state => state.bills.remove("cited"))
+}
+
 test "a closed year's reports never change" {
   empty = SiteReport { name: "Depot", meters: [] }
   expect not is_allowed("office", state => state.closed_years.remove(2025))

@@ -40,6 +40,23 @@ pub proof fn drafts_cite_every_bill(
   }
 }
 
+// Totals and gaps are worked out from a meter's lines alone, so a bill that's in none of them adds
+// to no total and hides no gap.
+pub proof fn no_voided_bill_is_evidence(report: MeterReport, state: State, year: Year) {
+  require is_meter_report(report, state, year)
+  claim every line in report.statement.lines { state.voids.row(line.entry.id) is none }
+}
+
+// Auditors see where a voided bill's share went, whatever has become of its meter's service.
+pub proof fn no_voided_share_is_lost(drafts: [(Text, SiteReport)], state: State, year: Year, id: Str) {
+  require state.has_no_strays(), are_drafts(drafts, state, year), state.voids.row(id) is not none
+  claim if state.bills.row(id) is some(bill) and bill.usage.period.overlaps(Period.of_year(year)) {
+    any (_, report) in drafts {
+      any it in report.voided { it.id == id and it.share == bill.usage.during(Period.of_year(year)) }
+    }
+  }
+}
+
 pub proof fn no_meter_is_at_two_sites(
   drafts: [(Text, SiteReport)],
   state: State,
