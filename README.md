@@ -47,7 +47,8 @@ changes their bills. An error is `{"error": code, "message": text}`. A write tha
 | `GET /bills/:id`, `/bills/:id/file` | the site's readers | The bill with its `shares` by year, and its scan |
 | `DELETE /bills/:id` | office, manager | To correct a bill, remove it and upload it again |
 | `PUT`, `DELETE /bills/:id/preferred-over/:other` | office, manager | `reason`. Resolves the two bills' overlap in favor of the first |
-| `GET /years/:year/sites/:id` | the site's readers | The site's `totals`, `gaps`, `overlaps` and `meters` |
+| `POST /bills/:id/void` | office | `reason`. Sets a cited bill aside for good, in the years that are still open. Gives the bill with its `void` |
+| `GET /years/:year/sites/:id` | the site's readers | The site's `totals`, `gaps`, `overlaps`, `meters`, and any `voided` bills with their `share` |
 | `GET /years/:year/manifest` | office, auditor | `closed`, the overall `totals`, and that report for all `sites` |
 | `POST /years/:year/close` | office | `{}`, or `accept_incomplete` if there are gaps or overlaps |
 | `GET /years` | anyone logged in | The closed years |

@@ -9,7 +9,7 @@ import server/verbs { Verbs }
 import ./access
 import ./names { Name }
 import ./periods { Period }
-import ./state { author_name, Bill, database, max_bills_per_day, Meter, State }
+import ./state { author_name, Bill, database, max_bills_per_day, Meter, State, Voiding }
 import ./usage { Quantity, Reading, Share, Usage }
 
 const max_scan_bytes = 100 << 20
@@ -43,10 +43,11 @@ pub data BillView is Json {
   file: FileView,
   uploaded_by: Text,
   uploaded_at: Moment,
+  void: Voiding?,
 }
 
-pub fn view_of(id: Str, bill: Bill) -> BillView {
-  claim result.id == id and result.meter == bill.meter
+pub fn view_of(id: Str, bill: Bill, void: Voiding?) -> BillView {
+  claim result.id == id and result.meter == bill.meter and result.void == void
   claim result.quantity == bill.usage.quantity and result.reading == bill.reading
   claim time.epoch_day(result.first_day) == bill.usage.period.first
   claim time.epoch_day(result.last_day) == bill.usage.period.last
@@ -70,6 +71,7 @@ pub fn view_of(id: Str, bill: Bill) -> BillView {
     },
     uploaded_by: bill.uploaded_by,
     uploaded_at: bill.uploaded_at,
+    void,
   }
 }
 
@@ -115,7 +117,7 @@ fn upload(caller: SignedIn<Text>, edit out: http.Stream, request: Request, id: S
 
       bill_id = tx.new_id()
       state.bills.insert(bill_id, bill)
-      Created(view_of(bill_id, bill)).respond()
+      Created(view_of(bill_id, bill, none)).respond()
     },
   )
 }
@@ -163,7 +165,10 @@ fn list(caller: SignedIn<Text>, request: Request, id: Str, wanted: PageWanted) -
     _ = access.meter(state, access.viewer_for(state, caller), id)
     rows = state.bills.all_with_key(it => it.meter, id)
     page = rows.page(wanted.from, wanted.limit, (bill_id, bill) => (bill_id, bill))
-    BillList { bills: page.items.map(((bill_id, bill)) => view_of(bill_id, bill)), next: page.next }
+    BillList {
+      bills: page.items.map(((bill_id, bill)) => view_of(bill_id, bill, state.voids.get(bill_id))),
+      next: page.next,
+    }
   })
 }
 
@@ -172,7 +177,7 @@ fn show(caller: SignedIn<Text>, request: Request, id: Str) -> BillView {
     claim succeeds == access.sees_bill(state, caller, id)
     claim if fails refusal { access.tells_nothing(refusal) }
 
-    view_of(id, readable(state, caller, id))
+    view_of(id, readable(state, caller, id), state.voids.get(id))
   })
 }
 

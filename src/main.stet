@@ -18,6 +18,7 @@ import ./people
 import ./roles { office_rank }
 import ./sites
 import ./state { database }
+import ./voiding
 import ./years
 
 const store_options = saved_state.Options {
@@ -35,6 +36,7 @@ fn add_routes(edit router: http.Router<Text>) {
   meters.add_routes(edit router)
   bills.add_routes(edit router)
   overlaps.add_routes(edit router)
+  voiding.add_routes(edit router)
   years.add_routes(edit router)
   router.health("/healthz", () => true)
 }

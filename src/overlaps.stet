@@ -44,6 +44,8 @@ fn decide(edit state: State, viewer: Viewer, id: Str, preference: Preference) {
       and state.preferences.row((preference.over, id)) is none
   }
 
+  claim if state.voids.has(id) or state.voids.has(preference.over) { fails }
+
   // No other decision is touched.
   claim every ids: (Text, Text) {
     ids == (id, preference.over)
@@ -53,6 +55,10 @@ fn decide(edit state: State, viewer: Viewer, id: Str, preference: Preference) {
 
   other = preference.over
   (bill, other_bill) = (access.bill_to_change(state, viewer, id), access.bill(state, viewer, other))
+  if state.voids.has(id) or state.voids.has(other) {
+    fail error.conflict("one of those bills has been voided", code: "voided")
+  }
+
   if id == other or not clash(bill, other_bill) {
     fail error.conflict(
       "the two bills have to share a meter and a day, and both be actual or both estimated",

@@ -6,7 +6,7 @@ import json { Json }
 import time { Date, Year }
 import ./bills { BillView }
 import ./periods { Period }
-import ./state { Closing, MeterReport, SiteReport, State, Utility }
+import ./state { Closing, MeterReport, SiteReport, State, Utility, VoidedBill }
 import ./statements { Figures, Line, Statement }
 import ./timeline { has_no_bill, is_unresolved, Preference, Stretch }
 import ./totals { adds_up, Total }
@@ -14,14 +14,20 @@ import ./totals { adds_up, Total }
 pub data Manifest { year: Year, closed: Closing?, totals: List<Total>, sites: List<SiteView> }
 pub Manifest is Json { writes_null = true }
 
-pub data SiteView is Json {
+pub data SiteView {
   id: Text,
   name: Text,
   totals: List<Total>,
   gaps: List<Finding>,
   overlaps: List<Finding>,
   meters: List<MeterView>,
+  voided: List<VoidedView> = [],
 }
+
+// An empty `voided` is left out, so a year that closed before there was one keeps its bytes.
+pub SiteView is Json { omits_defaults = true }
+
+pub data VoidedView is Json { bill: Flat<BillView>, share: Int }
 
 // A gap, which has no bills, or an unresolved overlap.
 pub data Finding is Json { meter: Text, serial: Text, days: Flat<Days>, bills: List<Text> }
@@ -62,7 +68,7 @@ pub spec fn shows_year(view: Manifest, reports: [(Text, SiteReport)]) -> Bool {
     and adds_up(view.totals, view.sites.flat_map(site => site.meters))
 }
 
-// The view has each of the report's meters, their totals, and their gaps and overlaps.
+// The view has each of the report's meters, their totals, gaps and overlaps, and its voided bills.
 pub spec fn shows_site(view: SiteView, report: SiteReport) -> Bool {
   view.name == report.name
     and view.meters.size == report.meters.size
@@ -70,6 +76,14 @@ pub spec fn shows_site(view: SiteView, report: SiteReport) -> Bool {
     and adds_up(view.totals, view.meters)
     and lists(view.gaps, view.meters, :gap)
     and lists(view.overlaps, view.meters, :overlap)
+    and view.voided.size == report.voided.size
+    and every at, voided in view.voided { shows_voided(voided, report.voided[at]) }
+}
+
+spec fn shows_voided(view: VoidedView, voided: VoidedBill) -> Bool {
+  view.bill.value.id == voided.id
+    and view.bill.value.void == voided.void
+    and view.share == voided.share
 }
 
 // The findings are just the stretches of these meters that have this status.
@@ -160,7 +174,18 @@ pub fn site_view(state: State, id: Str, report: SiteReport) -> SiteView {
     gaps: findings_in(meters, :gap),
     overlaps: findings_in(meters, :overlap),
     meters,
+    voided: report.voided.map(voided => voided_view(state, voided)),
   }
+}
+
+fn voided_view(state: State, voided: VoidedBill) -> VoidedView {
+  claim shows_voided(result, voided)
+  claim state.bills.row(voided.id) is some(stored)
+    and identical(result.bill.value, bills.view_of(voided.id, stored, voided.void))
+
+  VoidedBill { id, void, share } = voided
+  bill = state.bills.get(id) else panic("a report only cites bills that are stored")
+  VoidedView { bill: Flat(bills.view_of(id, bill, void)), share }
 }
 
 fn findings_in(meters: [MeterView], status: Evidence) -> List<Finding> {
@@ -206,15 +231,16 @@ fn meter_view(state: State, report: MeterReport) -> MeterView {
   }
 }
 
+// The bill wasn't voided when its line was worked out, and a closed year shows no later voiding.
 fn line_view(state: State, line: Line) -> LineView {
   claim shows_line(result, line)
   claim state.bills.row(line.entry.id) is some(stored)
-    and identical(result.bill.value, bills.view_of(line.entry.id, stored))
+    and identical(result.bill.value, bills.view_of(line.entry.id, stored, none))
 
   Line { entry, share, counted, superseded, disputed } = line
   bill = state.bills.get(entry.id) else panic("a report only cites bills that are stored")
   LineView {
-    bill: Flat(bills.view_of(entry.id, bill)),
+    bill: Flat(bills.view_of(entry.id, bill, none)),
     share,
     counted,
     superseded,

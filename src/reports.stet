@@ -243,6 +243,7 @@ fn cited_ids(state: State, year: Year, site: Str) -> Set<Text> {
     cited.extend(meter.statement.lines.map(line => line.entry.id))
   }
 
+  cited.extend(report.voided.map(it => it.id))
   cited
 }
 
@@ -289,7 +290,24 @@ fn draft(state: State, year: Year, id: Str, site: Site) -> SiteReport {
     if draft_meter(state, year, meter_id, meter) is some(report) { meters.push(report) }
   }
 
-  SiteReport { name: site.name, meters }
+  SiteReport { name: site.name, meters, voided: voided_at(state, year, id) }
+}
+
+// The site's voided bills for the year, even on a meter that's no longer in service in it.
+fn voided_at(state: State, year: Year, site: Str) -> List<VoidedBill> {
+  claim are_voided_of(result, state, site, year)
+
+  var voided = meters_at(state, site).flat_map(((meter, _)) => voided_on(state, year, meter))
+  voided.sort_by(it => it.id[..])  // Ids go up in order of upload.
+  voided
+}
+
+fn voided_on(state: State, year: Year, meter: Str) -> List<VoidedBill> {
+  state.bills.all_with_key(it => it.meter_and_year, (meter, year)).keys().filter_map(id => {
+    void = try state.voids.get(id)
+    bill = state.bills.get(id) else panic("it was just listed")
+    VoidedBill { id, void, share: bill.usage.during(Period.of_year(year)) }
+  })
 }
 
 // The site's meters, with their ids.
@@ -329,7 +347,7 @@ fn entries_for(state: State, year: Year, meter: Str) -> List<Entry> {
   entries
 }
 
-// The meter's bills that have a day in the year, with their ids.
+// The meter's bills that have a day in the year and aren't voided, with their ids.
 fn bills_for(state: State, year: Year, meter: Str) -> List<(Text, Bill)> {
   claim result.all_distinct(row => row.0)
   claim every (id, bill) in result {
@@ -342,7 +360,9 @@ fn bills_for(state: State, year: Year, meter: Str) -> List<(Text, Bill)> {
     }
   }
 
-  state.bills.all_with_key(it => it.meter_and_year, (meter, year)).to_list()
+  var rows = state.bills.all_with_key(it => it.meter_and_year, (meter, year)).to_list()
+  rows.retain(((id, _)) => not state.voids.has(id))
+  rows
 }
 
 fn entry_for(state: State, year: Year, id: Str, bill: Bill) -> Entry {
@@ -356,6 +376,7 @@ fn entry_for(state: State, year: Year, id: Str, bill: Bill) -> Entry {
     state.bills.get(preference.over) is some(other)
       and other.meter == bill.meter
       and other.usage.period.overlaps(Period.of_year(year))
+      and not state.voids.has(preference.over)
   })
 
   Entry { id, usage: bill.usage, reading: bill.reading, preferences }

@@ -21,6 +21,10 @@ pub fn created_id(reply: Reply) -> Text {
   reply.text_at("id")
 }
 
+pub fn is_conflict(reply: Reply, code: Str) -> Bool {
+  reply.status() == 409 and reply.text_at("error") == code
+}
+
 pub fn add_site(office: TestClient, name: Str) -> Text {
   created_id(office.post("/sites", json.object().put("name", name).finish()))
 }
@@ -93,5 +97,8 @@ pub fn void_bill(client: TestClient, id: Str, reason: Str = "mistyped") -> Reply
 // Has the office change the meter's days of service.
 pub fn Depot.set_service(self, first_day: Str, last_day: Text? = none) -> Reply {
   meter = json.object().put("serial", "E-1").put("utility", "electricity").put("unit", "kWh")
-  @office.put("/meters/{@meter}", meter.put("first_day", first_day).put("last_day", last_day).finish())
+  @office.put(
+    "/meters/{@meter}",
+    meter.put("first_day", first_day).put("last_day", last_day).finish(),
+  )
 }

@@ -113,11 +113,13 @@ pub data MeterReport { id: Text, meter: Meter, statement: Statement }
 pub data SiteReport { name: Name, meters: List<MeterReport>, voided: List<VoidedBill> = [] }
 
 pub fn SiteReport.cites(self, bill: Str) -> Bool {
-  claim result == any meter in @meters {
-    any line in meter.statement.lines { line.entry.id == bill }
-  }
+  claim result
+    == ((any it in @voided { it.id == bill }) or any meter in @meters {
+      any line in meter.statement.lines { line.entry.id == bill }
+    })
 
-  @meters.any(meter => meter.statement.lines.any(line => line.entry.id == bill))
+  @voided.any(it => it.id == bill)
+    or @meters.any(meter => meter.statement.lines.any(line => line.entry.id == bill))
 }
 
 pub data Closing is Json { closed_by: Text, closed_at: Moment }
@@ -161,7 +163,7 @@ pub fn State.role_of(self, account: Str, rank: Int) -> Role {
   }
 }
 
-// Whether a closed year lists this bill, even as superseded or disputed.
+// Whether a closed year lists this bill, even as superseded, disputed or voided.
 pub fn State.is_cited(self, bill: Str) -> Bool {
   claim result == any key: (Int, Text) {
     @closed_reports.row(key) is some(report) and report.cites(bill)
@@ -210,34 +212,35 @@ pub fn State.most_bills_on_a_day(self, meter: Str, period: Period) -> Int {
 }
 
 // Whether a meter's bills, if it has any, would mean the same if it were replaced by `new_meter`,
-// or removed if that's none.
+// or removed if that's none. A voided bill still needs its unit, but not its days.
 pub fn State.bills_allow(self, id: Str, old_meter: Meter, new_meter: Meter?) -> Bool {
   claim result == every bill_id: Text {
     if @bills.row(bill_id) is some(bill) and bill.meter == id {
       new_meter is some(meter)
         and (meter.site, meter.utility, meter.unit)
           == (old_meter.site, old_meter.utility, old_meter.unit)
-        and meter.service().contains(bill.usage.period)
+        and (@voids.row(bill_id) is not none or meter.service().contains(bill.usage.period))
     }
   }
 
-  @bills.all_with_key(it => it.meter, id).values().all(bill => {
+  @bills.all_with_key(it => it.meter, id).to_list().all(((bill_id, bill)) => {
     new_meter is some(meter)
       and (meter.site, meter.utility, meter.unit)
         == (old_meter.site, old_meter.utility, old_meter.unit)
-      and meter.service().contains(bill.usage.period)
+      and (@voids.has(bill_id) or meter.service().contains(bill.usage.period))
   })
 }
 
 // Reports go from sites to meters to bills, and over each meter's days of service. So this is what
-// it takes for every day of every bill to be in one.
+// it takes for every bill to be in one, with all of its days unless it's voided.
 pub spec fn State.has_no_strays(self) -> Bool {
   (every id: Text {
     if @meters.row(id) is some(meter) { @sites.row(meter.site) is not none }
   })
     and every id: Text {
       if @bills.row(id) is some(bill) {
-        @meters.row(bill.meter) is some(meter) and meter.service().contains(bill.usage.period)
+        @meters.row(bill.meter) is some(meter)
+          and (@voids.row(id) is not none or meter.service().contains(bill.usage.period))
       }
     }
 }
@@ -325,8 +328,10 @@ pub State is saved_state.Stored {
         old_meter is not some(meter) or after.bills_allow(id, meter, new_meter)
       })
 
-    kept_meter =
-      tx.keeps_rule("a bill keeps its meter, its unit and its days of service", fits_meter)
+    kept_meter = tx.keeps_rule(
+      "a bill keeps its meter and its unit, and its days of service unless it's voided",
+      fits_meter,
+    )
     proved require kept_meter
 
     has_room = bills.all_changes(before.bills, (_, _, new_bill) => {

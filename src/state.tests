@@ -186,6 +186,14 @@ test "voiding is final" {
   expect not is_allowed_once_voided(state => state.bills.remove("cited"))
 }
 
+test "a voided bill keeps its meter and its unit, but not its days of service" {
+  (later, in_mwh) =
+    (Meter { ..gas_meter, first_day: date("2026-01-01") }, Meter { ..gas_meter, unit: "MWh" })
+  expect is_allowed_once_voided(state => state.meters.put("meter", later))
+  expect not is_allowed_once_voided(state => state.meters.put("meter", in_mwh))
+  expect not is_allowed_once_voided(state => state.meters.remove("meter"))
+}
+
 test "a closed year's reports never change" {
   empty = SiteReport { name: "Depot", meters: [] }
   expect not is_allowed("office", state => state.closed_years.remove(2025))

@@ -1,6 +1,6 @@
 import json
 import server/scenarios { Reply, TestClient, power_loss, start }
-import ./scenes { close_year, Depot, scan, void_bill, with_depot }
+import ./scenes { close_year, Depot, is_conflict, new_person, scan, void_bill, with_depot }
 
 with scenarios
 
@@ -80,5 +80,58 @@ test "a meter is retired after its last good bill, and the year closes with the 
     expect manifest.text_at("sites.0.voided.0.id") == wrong
     expect manifest.int_at("sites.0.voided.0.share") == 949
     expect office.get("/years/2026/late-bills").json_at("bills") == "[]"
+  })
+}
+
+test "an estimate is counted once the reading that superseded it is voided" {
+  with_mistyped_bill((depot, wrong) => {
+    _ = depot.add_bill("2026-02-01", "2026-02-28", 280, "estimated")
+    figures = ["total", "estimated", "gap_days"]
+    before = depot.ann.get("/years/2026/sites/{depot.site}")
+    expect figures.map(it => before.int_at("totals.0.{it}")) == [949, 0, 47]
+    expect not before.contains("void")
+
+    expect void_bill(depot.office, wrong).status() == 200
+    after = depot.ann.get("/years/2026/sites/{depot.site}")
+    expect figures.map(it => after.int_at("totals.0.{it}")) == [280, 280, 337]
+  })
+}
+
+test "a voided bill is listed after its meter's service has ended, and keeps the meter and its unit" {
+  with_mistyped_bill((depot, wrong) => {
+    Depot { office, site, meter, .. } = depot
+    expect void_bill(office, wrong).status() == 200
+    expect depot.set_service("2025-12-01", "2025-12-31").status() == 200
+
+    report = office.get("/years/2026/sites/{site}")
+    expect report.json_at("meters") == "[]" and report.json_at("totals") == "[]"
+    expect report.text_at("voided.0.id") == wrong and report.int_at("voided.0.share") == 949
+
+    expect office.delete("/meters/{meter}").text_at("error") == "has_bills"
+    for (utility, unit) in [("electricity", "MWh"), ("gas", "kWh")] {
+      details = json.object().put("serial", "E-1").put("utility", utility).put("unit", unit)
+      body = details.put("first_day", "2025-12-01").finish()
+      expect office.put("/meters/{meter}", body).text_at("error") == "has_bills"
+    }
+  })
+}
+
+test "only the office voids a bill, once, with a reason, and only if it's cited" {
+  with_mistyped_bill((depot, wrong) => {
+    office = depot.office
+    right = depot.add_bill("2025-12-15", "2026-01-14", 1000)
+    expect void_bill(depot.ann, wrong).status() == 403
+    expect void_bill(new_person(office, "ida", "auditor"), wrong).status() == 403
+    expect void_bill(office, wrong, " ").status() == 400
+    expect void_bill(office, wrong, "x".repeat(2_001)).status() == 400
+    expect void_bill(office, "unknown").status() == 404
+    expect is_conflict(void_bill(office, right), "not_cited")
+
+    reason = "x".repeat(2_000)
+    expect void_bill(new_person(office, "oz", "office"), wrong, reason).status() == 200
+    expect is_conflict(void_bill(office, wrong, "another"), "voided")
+    expect office.get("/bills/{wrong}").text_at("void.reason") == reason
+    expect is_conflict(prefer(office, right, wrong), "voided")
+    expect is_conflict(prefer(office, wrong, right), "voided")
   })
 }

@@ -122,7 +122,7 @@ fn late_at(state: State, year: Year, site: Str) -> List<LateBill> {
   }
 
   reports.late_bills(state, year, site).map(((id, bill)) => LateBill {
-    bill: Flat(bills.view_of(id, bill)),
+    bill: Flat(bills.view_of(id, bill, none)),
     site,
     share: bill.usage.during(Period.of_year(year)),
   })

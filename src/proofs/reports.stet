@@ -48,11 +48,18 @@ pub proof fn no_voided_bill_is_evidence(report: MeterReport, state: State, year:
 }
 
 // Auditors see where a voided bill's share went, whatever has become of its meter's service.
-pub proof fn no_voided_share_is_lost(drafts: [(Text, SiteReport)], state: State, year: Year, id: Str) {
+pub proof fn no_voided_share_is_lost(
+  drafts: [(Text, SiteReport)],
+  state: State,
+  year: Year,
+  id: Str,
+) {
   require state.has_no_strays(), are_drafts(drafts, state, year), state.voids.row(id) is not none
   claim if state.bills.row(id) is some(bill) and bill.usage.period.overlaps(Period.of_year(year)) {
     any (_, report) in drafts {
-      any it in report.voided { it.id == id and it.share == bill.usage.during(Period.of_year(year)) }
+      any it in report.voided {
+        it.id == id and it.share == bill.usage.during(Period.of_year(year))
+      }
     }
   }
 }

@@ -1,0 +1,43 @@
+// The route by which the office sets aside a wrong bill that can no longer be removed.
+import error
+import json { Json }
+import server/http { Request, Response, Staff }
+import server/verbs { Verbs }
+import ./bills
+import ./names { Reason }
+import ./state { author_name, Bill, database, State, Voiding }
+
+pub fn add_routes(edit router: http.Router<Text>) {
+  // This searches every closed year for the bill.
+  router.with(http.Options { cpu: 10s }, group => group.write("POST /bills/:id/void", void))
+}
+
+data Explanation is Json { reason: Reason }
+
+fn void(caller: Staff<Text>, request: Request, id: Str, why: Explanation) -> Response {
+  database.write(request, caller, (state, tx) => {
+    voiding = Voiding { reason: why.reason, voided_by: author_name(tx), voided_at: tx.now }
+    bill = set_aside(edit state, id, voiding)
+    http.json_of(200, bills.view_of(id, bill, voiding))
+  })
+}
+
+fn set_aside(edit state: State, id: Str, voiding: Voiding) -> Bill {
+  claim succeeds
+    == ((old state).bills.has(id) and (old state).is_cited(id) and not (old state).voids.has(id))
+  claim if succeeds { state.voids.row(id) == voiding }
+  claim state.voids.differs_only_at(old state.voids, id)
+  claim identical(state, State { ..old state, voids: state.voids })
+
+  bill = error.found(state.bills.get(id))
+  if state.voids.has(id) {
+    fail error.conflict("that bill is already voided", code: "voided")
+  }
+
+  if not state.is_cited(id) {
+    fail error.conflict("no closed year cites this bill, so it can be removed", code: "not_cited")
+  }
+
+  state.voids.insert(id, voiding)
+  bill
+}
