@@ -3,7 +3,8 @@
 import server/scenarios { Reply, anonymous }
 import server/two_worlds
 import ./scenes {
-  add_meter, add_site, close_year, created_id, Depot, log_in, new_person, send_bill, with_server,
+  add_meter, add_site, close_year, created_id, Depot, log_in, new_person, send_bill, void_bill,
+  with_server,
 }
 
 with scenarios
@@ -27,7 +28,8 @@ fn is_hidden_from_bo(secret: fn(Depot, Str, Str) -> Reply) {
       () => secret(depot, ids[0], ids[1]),
     )
 
-    // two_worlds can't make these two requests up.
+    // two_worlds can't make these requests up.
+    expect void_bill(bo, ids[0]).status() == 403
     expect bo.delete("/meters/{depot.meter}").status() == 403
     wrong = `{"password":"not his password","new_password":"a new password"}`
     expect bo.post("/password", wrong).status() == 403

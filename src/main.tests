@@ -6,7 +6,7 @@ import server/request_search
 import server/scenarios { Reply, TestClient, power_loss, start }
 import ./scenes {
   add_meter, add_person, add_site, close_year, created_id, Depot, log_in, new_person, scan,
-  send_bill, with_depot, with_server,
+  send_bill, void_bill, with_depot, with_server,
 }
 
 with scenarios
@@ -47,6 +47,29 @@ test "when two people each prefer the other's bill at once, just one is counted"
 
     expect statuses == [200, 200]
     expect depot.office.get("/years/2026/manifest").int_at("totals.0.total") is 10 | 200
+  })
+}
+
+test "a bill that two people void as its year closes is voided once, and either counted or listed" {
+  with_depot(depot => {
+    office = depot.office
+    oz = new_person(office, "oz", "office")
+    id = depot.add_bill("2025-12-15", "2026-11-14", 1000)
+    expect close_year(office, 2025).status() == 200
+    (closed, one, other) = simulate(
+      only: [],
+      () => tasks.all(
+        () => close_year(office, 2026),
+        () => void_bill(office, id),
+        () => void_bill(oz, id),
+      ),
+    )
+
+    expect closed.status() == 200 and [one.status(), other.status()].sorted() == [200, 409]
+    expect office.get("/bills/{id}").body == if one.status() == 200 { one.body } else { other.body }
+    manifest = office.get("/years/2026/manifest")
+    listed = if manifest.contains("voided") { manifest.int_at("sites.0.voided.0.share") } else { 0 }
+    expect (manifest.int_at("totals.0.total"), listed) is (949, 0) | (0, 949)
   })
 }
 
@@ -98,11 +121,14 @@ fn set_up_site(name: Str) -> Customer {
   )
   expect manager.put("/bills/{ids[0]}/preferred-over/{ids[1]}", `{"reason":"x"}`).status() == 200
 
-  // The sites share their years, so each closes a different one, and then gets a late bill for it.
+  // The sites share their years, so each closes a different one. It then gets a late bill for that
+  // year, and has a bill voided that runs on into open ones.
   year =
     2020 + (access_test.names.find_where(it => it == name) else panic("it's one of those names"))
   _ = created_id(send_bill(manager, meter, "{year}-01-01", "{year}-01-31", 3))
+  mistyped = created_id(send_bill(manager, meter, "{year}-12-15", "2026-01-14", 5))
   expect close_year(office, year).status() == 200
+  expect void_bill(office, mistyped, "{name} mistyped it").status() == 200
   _ = created_id(send_bill(manager, meter, "{year}-02-01", "{year}-02-28", 4))
 
   assignment = json.object().put("role", "manager").put("sites", [site]).put("disabled", false)
@@ -113,6 +139,7 @@ fn set_up_site(name: Str) -> Customer {
     staff: [office, auditor],
     staff_only: [
       "/people/*",
+      "/bills/:id/void",
       "/years/:year/manifest",
       "/years/:year/close",
       "POST PUT /sites/*",

@@ -1,6 +1,9 @@
 import json
 import server/scenarios { Reply, TestClient, power_loss, start }
-import ./scenes { close_year, Depot, is_conflict, new_person, scan, void_bill, with_depot }
+import ./scenes {
+  add_meter, close_year, created_id, Depot, is_conflict, new_person, scan, send_bill, void_bill,
+  with_depot,
+}
 
 with scenarios
 
@@ -133,5 +136,45 @@ test "only the office voids a bill, once, with a reason, and only if it's cited"
     expect office.get("/bills/{wrong}").text_at("void.reason") == reason
     expect is_conflict(prefer(office, right, wrong), "voided")
     expect is_conflict(prefer(office, wrong, right), "voided")
+  })
+}
+
+test "a site's voided bills are in order of upload, whatever their meters, days or order of voiding" {
+  with_depot(depot => {
+    Depot { office, meter, .. } = depot
+    spare = add_meter(office, depot.site, "E-2")
+    ids = [(spare, "2025-12-30"), (meter, "2025-12-20"), (spare, "2025-12-10")].map(
+      ((on, first_day)) => created_id(send_bill(office, on, first_day, "2026-01-10", 100))
+    )
+
+    // The year that's left open is the earlier one.
+    expect close_year(office, 2026).status() == 200
+    for at in [2, 0, 1] { expect void_bill(office, ids[at]).status() == 200 }
+    manifest = office.get("/years/2025/manifest")
+    expect List.filled_by(3, at => manifest.text_at("sites.0.voided.{at}.id")) == ids
+    expect not office.get("/years/2024/manifest").contains("void")
+  })
+}
+
+test "a voided bill isn't listed as late, even for a year that closed before it came" {
+  with_depot(depot => {
+    office = depot.office
+    expect close_year(office, 2025).status() == 200
+    id = depot.add_bill("2025-12-15", "2026-01-14", 1000)
+    expect close_year(office, 2026).status() == 200
+    expect office.get("/years/2025/late-bills").contains(id)
+
+    expect void_bill(office, id).status() == 200
+    expect office.get("/years/2025/late-bills").json_at("bills") == "[]"
+    expect not office.get("/years/2025/manifest").contains(id)
+  })
+}
+
+test "a voided bill still counts toward a day's 20" {
+  with_mistyped_bill((depot, wrong) => {
+    expect void_bill(depot.office, wrong).status() == 200
+    for quantity in 0..19 { _ = depot.add_bill("2026-02-01", "2026-02-01", quantity) }
+    one_more = send_bill(depot.ann, depot.meter, "2026-02-01", "2026-02-01", 19)
+    expect is_conflict(one_more, "too_many_overlaps")
   })
 }
