@@ -50,7 +50,7 @@ changes their bills. An error is `{"error": code, "message": text}`. A write tha
 | `POST /bills/:id/void` | office | `reason`. Sets a cited bill aside for good, in the years that are still open. Gives the bill with its `void` |
 | `GET /years/:year/sites/:id` | the site's readers | The site's `totals`, `gaps`, `overlaps`, `meters`, and any `voided` bills with their `share` |
 | `GET /years/:year/manifest` | office, auditor | `closed`, the overall `totals`, and that report for all `sites` |
-| `POST /years/:year/close` | office | `{}`, or `accept_incomplete` if there are gaps or overlaps |
+| `POST /years/:year/close` | office | `{}`, or `accept_incomplete` if there are gaps or overlaps. With `manifest_sha256`, the SHA-256 of the manifest as you read it, it gets 409 `changed` if that's out of date |
 | `GET /years` | anyone logged in | The closed years |
 | `GET /years/:year/late-bills` | the site's readers | Bills that came after the year closed, with the `share` that it missed |
 | `GET /healthz` | anyone | |

@@ -1,9 +1,22 @@
 // Closes a year, which stores its reports for good.
+import codec
 import error
+import json
+import sha256
 import time { Year }
 import ./periods { Period }
+import ./report_views
 import ./reports { has_every_day, is_site_report }
 import ./state { Closing, SiteReport, State }
+
+pub type Checksum = Text
+  where it.size == 64 and it.bytes.all(digit => digit is '0'..='9' | 'a'..='f'),
+    "must be 64 lowercase hex digits"
+
+// The SHA-256 of the manifest that's sent for these reports.
+fn checksum_of(state: State, year: Year, drafts: [(Text, SiteReport)]) -> Text {
+  codec.hex(sha256.sha256(json.encode(report_views.manifest(state, year, drafts))))
+}
 
 // No meter has a gap or an unresolved overlap in the year's reports.
 spec fn is_complete(drafts: [(Text, SiteReport)], year: Year) -> Bool {
@@ -12,11 +25,19 @@ spec fn is_complete(drafts: [(Text, SiteReport)], year: Year) -> Bool {
   }
 }
 
-pub fn close_year(edit state: State, year: Year, accept_incomplete: Bool, closing: Closing) {
-  // It's refused for these three reasons and no other.
+pub fn close_year(
+  edit state: State,
+  year: Year,
+  accept_incomplete: Bool,
+  manifest_sha256: Checksum?,
+  closing: Closing,
+) {
+  // It's refused for these four reasons and no other.
   claim fails
     == ((old state).closed_years.has(year)
       or year >= time.date(closing.closed_at).year
+      or (manifest_sha256 is some(expected)
+        and expected != checksum_of(old state, year, reports.for_year(old state, year)))
       or (not accept_incomplete and not is_complete(reports.for_year(old state, year), year)))
 
   // Each site's report is stored as it stood.
@@ -26,6 +47,13 @@ pub fn close_year(edit state: State, year: Year, accept_incomplete: Bool, closin
         state.closed_reports.row((year, site)) is some(report)
           and is_site_report(report, old state, site, year)
       }
+    }
+  }
+
+  // They're the very reports that the checksum is of.
+  claim if succeeds {
+    every (site, report) in reports.for_year(old state, year) {
+      state.closed_reports.row((year, site)) == report
     }
   }
 
@@ -42,6 +70,10 @@ pub fn close_year(edit state: State, year: Year, accept_incomplete: Bool, closin
   }
 
   drafts = reports.for_year(state, year)
+  if manifest_sha256 is some(expected) and expected != checksum_of(state, year, drafts) {
+    fail error.conflict("that year's manifest isn't the one that was read", code: "changed")
+  }
+
   prove every (_, report) in drafts {
     every meter in report.meters { meter.statement.is_complete() == has_every_day(meter, year) }
   } by {

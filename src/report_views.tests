@@ -38,7 +38,7 @@ test "a closed manifest has the bytes that earlier releases sent" {
   state.bills.put("c", bill_for("2025-12-31", "2025-12-31", 9))
   preference = Preference { over: "a", reason: "x", decided_by: "ann", decided_at: Moment.epoch() }
   state.preferences.put(("b", "a"), preference)
-  closing.close_year(edit state, 2025, true, Closing {
+  closing.close_year(edit state, 2025, true, none, Closing {
     closed_by: "admin",
     closed_at: Moment.from_seconds(1_800_000_000),
   })

@@ -1,6 +1,8 @@
 // Steps for the tests that run the real server on a simulated network, disk and clock. The date
 // there is 2027-03-01.
+import codec
 import json
+import sha256
 import server/scenarios { Reply, TestClient, anonymous, as_user }
 import ./main
 
@@ -88,6 +90,17 @@ pub fn Depot.add_bill(
 // Closes the year, whatever gaps and overlaps it has.
 pub fn close_year(client: TestClient, year: Int) -> Reply {
   client.post("/years/{year}/close", `{"accept_incomplete":true}`)
+}
+
+// Closes the year only if `manifest` is still what it would send.
+pub fn close_as_read(
+  client: TestClient,
+  year: Int,
+  manifest: Reply,
+  accept_incomplete: Bool = true,
+) -> Reply {
+  body = json.object().put("manifest_sha256", codec.hex(sha256.sha256(manifest.bytes())))
+  client.post("/years/{year}/close", body.put("accept_incomplete", accept_incomplete).finish())
 }
 
 pub fn void_bill(client: TestClient, id: Str, reason: Str = "mistyped") -> Reply {

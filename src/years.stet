@@ -7,7 +7,7 @@ import server/http { Request, Response, SignedIn, Staff }
 import server/verbs { Verbs }
 import ./access
 import ./bills { BillView }
-import ./closing
+import ./closing { Checksum }
 import ./periods { Period }
 import ./report_views { Manifest, SiteView }
 import ./reports
@@ -128,13 +128,17 @@ fn late_at(state: State, year: Year, site: Str) -> List<LateBill> {
   })
 }
 
-data CloseRequest is Json { accept_incomplete: Bool = false }
+data CloseRequest { accept_incomplete: Bool = false, manifest_sha256: Checksum? }
+
+// A client that has lost its checksum mustn't close the year unchecked by sending null.
+CloseRequest is Json { null_is_none = false }
+
 data ClosedYear is Json { year: Int, closed: Closing }
 
 fn close(caller: Staff<Text>, request: Request, year: Year, wanted: CloseRequest) -> Response {
   database.write(request, caller, (state, tx) => {
     closed = Closing { closed_by: author_name(tx), closed_at: tx.now }
-    closing.close_year(edit state, year, wanted.accept_incomplete, closed)
+    closing.close_year(edit state, year, wanted.accept_incomplete, wanted.manifest_sha256, closed)
     http.json_of(200, ClosedYear { year, closed })
   })
 }
