@@ -27,9 +27,10 @@ The two `ADMIN_` settings make the office's first account. In another shell, wit
     api /bills/$bill/file -o copy.pdf
 
 ## Routes
-The *office* may do everything. An *auditor* reads every site. A *manager* reads their own sites and
-changes their bills. An error is `{"error": code, "message": text}`. A write that repeats an
-`idempotency-key` header isn't done twice.
+The *office* may do everything, except that only its first account can add someone to it. An
+*auditor* reads every site. A *manager* reads their own sites and changes their bills. An error is
+`{"error": code, "message": text}`. A write that repeats an `idempotency-key` header isn't done
+twice.
 
 | Route | Who | Takes, or gives |
 |-|-|-|

@@ -15,7 +15,7 @@ import ./bills
 import ./meters
 import ./overlaps
 import ./people
-import ./roles { office_rank }
+import ./roles { first_account_rank, office_rank }
 import ./sites
 import ./state { database }
 import ./voiding
@@ -58,8 +58,7 @@ fn main() {
   // Check the settings first, since opening the data may upgrade it, and that can't be undone.
   http_config.validate(host)
   with saved_state.Store = database.open(store_options) {
-    // The first account outranks the rest of the office, so that it can manage their accounts.
-    members.add_admin_from_env("ADMIN_NAME", "ADMIN_PASSWORD", database, role: office_rank + 1)
+    members.add_admin_from_env("ADMIN_NAME", "ADMIN_PASSWORD", database, role: first_account_rank)
     cores.each(config.core_count(port), _ => {
       http.serve(
         host,

@@ -5,7 +5,7 @@ import server/http { Created, Reply, Request, Response, Staff }
 import server/members
 import server/saved_state { Tx }
 import server/verbs { Verbs }
-import ./roles { office_rank }
+import ./roles { first_account_rank, office_rank }
 import ./state { database, State }
 
 pub fn add_routes(edit router: http.Router<Text>) {
@@ -44,6 +44,7 @@ fn list(_: Staff<Text>, request: Request) -> PersonList {
 data NewPerson is Json { name: Text, password: Text, role: RoleName, sites: List<Text> = [] }
 
 fn create(caller: Staff<Text>, request: Request, new: NewPerson) -> Response {
+  check_may_give(caller, new.role)
   password = members.hash_password(new.password, database)
   database.write(request, caller, (state, tx) => {
     id = members.add_account(edit tx, new.name, password, database).id
@@ -56,6 +57,7 @@ fn create(caller: Staff<Text>, request: Request, new: NewPerson) -> Response {
 data Assignment is Json { role: RoleName, sites: List<Text> = [], disabled: Bool }
 
 fn update(caller: Staff<Text>, request: Request, id: Str, wanted: Assignment) -> Response {
+  check_may_give(caller, wanted.role)
   database.write(request, caller, (state, tx) => {
     if wanted.disabled {
       members.disable(edit tx, id, members.as_staff(caller), database)
@@ -67,6 +69,11 @@ fn update(caller: Staff<Text>, request: Request, id: Str, wanted: Assignment) ->
     tx.withhold_stored_responses(id)  // They may show a site that this person has just lost.
     http.json_of(200, view_of(state, error.found(tx.members.get(id))))
   })
+}
+
+// Otherwise anyone in the office could make an office account that outlasts their own.
+fn check_may_give(caller: Staff<Text>, role: RoleName) {
+  if role is :office and caller.role < first_account_rank { fail error.forbidden() }
 }
 
 fn assign(

@@ -57,6 +57,24 @@ test "the office can't take over the first account, or give a role that makes no
   })
 }
 
+test "only the first account creates an office account, or raises someone to the office" {
+  with_server(() => {
+    admin = log_in("admin")
+    oz = new_person(admin, "oz", "office")
+    spare = `{"name":"spare","password":"spare password","role":"office"}`
+    expect oz.post("/people", spare).status() == 403
+    expect admin.get("/people").int_at("people.size") == 2
+
+    id = add_person(oz, "ida", "auditor")
+    everyone = admin.get("/people").body
+    expect oz.put("/people/{id}", `{"role":"office","disabled":true}`).status() == 403
+    expect admin.get("/people").body == everyone
+
+    expect admin.put("/people/{id}", `{"role":"office","disabled":false}`).status() == 200
+    _ = add_site(log_in("ida"), "Depot")
+  })
+}
+
 test "people change their own passwords, and the office resets a forgotten one" {
   with_server(() => {
     office = log_in("admin")

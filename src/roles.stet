@@ -3,6 +3,9 @@
 // The lowest of server/members' roles that belongs to the sustainability office.
 pub const office_rank = 1
 
+// The first account outranks the rest of the office, so that it can manage their accounts.
+pub const first_account_rank = office_rank + 1
+
 pub type Role = office | auditor | manager(sites: List<Text>)
 
 pub type Action =

@@ -7,7 +7,7 @@ import server/saved_state { Tx }
 import server/store
 import ./names { Name }
 import ./periods { Period }
-import ./roles { office_rank, Role }
+import ./roles { first_account_rank, office_rank, Role }
 import ./statements { Statement }
 import ./timeline { Preference }
 import ./usage { Reading, Usage }
@@ -301,6 +301,12 @@ pub State is saved_state.Stored {
     tx.guard_rule(
       "only the office changes roles, sites and meters, and closes years",
       is_office_work,
+    )
+
+    adds_to_office = tx.members.new_roles().any(given => given.role == office_rank)
+    tx.guard_rule(
+      "only the first account adds to the office",
+      not adds_to_office or tx.role >= first_account_rank,
     )
 
     is_own_site = bills.all_changes(
