@@ -20,21 +20,21 @@ fn main() {
   // Thirteen bills of 30 days, at one unit a day, reach over both ends of the year.
   meters = timed("uploads", () => tasks.map_index(meter_count, max_tasks: 32, i => {
     meter = office.add_meter(sites[i % sites.size], i)
-    for month in 0..13 {
-      _ = office.add_bill(
+    bills = List.filled_by(13, month => {
+      office.add_bill(
         meter,
         day_of_2025(month * 30 - 10),
         day_of_2025(month * 30 + 19),
         30,
         "scan {i} {month}",
       )
-    }
+    })
 
-    meter
+    (meter, bills[12])
   }))
 
   draft = timed("open manifest", () => office.manifest(2025))
-  timed("closing", () => office.close(2025))
+  timed("closing", () => office.close(2025, draft))
   manifest = timed("closed manifest", () => office.manifest(2025))
   Console.print("manifest: {manifest.size} bytes")
   if [draft, manifest].any(it => figure(it, "total") != meter_count * 365) {
@@ -42,7 +42,18 @@ fn main() {
   }
 
   // Before a bill is removed, every closed report is searched for it.
-  late = office.add_bill(meters[0], day_of_2025(0), day_of_2025(0), 1, "late scan")
+  late = office.add_bill(meters[0].0, day_of_2025(0), day_of_2025(0), 1, "late scan")
   timed("removing a bill", () => office.remove_bill(late))
+
+  // They're searched for one that's voided too. Each meter's last bill has 15 days in 2026.
+  timed("voiding 200 bills", () => {
+    for (_, last_bill) in meters[..200] { office.void_bill(last_bill) }
+  })
+
+  if figure(office.manifest(2026), "total") != (meter_count - 200) * 15
+      or office.manifest(2025) != manifest {
+    panic("voiding didn't change just the open year")
+  }
+
   driver.stop(server)
 }

@@ -1,7 +1,9 @@
 // Starts the built server and calls it, for the scripts in test/ and slow/.
+import codec
 import exec
 import json { Json }
 import settings
+import sha256
 import time
 import web
 
@@ -84,8 +86,16 @@ pub fn Office.remove_bill(self, id: Str) {
   _ = @api.request("/bills/{id}", web.Request { method: "DELETE" })
 }
 
-pub fn Office.close(self, year: Int) {
-  _ = @api.post("/years/{year}/close", :bytes("application/json", `{"accept_incomplete":true}`))
+pub fn Office.void_bill(self, id: Str) {
+  longest = json.object().put("reason", "x".repeat(2_000))
+  _ = @api.post("/bills/{id}/void", :bytes("application/json", longest.finish()))
+}
+
+// `draft` is the year's manifest, as it was just read.
+pub fn Office.close(self, year: Int, draft: [u8]) {
+  checksum = codec.hex(sha256.sha256(draft))
+  body = json.object().put("accept_incomplete", true).put("manifest_sha256", checksum)
+  _ = @api.post("/years/{year}/close", :bytes("application/json", body.finish()))
 }
 
 pub fn Office.manifest(self, year: Int) -> List<u8> {

@@ -41,15 +41,16 @@ fn main() {
     "one more bill is refused",
   )
 
-  office.close(2025)
+  office.close(2025, office.manifest(2025))
   manifest = office.manifest(2025)
   check(figure(manifest, "total") == 1_000_000_000_000, "only the first meter's bill is counted")
   check(figure(manifest, "overlap_days") == 365, "the second meter's days are all overlaps")
   check(figure(manifest, "gap_days") == 9_998 * 365, "the other meters' days are all gaps")
 
+  office.void_bill(largest)
   _ = exec.stop(server, :kill, 0s)
   server = driver.start()
-  check(office.manifest(2025) == manifest, "the manifest outlasts a kill")
-  check(office.download(largest) == scan, "the scan outlasts a kill")
+  check(office.manifest(2025) == manifest, "the manifest outlasts a voiding and a kill")
+  check(office.download(largest) == scan, "the scan outlasts a voiding and a kill")
   driver.stop(server)
 }
