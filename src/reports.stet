@@ -7,12 +7,16 @@ import ./state { Bill, Meter, MeterReport, Site, SiteReport, State, VoidedBill }
 import ./statements { Statement }
 import ./timeline { Entry, is_chosen_over, is_settled }
 
-// The bill with this id is the meter's, has a day in the year, and hasn't been voided.
-pub spec fn is_bill_for(state: State, id: Str, meter: Str, year: Year) -> Bool {
+// The bill with this id is the meter's, and has a day in the year.
+pub spec fn has_day_in(state: State, id: Str, meter: Str, year: Year) -> Bool {
   state.bills.row(id) is some(bill)
     and bill.meter == meter
     and bill.usage.period.overlaps(Period.of_year(year))
-    and state.voids.row(id) is none
+}
+
+// It hasn't been voided either, so it's evidence for the year.
+pub spec fn is_bill_for(state: State, id: Str, meter: Str, year: Year) -> Bool {
+  has_day_in(state, id, meter, year) and state.voids.row(id) is none
 }
 
 // The entry says what its stored bill does. Its preferences are stored ones, and it has all of
@@ -86,14 +90,18 @@ pub spec fn is_voided_for(state: State, id: Str, site: Str, year: Year) -> Bool 
     and meter.site == site
 }
 
-// The list has each of those bills once, with its voiding and its share, and no others.
+// It has its bill's stored voiding, and that bill's share of the year.
+pub spec fn is_voided_as_stored(voided: VoidedBill, state: State, year: Year) -> Bool {
+  state.voids.row(voided.id) == voided.void
+    and state.bills.row(voided.id) is some(bill)
+    and voided.share == bill.usage.during(Period.of_year(year))
+}
+
+// The list has each of the site's voided bills for the year once, and no others.
 pub spec fn are_voided_of(voided: [VoidedBill], state: State, site: Str, year: Year) -> Bool {
   voided.all_distinct(it => it.id)
     and (every it in voided {
-      is_voided_for(state, it.id, site, year)
-        and state.voids.row(it.id) == it.void
-        and state.bills.row(it.id) is some(bill)
-        and it.share == bill.usage.during(Period.of_year(year))
+      is_voided_for(state, it.id, site, year) and is_voided_as_stored(it, state, year)
     })
     and every id: Text {
       if is_voided_for(state, id, site, year) {
@@ -297,12 +305,42 @@ fn draft(state: State, year: Year, id: Str, site: Site) -> SiteReport {
 fn voided_at(state: State, year: Year, site: Str) -> List<VoidedBill> {
   claim are_voided_of(result, state, site, year)
 
-  var voided = meters_at(state, site).flat_map(((meter, _)) => voided_on(state, year, meter))
+  meters = meters_at(state, site)
+  var voided = List<VoidedBill>()
+  for at, (meter, _) in meters {
+    invariant voided.all_distinct(it => it.id)
+    invariant every it in voided {
+      is_voided_as_stored(it, state, year)
+        and any i in 0..at { has_day_in(state, it.id, meters[i].0, year) }
+    }
+
+    invariant every id: Text {
+      every i in 0..at {
+        if has_day_in(state, id, meters[i].0, year) and state.voids.row(id) is not none {
+          any it in voided { it.id == id }
+        }
+      }
+    }
+
+    voided.append(voided_on(state, year, meter))
+  }
+
   voided.sort_by(it => it.id[..])  // Ids go up in order of upload.
   voided
 }
 
 fn voided_on(state: State, year: Year, meter: Str) -> List<VoidedBill> {
+  claim result.all_distinct(it => it.id)
+  claim every it in result {
+    has_day_in(state, it.id, meter, year) and is_voided_as_stored(it, state, year)
+  }
+
+  claim every id: Text {
+    if has_day_in(state, id, meter, year) and state.voids.row(id) is not none {
+      any it in result { it.id == id }
+    }
+  }
+
   state.bills.all_with_key(it => it.meter_and_year, (meter, year)).keys().filter_map(id => {
     void = try state.voids.get(id)
     bill = state.bills.get(id) else panic("it was just listed")

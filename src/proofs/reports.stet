@@ -32,7 +32,8 @@ pub proof fn drafts_cite_every_bill(
       and state.meters.row(bill.meter) is some(meter) {
     if drafts.first_where(it => it.0 == meter.site) is some((_, report)) {
       prove is_site_report(report, state, meter.site, year)
-      if report.meters.first_where(it => it.id == bill.meter) is some(found) {
+      if state.voids.row(id) is none
+          and report.meters.first_where(it => it.id == bill.meter) is some(found) {
         prove any entry in found.statement.entries() { entry.id == id }
         prove report.cites(id)
       }
