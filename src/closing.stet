@@ -50,11 +50,16 @@ pub fn close_year(
     }
   }
 
-  // They're the very reports that the checksum is of.
+  // They're the very reports that the checksum is of, and no other is stored.
   claim if succeeds {
     every (site, report) in reports.for_year(old state, year) {
       state.closed_reports.row((year, site)) == report
     }
+  }
+
+  claim every key: (Int, Text) {
+    (key.0 == year and (old state).sites.has(key.1))
+      or state.closed_reports.row(key) == (old state).closed_reports.row(key)
   }
 
   // Those reports cite all of the year's bills, and none that isn't stored.
