@@ -64,8 +64,9 @@ unresolved overlap is counted from neither bill.** NOTES.md has the other decisi
 
 The limits are 100 MiB a scan, 1 TiB of scans a site, 10¹² units a bill, 1,000 bills for a meter in
 one year and 20 for one day, and 10,000 meters. With that many meters and monthly bills, the
-manifest is 92 MB, it and closing each take up to about a second (slow/full_year.stet), and the
-server needs about 400 MB. A manifest of over about 700 MB can't be sent (see NOTES.md).
+manifest is 92 MB, it and closing each take about a second (slow/full_year.stet), and the server
+needs about 400 MB. A manifest of over about 700 MB gets 507, so such a year is read a site at a
+time, and closed without `manifest_sha256`.
 
 ## What's proved, and what isn't
 The proofs trust Stet's libraries, such as the store and its indexes. They say nothing of a request
@@ -73,7 +74,11 @@ that panics or runs out of time. `stet prove --list-claims` lists the claims.
 
 **Proved of an open year's reports,** from the stored rows to the values that are sent:
 - The manifest has each site once. A site has each of its meters that was in service that year once,
-  and a meter has each of its bills with a day in the year once. There are no others.
+  and a meter has each of its bills with a day in the year once, unless it's voided. There are no
+  others, and the figures and days below go by those bills alone. So a voided bill adds to no total
+  and hides no gap.
+- A site's `voided` has just its voided bills with a day in the year, each once, with its `void` and
+  its share of that year.
 - No day is counted from two bills. An estimate is never counted on a day that has an actual
   reading, and a day's only actual reading is always counted.
 - Of two actual readings for a day, or two estimates, one is counted only if it's preferred to the
@@ -88,19 +93,24 @@ that panics or runs out of time. `stet prove --list-claims` lists the claims.
   in `gaps` just if it has no bill, and in `overlaps` just if it has bills and none is counted.
 
 **Proved of closing a year:**
-- It's refused just if the year is closed, hasn't ended, or has a gap or an unresolved overlap
-  without `accept_incomplete`. Otherwise each site's report is stored as it stood.
+- It's refused just if the year is closed, hasn't ended, has a manifest whose JSON doesn't match a
+  given `manifest_sha256`, or has a gap or an unresolved overlap without `accept_incomplete`.
+  Otherwise it stores just the reports of that manifest.
 - A closed year is shown from those stored reports. They read the same for as long as the bills that
-  they cite are unchanged, which the rules below ensure.
-- The late bills that someone is sent are just those of their sites that the closed year lacks,
-  each with its share of that year.
+  they cite are unchanged, which the rules below ensure, and whatever is voided later.
+- The late bills that someone is sent are just those of their sites that the closed year lacks and
+  that aren't voided, each with its share of that year.
+
+**Proved of voiding:** it's refused just if the bill is unknown, isn't cited or is already voided,
+and it stores nothing but the `void`. A new preference that names a voided bill is refused.
 
 **Proved of every route that writes,** including any that's added later:
 - A year that closes cites every bill that has a day in it, and every bill that it cites stays
   stored. No bill is edited. The store keeps a file while its bill is there. It can't stop someone
   who can edit the data folder, so compare the `sha256`.
 - A closed year's stored reports never change.
-- Every meter is at a site. A bill keeps its meter and its unit, and stays within its service.
+- Every meter is at a site. A bill keeps its meter and its unit, and stays within its service unless
+  it's voided. A voiding is never changed or undone.
 - Only the office and a site's managers change its bills and preferences.
 - A preference is between two stored bills of one meter, and has no opposite.
 
@@ -114,12 +124,16 @@ the same 404 as what doesn't exist. A manager is refused the manifest. These cla
 routes, so a new one needs its own. They take the caller from sign-in, and say nothing of timing.
 
 **Checked at each change, and tested:** only the office changes roles, sites and meters, and closes
-years. No bill is added to a day that has 20.
+years. Only the office voids a bill, and only a cited one. Only the first account adds someone to
+the office. No bill is added to a day that has 20.
 
 **Only tested:**
 - Reading a request and writing the JSON, and so that a bill is stored as it was sent and that a
   closed manifest is the same byte for byte. src/model.tests compares the server with a plain model.
-- That a valid upload, removal, preference or other change is accepted, apart from closing a year.
+- That the JSON whose checksum closing takes is the same bytes that reading the manifest sends.
+- That a valid upload, removal, preference or other change is accepted, apart from closing a year
+  and voiding a bill, and which error a refusal gets.
+- That reading or listing a voided bill shows its `void`.
 - That a file's link leads to the scan that was uploaded, the order of lists, and their pages.
 - That nothing else in a manager's replies depends on another site (src/access.tests).
 - Accounts, signing in and giving out roles, the limits, and surviving crashes and races.
