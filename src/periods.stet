@@ -33,10 +33,6 @@ pub fn Period.has(self, day: Int) -> Bool { @first <= day <= @last }
 pub fn Period.contains(self, other: Period) -> Bool {
   claim result == every day in other.first..=other.last { @first <= day <= @last }
 
-  prove if every day in other.first..=other.last { @has(day) } {
-    @has(other.first) and @has(other.last)
-  }
-
   @first <= other.first and other.last <= @last
 }
 
