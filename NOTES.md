@@ -1,29 +1,32 @@
 # Notes
 
 ## Open questions about the spec
-1. **Should a late bill stay on a closed year's list once it's voided?** A bill can be late for one
-   closed year and cited by another. A voided bill is never listed as late, so it leaves that list,
-   though a year that was already closed is otherwise to show nothing of the voiding. That year's
-   manifest is unchanged, and the bill still shows its share of it.
+None.
 
 ## Rules that must always hold
+A closed year's *versions* are its original manifest and each of its restatements.
+
 1. No day of a meter's use is counted from two bills.
 2. An estimate is never counted on a day that has an actual reading.
 3. Every day without a bill is shown as a gap, and every unresolved overlap is shown as one.
 4. A bill's whole-unit shares across reporting years add up exactly to its quantity.
-5. A file cited by a closed year is never removed or altered.
-6. A closed year's manifest stays the same byte for byte, whichever release closed it, and every
-   scan that it names can be downloaded.
+5. A file cited by any version of a closed year is never removed or altered.
+6. Every version stays the same byte for byte, whichever release made it, and every scan that it
+   names can be downloaded.
 7. A site manager sees and changes only their own sites, and an auditor changes nothing.
 8. A total is the sum of what's counted, with each bill and each meter in it once.
-9. A year with a gap or an unresolved overlap closes only with `accept_incomplete`.
-10. A closed year cites every bill that had a day in it when it closed, even a superseded or a
+9. A year with a gap or an unresolved overlap is closed or restated only with `accept_incomplete`.
+10. A version cites every bill that had a day in its year when it was made, even a superseded or a
     voided one, and names no other.
-11. A voided bill adds to no total and hides no gap in any year that was open when it was voided,
-    and its share of each such year is shown to auditors.
-12. Only the office voids a bill, and only one that a closed year cites. Voiding is final.
-13. A year closed with `manifest_sha256` holds exactly the reports that were read.
+11. A voided bill adds to no total and hides no gap in any open year, or in any version that's made
+    after the voiding, and its share of each of those is shown to auditors.
+12. Only the office voids a bill, and only one that a version cites. Voiding is final.
+13. A version that's made with `manifest_sha256` holds exactly the reports that were read.
 14. Only the first account creates an office account or raises someone to the office.
+15. Only the office restates a year, only once it's closed, and at most 10 times. Restating changes
+    no other year.
+16. Each of a restatement's totals differs from the previous version's by exactly the sum of the
+    differences that its `changes` lists for its bills.
 
 ## Other rules that a user would notice
 - A bill covers both its first and its last day, so two bills that share a reading date overlap by
@@ -44,21 +47,31 @@
 - In the current year, the days that are still to come are shown as a gap.
 - If a cited bill is wrong about an open year, upload the right one, and prefer it or have the
   office void the wrong one.
-- Open years leave out a voided bill's preferences, either way, and no new one may name it.
+- Open years and later versions leave out a voided bill's preferences, either way, and no new one
+  may name it.
 - A site's `voided` is in order of upload, across all of its meters, even those that were out of
   service that year. It's left out if it's empty.
-- Preferring a bill reverses any opposite preference. It has no effect on a closed year.
+- Preferring a bill reverses any opposite preference. A closed year shows it only once restated.
 - A year's report shows a preference only if both of its bills have a day in that year.
-- A year can be closed once it has ended in UTC, and years can be closed in any order. Closing stops
-  other writes while it runs.
+- A year can be closed once it has ended in UTC, and years can be closed in any order. Closing or
+  restating stops other writes while it runs.
 - Closing's refusals go in the order `closed`, `not_ended`, `changed`, `incomplete`. A
   `manifest_sha256` that's null or empty gets 400, and isn't taken as left out.
 - A closed year isn't reopened. A bill that arrives for it is accepted, since it may run on into an
-  open year, and its share of the closed one is listed apart, as late, unless it's voided.
+  open year. Its share of the closed one is listed apart, as late, until a restatement cites it. A
+  voided bill is never late.
+- Restating's refusals go in the order `not_closed`, `too_many_restatements`, `changed`,
+  `unchanged`, `incomplete`.
+- A year is `unchanged` if its `sites` would be sent as they were. So a new name or an empty new
+  site is a change, and a change to a meter's service in another year isn't.
+- Each restatement with a gap or an unresolved overlap needs `accept_incomplete`, even if an earlier
+  version had the same one.
+- Who may read is settled before whether there's anything to read. So a manager gets 403 for any
+  version's manifest, and an unknown or hidden site's draft gets 404 even if the year is open.
 - A manifest of over about 700 MB, or about a million bills, gets 507 even once its year is closed,
   and is read a site at a time. Sites have no quota that would prevent that.
 - Sites' names are unique, as are the serials of one utility's meters, ignoring case. A site can be
-  renamed but not removed. A site that was added after a year closed has no report for it.
+  renamed but not removed. A site has no report in a version that was made before it was added.
 - A meter doesn't move to another site, even for days after it was retired. A respelled serial is
   another meter, and nothing compares the two meters' days.
 - A meter that has bills, even voided ones, can't be removed or change its utility or unit. Its
