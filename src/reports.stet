@@ -179,6 +179,13 @@ pub fn for_year(state: State, year: Year) -> List<(Text, SiteReport)> {
     return keys.map(key => (key.1, state.closed_reports.get(key) else panic("it was just listed")))
   }
 
+  drafts(state, year)
+}
+
+// Every site's report as its bills stand now, even if the year is closed.
+pub fn drafts(state: State, year: Year) -> List<(Text, SiteReport)> {
+  claim are_drafts(result, state, year)
+
   state.sites.all().to_list().map(((id, site)) => (id, draft(state, year, id, site)))
 }
 

@@ -101,7 +101,7 @@ pub PreferenceIndexes is store.Indexes<(Text, Text), Preference> {
   fn add_keys(edit self, _ids: (Text, Text), preference: Preference) { @over.add(preference.over) }
 }
 
-// The office's decision that a bill is no evidence for the years that are still open.
+// The office's decision that a bill is no evidence for open years, or for later restatements.
 pub data Voiding is Json { reason: Text, voided_by: Text, voided_at: Moment }
 
 // `share` is the part of the bill that falls in a report's year, and so is in no total.
@@ -124,6 +124,11 @@ pub fn SiteReport.cites(self, bill: Str) -> Bool {
 
 pub data Closing is Json { closed_by: Text, closed_at: Moment }
 
+// The office's decision to give a closed year a new version.
+pub data Restating is Json { reason: Text, restated_by: Text, restated_at: Moment }
+
+pub const max_restatements = 10
+
 pub type State {
   pub grants: store.Table<Text, Grant> = store.Table(),  // by account id
   pub sites: store.Table<Text, Site, store.InMemory, SiteIndexes> = store.Table(),
@@ -140,6 +145,11 @@ pub type State {
 
   // The reports of closed years, as they stood then, by year and site.
   pub closed_reports: store.Table<(Int, Text), SiteReport> = store.Table(),
+
+  pub restatements: store.Table<(Int, Int), Restating> = store.Table(),  // by year and number
+
+  // The reports of restatements, as they stood then, by year, number and site.
+  pub restated_reports: store.Table<(Int, Int, Text), SiteReport> = store.Table(),
 }
 
 pub State is store.Tables
@@ -163,13 +173,37 @@ pub fn State.role_of(self, account: Str, rank: Int) -> Role {
   }
 }
 
-// Whether a closed year lists this bill, even as superseded, disputed or voided.
+// A closed year's original is its version 0, and its restatements are numbered from 1.
+pub fn State.latest_version(self, year: Int) -> Int { @restatements.count_under(year) }
+
+// Returns none if there's no such version, or it was made before the site was added.
+pub fn State.report_in(self, year: Int, version: Int, site: Str) -> SiteReport? {
+  claim result
+    == if version == 0 {
+      @closed_reports.row((year, site))
+    } else {
+      @restated_reports.row((year, version, site))
+    }
+
+  if version == 0 { return @closed_reports.get((year, site)) }
+  @restated_reports.get((year, version, site))
+}
+
+// Whether any version of a closed year lists this bill, even as superseded, disputed or voided.
 pub fn State.is_cited(self, bill: Str) -> Bool {
-  claim result == any key: (Int, Text) {
-    @closed_reports.row(key) is some(report) and report.cites(bill)
-  }
+  claim result
+    == ((any key: (Int, Text) {
+      @closed_reports.row(key) is some(report) and report.cites(bill)
+    })
+      or any key: (Int, Int, Text) {
+        @restated_reports.row(key) is some(report) and report.cites(bill)
+      })
 
   for row in @closed_reports.all() {
+    if row.value().cites(bill) { return true }
+  }
+
+  for row in @restated_reports.all() {
     if row.value().cites(bill) { return true }
   }
 
@@ -256,6 +290,17 @@ pub spec fn State.cites_every_bill_of(self, year: Year) -> Bool {
   }
 }
 
+// The same, of one of the year's restatements.
+pub spec fn State.restates_every_bill_of(self, year: Year, number: Int) -> Bool {
+  every id: Text {
+    if @bills.row(id) is some(bill) and bill.usage.period.overlaps(Period.of_year(year)) {
+      any site: Text {
+        @restated_reports.row((year, number, site)) is some(report) and report.cites(id)
+      }
+    }
+  }
+}
+
 // Each preference is between two stored bills of one meter. The timeline goes by its `over`, and
 // withdrawing it goes by its key, so those have to agree.
 pub spec fn State.has_sound_preferences(self) -> Bool {
@@ -269,15 +314,22 @@ pub spec fn State.has_sound_preferences(self) -> Bool {
   }
 }
 
-// Whatever a closed year links to is there to download.
+// Whatever any version of a closed year links to is there to download.
 pub spec fn State.has_what_is_cited(self) -> Bool {
-  every key: (Int, Text) {
+  (every key: (Int, Text) {
     every id: Text {
       if @closed_reports.row(key) is some(report) and report.cites(id) {
         @bills.row(id) is not none
       }
     }
-  }
+  })
+    and every key: (Int, Int, Text) {
+      every id: Text {
+        if @restated_reports.row(key) is some(report) and report.cites(id) {
+          @bills.row(id) is not none
+        }
+      }
+    }
 }
 
 pub proof fn new_state_is_valid() {
@@ -291,7 +343,18 @@ pub State is saved_state.Stored {
   // This runs after every change, whichever route made it. If a rule is broken, nothing is saved.
   fn rules(before: State, after: State, edit tx: Tx) {
     // A new table won't compile until it's listed here.
-    State { grants, sites, meters, bills, preferences, voids, closed_years, closed_reports } = after
+    State {
+      grants,
+      sites,
+      meters,
+      bills,
+      preferences,
+      voids,
+      closed_years,
+      closed_reports,
+      restatements,
+      restated_reports,
+    } = after
 
     role = before.role_of(tx.user_id, tx.role)
     is_office_work = grants.all_changes(before.grants, (_, _, _) => role is :office)
@@ -372,6 +435,36 @@ pub State is saved_state.Stored {
     kept_final = tx.keeps_rule("a closed year's reports never change", is_final)
     proved require kept_final
 
+    tx.guard_rule(
+      "only the office restates a year",
+      restatements.all_changes(before.restatements, (_, _, _) => role is :office),
+    )
+
+    is_next_version = restatements.all_changes(before.restatements, ((year, number), _, _) => {
+      before.closed_years.has(year)
+        and number == before.latest_version(year) + 1
+        and number <= max_restatements
+    })
+
+    kept_next_version = tx.keeps_rule(
+      "a restatement is a closed year's next version, up to the limit",
+      is_next_version,
+    )
+    proved require kept_next_version
+
+    is_restatement_final = restatements.all_old_rows(before.restatements, _ => false)
+      and restated_reports.all_changes(
+        before.restated_reports,
+        ((year, number, _), old_report, _) => {
+          old_report is none
+            and restatements.has((year, number))
+            and not before.restatements.has((year, number))
+        },
+      )
+
+    kept_restatement = tx.keeps_rule("a restatement never changes", is_restatement_final)
+    proved require kept_restatement
+
     is_evidence_kept = bills.all_changes(
       before.bills,
       (id, old_bill, _) => old_bill is none or not after.is_cited(id),
@@ -394,10 +487,21 @@ pub State is saved_state.Stored {
       proved require if before.has_sound_preferences() { is_own_site }
       proved require if before.has_what_is_cited() { after.has_what_is_cited() }
 
-      // So the rule above keeps the file of every bill that a year had when it closed.
+      // So the rule above keeps the file of every bill that a year had when it closed or was
+      // restated.
       proved require every year: Year {
         if before.has_no_strays() and closed_years.has(year) and not before.closed_years.has(year) {
           after.cites_every_bill_of(year)
+        }
+      }
+
+      proved require every year: Year {
+        every number: Int {
+          if before.has_no_strays()
+              and restatements.has((year, number))
+              and not before.restatements.has((year, number)) {
+            after.restates_every_bill_of(year, number)
+          }
         }
       }
     }

@@ -202,3 +202,56 @@ test "a closed year's reports never change" {
   expect not is_allowed("office", state => state.closed_reports.put((2025, "lab"), empty))
   expect not is_allowed("office", state => state.closed_reports.put((2026, "depot"), empty))
 }
+
+const restating = Restating { reason: "x", restated_by: "office", restated_at: Moment.epoch() }
+
+fn State.restate(edit self, year: time.Year, number: Int) {
+  for (site, report) in reports.drafts(self, year) {
+    @restated_reports.put((year, number, site), report)
+  }
+
+  @restatements.put((year, number), restating)
+}
+
+test "only the office restates a year" {
+  user = each("office", "ann", "ida", "")
+  expect is_allowed(user, state => state.restate(2025, 1)) == (user == "office")
+}
+
+// The restatements cite the bill "late", which the original doesn't.
+fn is_allowed_once_restated(times: Int, make_edit: fn(edit State)) -> Bool {
+  var before = sample()
+  before.bills.put("late", bill_for("2025-11-01", "2025-11-30"))
+  for number in 1..=times { before.restate(2025, number) }
+  var after = copy before
+  make_edit(edit after)
+  follows_rules("office", before, after)
+}
+
+test "a restatement is a closed year's next version, up to the tenth" {
+  expect not is_allowed("office", state => state.restate(2026, 1))
+  times = each(0, 1, 9, 10)
+  for number in 0..=12 {
+    if 1 <= number <= times { continue }
+    expect is_allowed_once_restated(times, state => state.restate(2025, number))
+      == (number == times + 1 and times < 10)
+  }
+}
+
+test "a restatement never changes" {
+  empty = SiteReport { name: "Depot", meters: [] }
+  reworded = Restating { ..restating, reason: "y" }
+  expect not is_allowed_once_restated(1, state => state.restatements.put((2025, 1), reworded))
+  expect not is_allowed_once_restated(1, state => state.restatements.remove((2025, 1)))
+  expect not is_allowed_once_restated(1, state => state.restated_reports.remove((2025, 1, "depot")))
+  keys: List<(Int, Int, Text)> = [(2025, 1, "depot"), (2025, 1, "lab"), (2025, 2, "depot")]
+  for key in keys {
+    expect not is_allowed_once_restated(1, state => state.restated_reports.put(key, empty))
+  }
+}
+
+test "a bill that only a restatement cites can be voided, and not removed" {
+  times = each(0, 1)
+  expect is_allowed_once_restated(times, state => state.voids.put("late", voiding)) == (times == 1)
+  expect is_allowed_once_restated(times, state => state.bills.remove("late")) == (times == 0)
+}
