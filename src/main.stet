@@ -15,6 +15,7 @@ import ./bills
 import ./meters
 import ./overlaps
 import ./people
+import ./restatements
 import ./roles { first_account_rank, office_rank }
 import ./sites
 import ./state { database }
@@ -38,6 +39,7 @@ fn add_routes(edit router: http.Router<Text>) {
   overlaps.add_routes(edit router)
   voiding.add_routes(edit router)
   years.add_routes(edit router)
+  restatements.add_routes(edit router)
   router.health("/healthz", () => true)
 }
 

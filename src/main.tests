@@ -142,6 +142,7 @@ fn set_up_site(name: Str) -> Customer {
       "/bills/:id/void",
       "/years/:year/manifest",
       "/years/:year/close",
+      "/years/:year/restatements/draft",
       "POST PUT /sites/*",
       "PUT DELETE /meters/:id",
     ],
@@ -153,8 +154,12 @@ fn set_up_site(name: Str) -> Customer {
 test "each route keeps sites apart" {
   set_time_limit(5m)
 
-  // A year is closed for every site at once, so every manager sees the same list of them.
-  access_test.run(with_server, set_up_site, [:shared_reply("GET /years")])
+  // A year is closed for every site at once, so every manager sees the same list of them, and
+  // has a draft of their own site for a year that another's set-up closed.
+  access_test.run(with_server, set_up_site, [
+    :shared_reply("GET /years"),
+    :shared_input("GET /years/:year/restatements/draft/sites/:id", "year"),
+  ])
 }
 
 test "no sequence of requests breaks a rule" (seed: request_search.Seed) {

@@ -139,12 +139,17 @@ pub spec fn are_drafts(reports: [(Text, SiteReport)], state: State, year: Year) 
     }
 }
 
-// These are just the reports that were stored when the year closed, each once.
-pub spec fn are_closed_reports(reports: [(Text, SiteReport)], state: State, year: Year) -> Bool {
+// These are just the reports that were stored for this version of the year, each once.
+pub spec fn are_stored(
+  reports: [(Text, SiteReport)],
+  state: State,
+  year: Year,
+  version: Int,
+) -> Bool {
   reports.all_distinct(it => it.0)
-    and (every (site, report) in reports { state.closed_reports.row((year, site)) == report })
+    and (every (site, report) in reports { state.report_in(year, version, site) == report })
     and every site: Text {
-      if state.closed_reports.row((year, site)) is not none {
+      if state.report_in(year, version, site) is not none {
         any it in reports { it.0 == site }
       }
     }
@@ -167,19 +172,29 @@ pub fn for_site(state: State, year: Year, id: Str) -> SiteReport? {
 // Every site's report, with the site's id.
 pub fn for_year(state: State, year: Year) -> List<(Text, SiteReport)> {
   claim if state.closed_years.has(year) {
-    are_closed_reports(result, state, year)
+    are_stored(result, state, year, 0)
   } else {
     are_drafts(result, state, year)
   }
 
-  if state.closed_years.has(year) {
+  if state.closed_years.has(year) { for_version(state, year, 0) } else { drafts(state, year) }
+}
+
+// Every site's report in one version of a closed year.
+pub fn for_version(state: State, year: Year, version: Int) -> List<(Text, SiteReport)> {
+  claim are_stored(result, state, year, version)
+
+  if version == 0 {
     keys = state.closed_reports.all().under(year).keys()
     prove every key in keys { key.0 == year }
     prove keys.all_distinct(key => key)
     return keys.map(key => (key.1, state.closed_reports.get(key) else panic("it was just listed")))
   }
 
-  drafts(state, year)
+  keys = state.restated_reports.all().under((year, version)).keys()
+  prove every key in keys { key.0 == year and key.1 == version }
+  prove keys.all_distinct(key => key)
+  keys.map(key => (key.2, state.restated_reports.get(key) else panic("it was just listed")))
 }
 
 // Every site's report as its bills stand now, even if the year is closed.
@@ -279,7 +294,7 @@ pub fn are_complete(reports: [(Text, SiteReport)]) -> Bool {
 }
 
 // The report as the site's bills stand now.
-fn draft(state: State, year: Year, id: Str, site: Site) -> SiteReport {
+pub fn draft(state: State, year: Year, id: Str, site: Site) -> SiteReport {
   claim result.name == site.name and is_site_report(result, state, id, year)
 
   rows = meters_at(state, id)

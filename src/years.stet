@@ -14,7 +14,7 @@ import ./reports
 import ./state { author_name, Closing, database, State }
 
 // These routes may go through every bill of a year.
-const whole_year = http.Options { cpu: 30s, time_limit: 120s, memory: 2 << 30 }
+pub const whole_year = http.Options { cpu: 30s, time_limit: 120s, memory: 2 << 30 }
 
 pub fn add_routes(edit router: http.Router<Text>) {
   router.with(whole_year, group => {
