@@ -19,7 +19,7 @@ fn checksum_of(state: State, year: Year, drafts: [(Text, SiteReport)]) -> Text {
 }
 
 // No meter has a gap or an unresolved overlap in the year's reports.
-spec fn is_complete(drafts: [(Text, SiteReport)], year: Year) -> Bool {
+pub spec fn is_complete(drafts: [(Text, SiteReport)], year: Year) -> Bool {
   every (_, report) in drafts {
     every meter in report.meters { has_every_day(meter, year) }
   }

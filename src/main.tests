@@ -5,7 +5,7 @@ import server/access_test { Customer }
 import server/request_search
 import server/scenarios { Reply, TestClient, power_loss, start }
 import ./scenes {
-  add_meter, add_person, add_site, close_year, created_id, Depot, log_in, new_person, scan,
+  add_meter, add_person, add_site, close_year, created_id, Depot, log_in, new_person, restate, scan,
   send_bill, void_bill, with_depot, with_server,
 }
 
@@ -121,14 +121,15 @@ fn set_up_site(name: Str) -> Customer {
   )
   expect manager.put("/bills/{ids[0]}/preferred-over/{ids[1]}", `{"reason":"x"}`).status() == 200
 
-  // The sites share their years, so each closes a different one. It then gets a late bill for that
-  // year, and has a bill voided that runs on into open ones.
+  // The sites share their years, so each closes a different one. It then has a bill voided that
+  // runs on into open ones, restates the year without it, and gets a late bill for that year.
   year =
     2020 + (access_test.names.find_where(it => it == name) else panic("it's one of those names"))
   _ = created_id(send_bill(manager, meter, "{year}-01-01", "{year}-01-31", 3))
   mistyped = created_id(send_bill(manager, meter, "{year}-12-15", "2026-01-14", 5))
   expect close_year(office, year).status() == 200
   expect void_bill(office, mistyped, "{name} mistyped it").status() == 200
+  expect restate(office, year, "{name} restated it", accept_incomplete: true).status() == 201
   _ = created_id(send_bill(manager, meter, "{year}-02-01", "{year}-02-28", 4))
 
   assignment = json.object().put("role", "manager").put("sites", [site]).put("disabled", false)
@@ -142,7 +143,9 @@ fn set_up_site(name: Str) -> Customer {
       "/bills/:id/void",
       "/years/:year/manifest",
       "/years/:year/close",
+      "/years/:year/restatements",
       "/years/:year/restatements/draft",
+      "/years/:year/restatements/:number",
       "POST PUT /sites/*",
       "PUT DELETE /meters/:id",
     ],

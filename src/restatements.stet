@@ -1,20 +1,28 @@
 // The routes for restating a closed year.
 import error
+import json { Json }
 import time { Year }
-import server/http { Request, Response, SignedIn }
+import server/http { Created, Reply, Request, Response, SignedIn, Staff }
 import server/verbs { Verbs }
 import ./access
+import ./closing { Checksum }
+import ./names { Reason }
 import ./report_views { SiteView }
 import ./reports
 import ./restating { RestatedManifest }
-import ./state { database, State }
+import ./state { author_name, database, Restating, State }
 import ./years { whole_year }
 
 pub fn add_routes(edit router: http.Router<Text>) {
   router.with(whole_year, group => {
     group.read("GET /years/:year/restatements/draft", show_draft)
     group.read("GET /years/:year/restatements/draft/sites/:id", show_draft_site)
+    group.write("POST /years/:year/restatements", restate)
+    group.read("GET /years/:year/restatements/:number", show)
+    group.read("GET /years/:year/restatements/:number/sites/:id", show_site)
   })
+
+  router.read("GET /years/:year/restatements", list)
 }
 
 fn show_draft(caller: SignedIn<Text>, request: Request, year: Year) -> Response {
@@ -68,4 +76,88 @@ fn draft_site_for(state: State, caller: SignedIn<Text>, year: Year, id: Str) -> 
   site = access.site(state, access.viewer_for(state, caller), id)
   _ = restating.next_number(state, year)
   report_views.site_view(state, id, reports.draft(state, year, id, site))
+}
+
+data RestateRequest { reason: Reason, accept_incomplete: Bool = false, manifest_sha256: Checksum? }
+
+// As in closing, a client that has lost its checksum mustn't restate unchecked by sending null.
+RestateRequest is Json { null_is_none = false }
+
+data Restatement is Json { number: Int, restated: Restating }
+
+fn restate(caller: Staff<Text>, request: Request, year: Year, wanted: RestateRequest) -> Response {
+  database.write(request, caller, (state, tx) => {
+    RestateRequest { reason, accept_incomplete, manifest_sha256 } = wanted
+    restated = Restating { reason, restated_by: author_name(tx), restated_at: tx.now }
+    number = restating.restate_year(edit state, year, accept_incomplete, manifest_sha256, restated)
+    Created(Restatement { number, restated }).respond()
+  })
+}
+
+data Restatements is Json { restatements: List<Restatement> }
+
+fn list(caller: SignedIn<Text>, request: Request, year: Year) -> Restatements {
+  database.read(request, state => {
+    claim succeeds == access.sees_all(state, caller)
+
+    if not access.viewer_for(state, caller).may(:see_manifest) { fail error.forbidden() }
+    rows = state.restatements.all().under(year)
+    Restatements {
+      restatements: rows.map(row => Restatement { number: row.key().1, restated: row.value() }),
+    }
+  })
+}
+
+fn show(caller: SignedIn<Text>, request: Request, year: Year, number: Int) -> Response {
+  database.read(request, state => {
+    claim succeeds == (access.sees_all(state, caller) and state.restatements.has((year, number)))
+
+    http.json_of(200, manifest_for(state, caller, year, number))
+  })
+}
+
+fn manifest_for(state: State, caller: SignedIn<Text>, year: Year, number: Int) -> RestatedManifest {
+  claim succeeds == (access.sees_all(state, caller) and state.restatements.has((year, number)))
+  claim if fails refusal {
+    access.sees_all(state, caller) or identical(refusal, error.forbidden())
+  }
+
+  claim if succeeds {
+    result.number == number
+      and report_views.shows_year(result.manifest.value, reports.for_version(state, year, number))
+  }
+
+  if not access.viewer_for(state, caller).may(:see_manifest) { fail error.forbidden() }
+  if not state.restatements.has((year, number)) { fail error.not_found() }
+  restating.manifest(state, year, number, reports.for_version(state, year, number))
+}
+
+fn show_site(
+  caller: SignedIn<Text>,
+  request: Request,
+  year: Year,
+  number: Int,
+  id: Str,
+) -> Response {
+  database.read(request, state => {
+    claim if succeeds { access.sees(state, caller, id) }
+    claim if fails refusal { access.tells_nothing(refusal) }
+
+    http.json_of(200, site_for(state, caller, year, number, id))
+  })
+}
+
+fn site_for(state: State, caller: SignedIn<Text>, year: Year, number: Int, id: Str) -> SiteView {
+  claim succeeds
+    == (state.sites.has(id)
+      and access.sees(state, caller, id)
+      and state.restated_reports.has((year, number, id)))
+  claim if fails refusal { access.tells_nothing(refusal) }
+  claim if succeeds {
+    state.restated_reports.row((year, number, id)) is some(report)
+      and report_views.shows_site(result, report)
+  }
+
+  _ = access.site(state, access.viewer_for(state, caller), id)
+  report_views.site_view(state, id, error.found(state.restated_reports.get((year, number, id))))
 }

@@ -1,12 +1,15 @@
-// Works out a closed year's next version, and the manifest that's sent for a restatement.
+// Restates a closed year, which stores its draft for good as its next version.
+import codec
 import error
 import format { Flat }
 import json { Json }
+import sha256
 import time { Year }
 import ./changes { Change }
+import ./closing { Checksum }
 import ./report_views { Manifest }
 import ./reports
-import ./state { Restating, SiteReport, State }
+import ./state { max_restatements, Restating, SiteReport, State }
 
 // `restated` is none in a draft.
 pub data RestatedManifest {
@@ -50,4 +53,60 @@ pub fn next_number(state: State, year: Year) -> Int {
   }
 
   state.latest_version(year) + 1
+}
+
+// The SHA-256 of the draft that's sent for these reports.
+fn checksum_of(state: State, year: Year, number: Int, drafts: [(Text, SiteReport)]) -> Text {
+  codec.hex(sha256.sha256(json.encode(manifest(state, year, number, drafts))))
+}
+
+// Whether two versions' `sites` are the same. Reports can differ in what isn't sent, such as a
+// meter's service in other years, so those that differ are compared by their views.
+fn have_same_sites(state: State, one: [(Text, SiteReport)], other: [(Text, SiteReport)]) -> Bool {
+  if one.size != other.size { return false }
+  for at, (id, report) in one {
+    (other_id, other_report) = other[at]
+    if id != other_id { return false }
+    if report != other_report
+        and report_views.site_view(state, id, report)
+          != report_views.site_view(state, id, other_report) {
+      return false
+    }
+  }
+
+  true
+}
+
+// Returns the restatement's number.
+pub fn restate_year(
+  edit state: State,
+  year: Year,
+  accept_incomplete: Bool,
+  manifest_sha256: Checksum?,
+  restating: Restating,
+) -> Int {
+  number = next_number(state, year)
+  if number > max_restatements {
+    fail error.conflict("a year can have at most 10 restatements", code: "too_many_restatements")
+  }
+
+  drafts = reports.drafts(state, year)
+  if manifest_sha256 is some(expected) and expected != checksum_of(state, year, number, drafts) {
+    fail error.conflict("that year's draft isn't the one that was read", code: "changed")
+  }
+
+  if have_same_sites(state, drafts, reports.for_version(state, year, number - 1)) {
+    fail error.conflict("that year's draft is the same as its latest version", code: "unchanged")
+  }
+
+  if not accept_incomplete and not reports.are_complete(drafts) {
+    fail error.conflict(
+      "that year's draft has gaps or overlaps, so restating it needs accept_incomplete",
+      code: "incomplete",
+    )
+  }
+
+  for (site, report) in drafts { state.restated_reports.insert((year, number, site), report) }
+  state.restatements.insert((year, number), restating)
+  number
 }

@@ -103,6 +103,23 @@ pub fn close_as_read(
   client.post("/years/{year}/close", body.put("accept_incomplete", accept_incomplete).finish())
 }
 
+// Restates the year, and if `draft` is given, only if that's still what it would send.
+pub fn restate(
+  client: TestClient,
+  year: Int,
+  reason: Str = "late bill",
+  draft: Reply? = none,
+  accept_incomplete: Bool = false,
+) -> Reply {
+  var body = json.object().put("reason", reason)
+  if accept_incomplete { body = body.put("accept_incomplete", true) }
+  if draft is some(read) {
+    body = body.put("manifest_sha256", codec.hex(sha256.sha256(read.bytes())))
+  }
+
+  client.post("/years/{year}/restatements", body.finish())
+}
+
 pub fn void_bill(client: TestClient, id: Str, reason: Str = "mistyped") -> Reply {
   client.post("/bills/{id}/void", json.object().put("reason", reason).finish())
 }
