@@ -204,7 +204,17 @@ pub fn drafts(state: State, year: Year) -> List<(Text, SiteReport)> {
   state.sites.all().to_list().map(((id, site)) => (id, draft(state, year, id, site)))
 }
 
-// The bill is the site's, isn't voided, and has a day in a closed year whose report lacks it.
+spec fn latest_report(state: State, year: Year, site: Str) -> SiteReport? {
+  number = state.restatements.count_under(year)
+  if number == 0 {
+    state.closed_reports.row((year, site))
+  } else {
+    state.restated_reports.row((year, number, site))
+  }
+}
+
+// The bill is the site's, isn't voided, and has a day in a closed year whose latest version lacks
+// it.
 pub spec fn is_late(state: State, id: Str, site: Str, year: Year) -> Bool {
   state.closed_years.has(year)
     and state.voids.row(id) is none
@@ -212,10 +222,10 @@ pub spec fn is_late(state: State, id: Str, site: Str, year: Year) -> Bool {
     and bill.usage.period.overlaps(Period.of_year(year))
     and state.meters.row(bill.meter) is some(meter)
     and meter.site == site
-    and not (state.closed_reports.row((year, site)) is some(report) and report.cites(id))
+    and not (latest_report(state, year, site) is some(report) and report.cites(id))
 }
 
-// The site's bills that have days in a closed year, but came after it was closed.
+// The site's bills that have days in a closed year, but came after its latest version.
 pub fn late_bills(state: State, year: Year, site: Str) -> List<(Text, Bill)> {
   claim result.all_distinct(row => row.0)
   claim every (id, bill) in result {
@@ -258,11 +268,11 @@ pub fn late_bills(state: State, year: Year, site: Str) -> List<(Text, Bill)> {
 
 fn cited_ids(state: State, year: Year, site: Str) -> Set<Text> {
   claim every id: Text {
-    result.has(id) == (state.closed_reports.row((year, site)) is some(report) and report.cites(id))
+    result.has(id) == (latest_report(state, year, site) is some(report) and report.cites(id))
   }
 
   var cited = Set<Text>()
-  report = state.closed_reports.get((year, site)) else return cited
+  report = state.report_in(year, state.latest_version(year), site) else return cited
   for at, meter in report.meters {
     invariant every id: Text {
       cited.has(id) == any i in 0..at {

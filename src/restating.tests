@@ -114,6 +114,8 @@ test "restating fixes the draft as it was read, and leaves the original and the 
     expect office.get("/years/2026/manifest").body == next_year.body
     expect next_year.int_at("totals.0.total") == 1_400
     expect is_conflict(ann.delete("/bills/{late}"), "cited")
+    expect office.get("/years/2025/late-bills").json_at("bills") == "[]"
+    expect ann.get("/years").int_at("years.0.restatements") == 1
 
     next = office.get(draft_path)
     expect next.int_at("number") == 2 and next.json_at("changes") == "[]"
@@ -132,6 +134,9 @@ test "a bill that a restatement cites is voided, and only the next restatement s
 
     expect void_bill(office, late).status() == 200
     corrected = books.depot.add_bill("2025-12-01", "2025-12-31", 3_000)
+    late_bills = office.get("/years/2025/late-bills")
+    expect late_bills.int_at("bills.size") == 1 and late_bills.text_at("bills.0.id") == corrected
+    expect late_bills.int_at("bills.0.share") == 3_000
     expect restate(office, 2025, "second").int_at("number") == 2
 
     second = office.get("/years/2025/restatements/2")
@@ -176,5 +181,21 @@ test "a manager resolves a late overlap, which moves units between bills and not
     expect figures_at(restated, "changes.0.before") == [36_200, 2_800, 0, 0]
     expect figures_at(restated, "changes.0.after") == [36_200, 2_800, 0, 0]
     expect changed_bills(restated) == [(books.reading, 33_400, 32_400), (clash, 0, 1_000)]
+  })
+}
+
+test "restating one year leaves another's late bills and count of restatements alone" {
+  with_closed_year(books => {
+    office = books.depot.office
+    closed = close_year(office, 2026)
+    expect closed.status() == 200 and not closed.body.contains("restatements")
+    late = add_late_bill(books.depot)
+    draft = office.get("/years/2026/restatements/draft")
+    expect restate(office, 2025).status() == 201
+
+    expect office.get("/years/2026/late-bills").text_at("bills.0.id") == late
+    expect office.get("/years/2026/restatements/draft").body == draft.body
+    expect office.get("/years/2026/restatements/1").status() == 404
+    expect [0, 1].map(at => office.get("/years").int_at("years.{at}.restatements")) == [1, 0]
   })
 }

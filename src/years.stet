@@ -143,13 +143,17 @@ fn close(caller: Staff<Text>, request: Request, year: Year, wanted: CloseRequest
   })
 }
 
-data ClosedYears is Json { years: List<ClosedYear> }
+data ListedYear is Json { year: Int, closed: Closing, restatements: Int }
+data ClosedYears is Json { years: List<ListedYear> }
 
 fn list_closed(_: SignedIn<Text>, request: Request) -> ClosedYears {
   database.read(request, state => {
     ClosedYears {
-      years: state.closed_years.all()
-        .map(row => ClosedYear { year: row.key(), closed: row.value() }),
+      years: state.closed_years.all().map(row => ListedYear {
+        year: row.key(),
+        closed: row.value(),
+        restatements: state.latest_version(row.key()),
+      }),
     }
   })
 }
