@@ -1,7 +1,7 @@
-import server/scenarios { Reply, power_loss, start }
+import server/scenarios { Reply, TestClient, power_loss, start }
 import ./scenes {
-  add_site, close_year, created_id, Depot, is_conflict, new_person, restate, scan, send_bill,
-  void_bill, with_depot,
+  add_meter, add_site, close_year, created_id, Depot, is_conflict, new_person, restate, scan,
+  send_bill, void_bill, with_depot,
 }
 
 with scenarios
@@ -197,5 +197,139 @@ test "restating one year leaves another's late bills and count of restatements a
     expect office.get("/years/2026/restatements/draft").body == draft.body
     expect office.get("/years/2026/restatements/1").status() == 404
     expect [0, 1].map(at => office.get("/years").int_at("years.{at}.restatements")) == [1, 0]
+  })
+}
+
+fn add_gas_meter(office: TestClient, site: Str, first_day: Str) -> Text {
+  meter = json.object().put("serial", "G-1").put("utility", "gas").put("unit", "m3")
+  created_id(office.post("/sites/{site}/meters", meter.put("first_day", first_day).finish()))
+}
+
+test "a site that was added after closing is in the restatement, and not in the original" {
+  with_closed_year(books => {
+    Depot { office, ann, site, .. } = books.depot
+    lab = add_site(office, "Lab")
+    meter = add_gas_meter(office, lab, "2025-07-01")
+    gas = created_id(send_bill(office, meter, "2025-07-01", "2025-09-30", 920))
+    expect is_conflict(restate(office, 2025), "incomplete")
+    expect restate(office, 2025, accept_incomplete: true).status() == 201
+
+    restated = office.get("/years/2025/restatements/1")
+    expect changed_bills(restated) == [(gas, 0, 920)]
+    expect restated.text_at("changes.0.utility") == "gas"
+    expect figures_at(restated, "changes.0.before") == [0, 0, 0, 0]
+    expect figures_at(restated, "changes.0.after") == [920, 0, 92, 0]
+
+    ida = new_person(office, "ida", "auditor")
+    expect ida.get("/years/2025/restatements/1/sites/{lab}").body == restated.json_at("sites.1")
+    expect ann.get("/years/2025/restatements/1/sites/{lab}").status() == 404
+    expect ida.get("/years/2025/sites/{lab}").status() == 404
+    expect ida.get("/years/2025/restatements/1/sites/{add_site(office, "Yard")}").status() == 404
+    for number in [0, 2] {
+      expect ida.get("/years/2025/restatements/{number}/sites/{site}").status() == 404
+    }
+  })
+}
+
+test "a total that's gone is listed as a change, with no bills" {
+  with_open_year(books => {
+    Depot { office, site, .. } = books.depot
+    meter = add_gas_meter(office, site, "2025-01-01")
+    expect close_year(office, 2025).status() == 200
+    expect is_conflict(restate(office, 2025), "unchanged")
+    expect office.delete("/meters/{meter}").status() == 204
+    expect restate(office, 2025).status() == 201
+
+    restated = office.get("/years/2025/restatements/1")
+    expect restated.int_at("totals.size") == 1
+    expect restated.text_at("totals.0.utility") == "electricity"
+    expect changed_bills(restated).is_empty() and restated.text_at("changes.0.utility") == "gas"
+    expect figures_at(restated, "changes.0.before") == [0, 0, 365, 0]
+    expect figures_at(restated, "changes.0.after") == [0, 0, 0, 0]
+  })
+}
+
+test "only the office restates, with a reason, and a refusal changes nothing" {
+  with_closed_year(books => {
+    Depot { office, ann, .. } = books.depot
+    late = add_late_bill(books.depot)
+    for (client, status) in [(ann, 403), (new_person(office, "ida", "auditor"), 200)] {
+      expect client.get("/years/2025/restatements").status() == status
+      expect client.get(draft_path).status() == status
+      expect restate(client, 2025).status() == 403
+    }
+
+    expect ann.get("/years/2025/restatements/1").status() == 403
+    expect restate(office, 2025, " ").status() == 400
+    expect restate(office, 2025, "x".repeat(2_001)).status() == 400
+    for body in [
+      "\{}",
+      `{"reason":"x","manifest_sha256":null}`,
+      `{"reason":"x","manifest_sha256":""}`,
+    ] {
+      expect office.post("/years/2025/restatements", body).status() == 400
+    }
+
+    for number in ["0", "1", "abc", "-1"] {
+      expect office.get("/years/2025/restatements/{number}").status() == 404
+    }
+
+    expect is_conflict(office.get("/years/2026/restatements/draft"), "not_closed")
+    expect is_conflict(restate(office, 2026, draft: office.get(draft_path)), "not_closed")
+    expect office.get("/years/2026/restatements").json_at("restatements") == "[]"
+    expect office.get("/years").int_at("years.0.restatements") == 0
+    expect ann.delete("/bills/{late}").status() == 204
+  })
+}
+
+test "a year can have ten restatements, and its draft can be read after that" {
+  with_closed_year(books => {
+    Depot { office, site, .. } = books.depot
+    stale = office.get(draft_path)
+    for number in 1..=11 {
+      name = json.object().put("name", "Depot {number}").finish()
+      expect office.put("/sites/{site}", name).status() == 200
+      if number <= 10 { expect restate(office, 2025).status() == 201 }
+    }
+
+    for number in 1..=10 {
+      restated = office.get("/years/2025/restatements/{number}")
+      expect restated.json_at("changes") == "[]"
+      expect restated.text_at("sites.0.name") == "Depot {number}"
+    }
+
+    expect is_conflict(restate(office, 2025), "too_many_restatements")
+    expect is_conflict(restate(office, 2025, draft: stale), "too_many_restatements")
+    expect office.get(draft_path).int_at("number") == 11
+  })
+}
+
+test "a change that the year's sites don't show leaves it unchanged" {
+  with_closed_year(books => {
+    Depot { office, site, .. } = books.depot
+    _ = books.depot.add_bill("2026-01-01", "2026-01-31", 310)
+    _ = add_gas_meter(office, site, "2026-01-01")
+    expect books.depot.set_service("2024-01-01", "2026-01-31").status() == 200
+    expect is_conflict(restate(office, 2025), "unchanged")
+
+    // A superseded bill changes no figure, but it's evidence that the year lacks.
+    _ = books.depot.add_bill("2025-01-01", "2025-01-31", 1, "estimated")
+    expect office.get(draft_path).json_at("changes") == "[]"
+    expect restate(office, 2025).status() == 201
+  })
+}
+
+test "a bill that was voided for an open year drops out of the closed one when that's restated" {
+  with_open_year(books => {
+    Depot { office, .. } = books.depot
+    late = add_late_bill(books.depot)
+    expect close_year(office, 2025).status() == 200
+    for id in [late, books.estimate, books.reading] { expect void_bill(office, id).status() == 200 }
+    expect books.depot.set_service("2026-01-01").status() == 200
+    expect restate(office, 2025).status() == 201
+
+    restated = office.get("/years/2025/restatements/1")
+    expect restated.json_at("totals") == "[]" and restated.int_at("sites.0.voided.size") == 3
+    expect changed_bills(restated) == [(books.reading, 33_400, 0), (late, 3_100, 0)]
   })
 }
