@@ -4,7 +4,7 @@
 import json
 import time { Date }
 import server/scenarios { Reply, TestClient, kill, start }
-import ./scenes { add_site, created_id, log_in, scan, send_bill, void_bill, with_server }
+import ./scenes { add_site, created_id, log_in, restate, scan, send_bill, void_bill, with_server }
 
 with scenarios
 
@@ -36,6 +36,7 @@ type Action =
   | withdraw(Pick)
   | void(Pick)
   | close(Year, accept_incomplete: Bool)
+  | restate(Year, accept_incomplete: Bool)
   | crash
 
 data Bill { id: Text, meter: Meter, first: Int, last: Int, quantity: Int, reading: Reading }
@@ -73,21 +74,41 @@ fn Books.is_complete(self, year: Year) -> Bool {
   Meter.all.all(meter => days_of(year).all(day => @counted(meter, day) is not none))
 }
 
+fn Books.counted_of(self, bill: Bill, year: Year) -> Int {
+  days_of(year).filter(day => @counted(bill.meter, day) == bill).sum(day => bill.units_on(day))
+}
+
+// The year's `total`, `estimated`, `gap_days` and `overlap_days`.
+fn Books.figures(self, year: Year) -> List<Int> {
+  days = Meter.all.flat_map(meter => days_of(year).map(day => (meter, day)))
+  unsettled = days.filter(((meter, day)) => @counted(meter, day) is none)
+  gaps = unsettled.count(((meter, day)) => @covering(meter, day).is_empty())
+  estimates = @bills.filter(bill => bill.reading is :estimated)
+  [
+    @bills.sum(bill => @counted_of(bill, year)),
+    estimates.sum(bill => @counted_of(bill, year)),
+    gaps,
+    unsettled.size - gaps,
+  ]
+}
+
 fn days_of(year: Year) -> List<Int> {
   List.filled_by(year.last - year.first + 1, i => year.first + i)
 }
 
-// A closed year keeps the books as they were, and the manifest that was first sent for it.
+// A closed year keeps the books as they were, and as they were when it was last restated. Each of
+// its versions keeps the manifest that was first sent for it.
 type Model {
   office: TestClient,
   meters: List<Text>,
   books: Books = Books {},
   closed: Map<Year, Books> = Map(),
-  manifests: Map<Year, Text> = Map(),
+  latest: Map<Year, Books> = Map(),
+  manifests: Map<Year, List<Text>> = Map(),
 }
 
 fn Model.is_cited(self, bill: Bill) -> Bool {
-  @closed.any((year, books) => books.bills.has(bill) and bill.is_in(year))
+  @latest.any((year, books) => books.bills.has(bill) and bill.is_in(year))
 }
 
 fn Model.pick(self, place: Pick) -> Bill? {
@@ -151,13 +172,48 @@ fn Model.act(edit self, action: Action) {
         == if may_close { 200 } else { 409 }
       if not may_close { return }
       @closed[year] = @books
-      @manifests[year] = @office.get("/years/{year.number}/manifest").body
+      @latest[year] = @books
+      @manifests[year] = [@office.get(path_of(year, 0)).body]
     }
+    :restate(year, accept_incomplete) => @restate(year, accept_incomplete)
     :crash => {
       kill()
       start([])
     }
   }
+}
+
+fn path_of(year: Year, version: Int) -> Text {
+  if version == 0 { return "/years/{year.number}/manifest" }
+  "/years/{year.number}/restatements/{version}"
+}
+
+// `check_year` has compared the draft with the books, so this can go by the draft.
+fn Model.restate(edit self, year: Year, accept_incomplete: Bool) {
+  draft = @office.get("/years/{year.number}/restatements/draft")
+  reply = restate(@office, year.number, "x", draft, accept_incomplete)
+  number = @manifests.get(year)?.size else 0
+  refusal: Text? = if number == 0 {
+    "not_closed"
+  } else if number > 10 {
+    "too_many_restatements"
+  } else if draft.json_at("sites") == @office.get(path_of(year, number - 1)).json_at("sites") {
+    "unchanged"
+  } else if not accept_incomplete and not @books.is_complete(year) {
+    "incomplete"
+  } else {
+    none
+  }
+
+  if refusal is some(code) {
+    expect reply.status() == 409 and reply.text_at("error") == code
+    return
+  }
+
+  expect reply.status() == 201 and reply.int_at("number") == number
+  @latest[year] = @books
+  filled_in = draft.body.replace(`"restated":null`, `"restated":` + reply.json_at("restated"))
+  @manifests.get_or_insert(year, []).push(filled_in)
 }
 
 fn items_at(reply: Reply, path: Str) -> List<Text> {
@@ -233,15 +289,43 @@ fn check_voided(manifest: Reply, books: Books, year: Year, meter: Meter) {
   }
 }
 
-fn Model.check_year(self, year: Year) {
-  books = @closed.get(year) else @books
-  manifest = @office.get("/years/{year.number}/manifest")
+// The two meters are in one total, so there's at most one change.
+fn check_changes(draft: Reply, before: Books, after: Books, year: Year) {
+  bills = after.bills.map(it => (it.id, before.counted_of(it, year), after.counted_of(it, year)))
+  changed = bills.filter(bill => bill.1 != bill.2)
+  is_same = changed.is_empty() and before.figures(year) == after.figures(year)
+  expect draft.int_at("changes.size") == if is_same { 0 } else { 1 }
+  if is_same { return }
+
+  names = ["total", "estimated", "gap_days", "overlap_days"]
+  expect names.map(it => draft.int_at("changes.0.before.{it}")) == before.figures(year)
+  expect names.map(it => draft.int_at("changes.0.after.{it}")) == after.figures(year)
+  sent = items_at(draft, "changes.0.bills")
+    .map(it => (draft.text_at("{it}.id"), draft.int_at("{it}.before"), draft.int_at("{it}.after")))
+
+  expect sent == changed
+}
+
+fn check_manifest(manifest: Reply, books: Books, year: Year) {
   total = Meter.all.map(meter => check_site(manifest, books, year, meter)).sum()
   expect manifest.int_at("totals.0.total") == total
   for meter in Meter.all { check_voided(manifest, books, year, meter) }
-  if @manifests.get(year) is some(first_sent) { expect manifest.body == first_sent }
+}
 
-  late = @books.standing().filter(bill => bill.is_in(year) and not books.bills.has(bill))
+fn Model.check_year(self, year: Year) {
+  check_manifest(@office.get(path_of(year, 0)), @closed.get(year) else @books, year)
+  latest = @latest.get(year) else @books
+  if @manifests.get(year) is some(versions) {
+    for number, first_sent in versions {
+      expect @office.get(path_of(year, number)).body == first_sent
+    }
+
+    draft = @office.get("/years/{year.number}/restatements/draft")
+    check_manifest(draft, @books, year)
+    check_changes(draft, latest, @books, year)
+  }
+
+  late = @books.standing().filter(bill => bill.is_in(year) and not latest.bills.has(bill))
   reply = @office.get("/years/{year.number}/late-bills")
   sent = items_at(reply, "bills").map(it => reply.text_at("{it}.id"))
   expect sent.sorted() == late.map(bill => bill.id).sorted()
@@ -292,6 +376,32 @@ test "the server agrees with the model once a bill is voided" (
     :void(voided),
   ]
   play(uploads.map(upload => Action.upload(upload)) + voiding + actions)
+}
+
+// They seldom restate a year either, since it has to have been closed and then changed.
+test "the server agrees with the model as a year is restated twice" (
+  uploads: Uploads,
+  late: Uploads,
+  year: Year,
+  preferred: (Pick, Pick),
+  voided: Pick,
+  actions: Actions,
+) {
+  set_time_limit(5m)
+  closing: List<Action> = [:close(year, accept_incomplete: true)]
+  restating: List<Action> = [
+    :restate(year, accept_incomplete: true),
+    :prefer(preferred.0, preferred.1),
+    :void(voided),
+    :restate(year, accept_incomplete: true),
+  ]
+  play(
+    uploads.map(it => Action.upload(it))
+      + closing
+      + late.map(it => Action.upload(it))
+      + restating
+      + actions
+  )
 }
 
 fn whole_span(meter: Meter, quantity: Quantity) -> Action {
