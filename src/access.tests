@@ -3,14 +3,14 @@
 import server/scenarios { Reply, anonymous }
 import server/two_worlds
 import ./scenes {
-  add_meter, add_site, close_year, created_id, Depot, log_in, new_person, send_bill, void_bill,
-  with_server,
+  add_meter, add_site, close_year, created_id, Depot, log_in, new_person, restate, send_bill,
+  void_bill, with_server,
 }
 
 with scenarios
 
 // `secret` is also given the ids of two bills at the depot that clash.
-fn is_hidden_from_bo(secret: fn(Depot, Str, Str) -> Reply) {
+fn is_hidden_from_bo(then_restates: Bool = false, secret: fn(Depot, Str, Str) -> Reply) {
   two_worlds.run(with_server, worlds => {
     office = log_in("admin")
     (site, lab) = (add_site(office, "Depot"), add_site(office, "Lab"))
@@ -28,7 +28,13 @@ fn is_hidden_from_bo(secret: fn(Depot, Str, Str) -> Reply) {
       () => secret(depot, ids[0], ids[1]),
     )
 
+    if then_restates {
+      expect restate(office, 2025, accept_incomplete: true).status() == 201
+    }
+
     // two_worlds can't make these requests up.
+    expect restate(bo, 2025).status() == 403
+    expect bo.delete("/bills/{ids[0]}").status() == 404
     expect void_bill(bo, ids[0]).status() == 403
     expect bo.delete("/meters/{depot.meter}").status() == 403
     wrong = `{"password":"not his password","new_password":"a new password"}`
@@ -41,6 +47,11 @@ fn is_hidden_from_bo(secret: fn(Depot, Str, Str) -> Reply) {
         "/years/{year}/sites/{lab}",
       ])
     }
+
+    for version in ["draft", "1"] {
+      path = "/years/2025/restatements/{version}"
+      worlds.also_get([path, "{path}/sites/{site}", "{path}/sites/{lab}"])
+    }
   })
 }
 
@@ -48,6 +59,14 @@ test "a manager can't tell that another site has a new bill, even a late one" {
   set_time_limit(5m)
   is_hidden_from_bo(
     (depot, _, _) => send_bill(depot.ann, depot.meter, "2025-12-22", "2026-01-10", 777)
+  )
+}
+
+test "a manager can't tell that a restatement took in another site's late bill" {
+  set_time_limit(5m)
+  is_hidden_from_bo(
+    then_restates: true,
+    (depot, _, _) => send_bill(depot.ann, depot.meter, "2025-12-22", "2026-01-10", 777),
   )
 }
 

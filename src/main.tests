@@ -5,8 +5,8 @@ import server/access_test { Customer }
 import server/request_search
 import server/scenarios { Reply, TestClient, power_loss, start }
 import ./scenes {
-  add_meter, add_person, add_site, close_year, created_id, Depot, log_in, new_person, restate, scan,
-  send_bill, void_bill, with_depot, with_server,
+  add_meter, add_person, add_site, close_year, created_id, Depot, is_conflict, log_in, new_person,
+  restate, scan, send_bill, void_bill, with_depot, with_server,
 }
 
 with scenarios
@@ -73,6 +73,34 @@ test "a bill that two people void as its year closes is voided once, and either 
   })
 }
 
+test "when two people restate as a late bill is removed, it's either cited once or gone" {
+  with_depot(depot => {
+    Depot { office, ann, .. } = depot
+    oz = new_person(office, "oz", "office")
+    expect close_year(office, 2026).status() == 200
+    id = depot.add_bill("2026-01-01", "2026-12-31", 365)
+    draft = office.get("/years/2026/restatements/draft")
+    (as_read, unchecked, removed) = simulate(
+      only: [],
+      () => tasks.all(
+        () => restate(office, 2026, draft: draft),
+        () => restate(oz, 2026),
+        () => ann.delete("/bills/{id}"),
+      ),
+    )
+
+    expect as_read.status() == 201 or is_conflict(as_read, "changed")
+    expect unchecked.status() == 201 or is_conflict(unchecked, "unchanged")
+    made = [as_read, unchecked].count(reply => reply.status() == 201)
+    expect office.get("/years").int_at("years.0.restatements") == made
+    expect (made, removed.status()) is (1, 409) | (0, 204)
+    if made == 1 {
+      expect office.get("/years/2026/restatements/1").json_at("sites") == draft.json_at("sites")
+      expect ann.get("/bills/{id}/file").body == scan("2026-01-01", 365)
+    }
+  })
+}
+
 fn send_january(depot: Depot) -> Reply {
   client = depot.ann.with_header("idempotency-key", "january")
   send_bill(client, depot.meter, "2026-01-01", "2026-01-31", 310)
@@ -107,6 +135,25 @@ test "whatever fails, a year is either closed with its files kept, or still open
   })
 }
 
+test "whatever fails, a restatement is whole or isn't there, and a retry doesn't make a second" {
+  with_depot(depot => {
+    office = depot.office
+    expect close_year(office, 2026).status() == 200
+    id = depot.add_bill("2026-01-01", "2026-12-31", 365)
+    client = office.with_header("idempotency-key", "restating")
+    reply = simulate(() => restate(client, 2026))
+
+    is_restated = office.get("/years").int_at("years.0.restatements") == 1
+    if reply.end is :status(201) { expect is_restated }
+    expect office.get("/years/2026/restatements/1/sites/{depot.site}").contains(id) == is_restated
+    expect office.get("/years/2026/late-bills").contains(id) != is_restated
+
+    expect restate(client, 2026).int_at("number") == 1
+    expect office.get("/years/2026/restatements/1").int_at("totals.0.total") == 365
+    expect is_conflict(depot.ann.delete("/bills/{id}"), "cited")
+  })
+}
+
 // To these two searches, a customer is one site and its manager.
 fn set_up_site(name: Str) -> Customer {
   office = log_in("admin")
@@ -129,7 +176,8 @@ fn set_up_site(name: Str) -> Customer {
   mistyped = created_id(send_bill(manager, meter, "{year}-12-15", "2026-01-14", 5))
   expect close_year(office, year).status() == 200
   expect void_bill(office, mistyped, "{name} mistyped it").status() == 200
-  expect restate(office, year, "{name} restated it", accept_incomplete: true).status() == 201
+  draft = office.get("/years/{year}/restatements/draft")
+  expect restate(office, year, "{name} restated it", draft, accept_incomplete: true).status() == 201
   _ = created_id(send_bill(manager, meter, "{year}-02-01", "{year}-02-28", 4))
 
   assignment = json.object().put("role", "manager").put("sites", [site]).put("disabled", false)
