@@ -1,7 +1,8 @@
-// Gives the most meters a year of monthly bills each, closes that year, and prints how long it
-// took. Run it in an empty folder, with PROGRAM, PORT and URL set as for the scripts in test/.
+// Gives the most meters a year of monthly bills each, closes that year, restates it ten times, and
+// prints how long that took. Run it in an empty folder, with PROGRAM, PORT and URL set as for the
+// scripts in test/.
 import tasks
-import ../test/driver { day_of_2025, figure }
+import ../test/driver { changed_bills, day_of_2025, figure }
 
 const meter_count = 10_000
 
@@ -55,5 +56,30 @@ fn main() {
     panic("voiding didn't change just the open year")
   }
 
+  // Each of those bills had 15 days in 2025. Each later restatement is for one more of them.
+  for number in 1..=9 {
+    next = timed("draft {number}", () => office.restatement(2025, "draft"))
+    timed("restating", () => office.restate(2025, next))
+    count = if number == 1 { 200 } else { 1 }
+    if changed_bills(next) != (count, -15 * count) { panic("the changes are wrong") }
+    office.void_bill(meters[meter_count - number].1)
+  }
+
+  // A second reading for the whole year puts all the other bills in dispute, so they all change.
+  _ = tasks.map_index(meter_count, max_tasks: 32, i => {
+    office.add_bill(meters[i].0, day_of_2025(0), day_of_2025(364), 0, "second scan {i}")
+  })
+
+  last = timed("draft 10, in which every bill changes", () => office.restatement(2025, "draft"))
+  timed("restating", () => office.restate(2025, last))
+  restated = timed("restatement 10", () => office.restatement(2025, "10"))
+  if changed_bills(restated) != (13 * meter_count - 208, 208 * 15 - 365 * meter_count)
+      or figure(restated, "total") != 0
+      or office.manifest(2025) != manifest {
+    panic("restating didn't change just the latest version")
+  }
+
+  later = office.add_bill(meters[0].0, day_of_2025(0), day_of_2025(0), 1, "later scan")
+  timed("removing a bill from under 11 versions", () => office.remove_bill(later))
   driver.stop(server)
 }

@@ -102,6 +102,19 @@ pub fn Office.manifest(self, year: Int) -> List<u8> {
   @api.request("/years/{year}/manifest", web.Request { max_body: 1 << 30 }).body
 }
 
+// `draft` is the year's draft, as it was just read.
+pub fn Office.restate(self, year: Int, draft: [u8]) {
+  checksum = codec.hex(sha256.sha256(draft))
+  body = json.object().put("accept_incomplete", true).put("manifest_sha256", checksum)
+  longest = body.put("reason", "x".repeat(2_000))
+  _ = @api.post("/years/{year}/restatements", :bytes("application/json", longest.finish()))
+}
+
+// `version` is a restatement's number, or "draft".
+pub fn Office.restatement(self, year: Int, version: Str) -> List<u8> {
+  @api.request("/years/{year}/restatements/{version}", web.Request { max_body: 1 << 30 }).body
+}
+
 pub fn Office.download(self, bill: Str) -> List<u8> {
   @api.request("/bills/{bill}/file", web.Request { max_body: 1 << 30 }).body
 }
@@ -109,6 +122,18 @@ pub fn Office.download(self, bill: Str) -> List<u8> {
 // One figure of a manifest's first total.
 pub fn figure(manifest: [u8], name: Str) -> Int {
   json.parse(manifest).at("totals").item(0).at(name).int()
+}
+
+// How many bills a restatement's first change lists, and the sum of their differences.
+pub fn changed_bills(manifest: [u8]) -> (Int, Int) {
+  var count = 0, difference = 0
+  parsed = json.parse(manifest)
+  for bill in parsed.at("changes").item(0).at("bills").items() {
+    count += 1
+    difference += bill.at("after").int() - bill.at("before").int()
+  }
+
+  (count, difference)
 }
 
 pub fn day_of_2025(offset: Int) -> time.Date {

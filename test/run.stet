@@ -2,7 +2,7 @@
 // one meter. slow/full_year.stet gives every meter a year of bills.
 import exec
 import tasks
-import ./driver { day_of_2025, figure, Refused }
+import ./driver { changed_bills, day_of_2025, figure, Refused }
 
 fn check(holds: Bool, what: Literal) {
   if not holds { panic("it's not true that {what}") }
@@ -48,9 +48,15 @@ fn main() {
   check(figure(manifest, "gap_days") == 9_998 * 365, "the other meters' days are all gaps")
 
   office.void_bill(largest)
+  office.restate(2025, office.restatement(2025, "draft"))
+  restated = office.restatement(2025, "1")
+  check(figure(restated, "total") == 0, "the restatement doesn't count the voided bill")
+  check(changed_bills(restated) == (1, -1_000_000_000_000), "that bill is all that changed")
+
   _ = exec.stop(server, :kill, 0s)
   server = driver.start()
   check(office.manifest(2025) == manifest, "the manifest outlasts a voiding and a kill")
+  check(office.restatement(2025, "1") == restated, "the restatement outlasts a kill")
   check(office.download(largest) == scan, "the scan outlasts a voiding and a kill")
   driver.stop(server)
 }
