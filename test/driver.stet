@@ -46,14 +46,28 @@ pub fn log_in() -> Office {
 
 pub data Refused { status: u16, code: Text }
 
+pub fn check(holds: Bool, what: Literal) {
+  if not holds { panic("it's not true that {what}") }
+}
+
+pub fn is_refused<T: Owned, E>(code: Str, create: fn() -> T fails Refused | E) -> Bool fails E {
+  _ = create() catch Refused(refused) { return refused == Refused { status: 409, code } }
+  false
+}
+
 fn Office.create(self, path: Url, body: web.Body) -> Text {
+  json.decode<Row>(@post_new(path, body)).id
+}
+
+// Returns the reply's body if it's a 201.
+fn Office.post_new(self, path: Url, body: web.Body) -> List<u8> {
   :response(reply) =
     @api.send(path, web.Request { method: "POST", body }) else panic("no reply came")
   if reply.status != 201 {
     fail Refused { status: reply.status, code: json.parse(reply.body).at("error").text() }
   }
 
-  json.decode<Row>(reply.body).id
+  reply.body
 }
 
 pub fn Office.add_site(self, number: Int) -> Text {
@@ -107,12 +121,18 @@ pub fn Office.restate(self, year: Int, draft: [u8]) {
   checksum = codec.hex(sha256.sha256(draft))
   body = json.object().put("accept_incomplete", true).put("manifest_sha256", checksum)
   longest = body.put("reason", "x".repeat(2_000))
-  _ = @api.post("/years/{year}/restatements", :bytes("application/json", longest.finish()))
+  _ = @post_new("/years/{year}/restatements", :bytes("application/json", longest.finish()))
 }
 
 // `version` is a restatement's number, or "draft".
 pub fn Office.restatement(self, year: Int, version: Str) -> List<u8> {
   @api.request("/years/{year}/restatements/{version}", web.Request { max_body: 1 << 30 }).body
+}
+
+// How many restatements the first closed year has.
+pub fn Office.restatement_count(self) -> Int {
+  years = json.parse(@api.request("/years", web.Request {}).body)
+  years.at("years").item(0).at("restatements").int()
 }
 
 pub fn Office.download(self, bill: Str) -> List<u8> {

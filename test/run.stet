@@ -2,16 +2,7 @@
 // one meter. slow/full_year.stet gives every meter a year of bills.
 import exec
 import tasks
-import ./driver { changed_bills, day_of_2025, figure, Refused }
-
-fn check(holds: Bool, what: Literal) {
-  if not holds { panic("it's not true that {what}") }
-}
-
-fn is_refused<E>(code: Str, create: fn() -> Text fails Refused | E) -> Bool fails E {
-  _ = create() catch Refused(refused) { return refused == Refused { status: 409, code } }
-  false
-}
+import ./driver { changed_bills, check, day_of_2025, figure, is_refused }
 
 fn main() {
   var server = driver.start()

@@ -1,0 +1,2 @@
+
+3880806272 7919 12 2 5229
