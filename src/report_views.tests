@@ -1,7 +1,8 @@
 import server/attachments
 import ./dates { date, period }
 import ./reports
-import ./state { Bill, Meter, Site }
+import ./restating
+import ./state { Bill, Meter, Restating, Site, Voiding }
 import ./usage { Usage }
 import ./closing
 
@@ -17,11 +18,7 @@ fn bill_for(first_day: Str, last_day: Str, quantity: usage.Quantity) -> Bill {
   }
 }
 
-// A closed manifest is written afresh for each read, so a new field in any view would change those
-// that auditors already hold. The file is from before bills could be voided, and mustn't be edited.
-const as_first_sent: [u8] = embed "closed_manifest.json"
-
-test "a closed manifest has the bytes that earlier releases sent" {
+fn with_closed_year() -> State {
   var state = State {}
   state.sites.put("s", Site { name: "Depot" })
   state.meters.put("m", Meter {
@@ -43,6 +40,36 @@ test "a closed manifest has the bytes that earlier releases sent" {
     closed_at: Moment.from_seconds(1_800_000_000),
   })
 
+  state
+}
+
+// A closed manifest is written afresh for each read, so a new field in any view would change those
+// that auditors already hold. The file is from before bills could be voided, and mustn't be edited.
+const as_first_sent: [u8] = embed "closed_manifest.json"
+
+test "a closed manifest has the bytes that earlier releases sent" {
+  state = with_closed_year()
   sent = json.encode(manifest(state, 2025, reports.for_year(state, 2025)))
   expect sent.bytes == as_first_sent.trim_end()
+}
+
+// A restatement's `changes` is worked out afresh too, so this mustn't be edited either.
+const first_sent_ending = `"number":1,`
+  + `"restated":{"reason":"x","restated_by":"admin","restated_at":"2027-01-15T08:00:00.000Z"},`
+  + `"changes":[{"utility":"gas","unit":"kWh",`
+  + `"before":{"total":17,"estimated":0,"gap_days":1,"overlap_days":1},`
+  + `"after":{"total":27,"estimated":0,"gap_days":1,"overlap_days":0},`
+  + `"bills":[{"id":"a","site":"s","meter":"m","before":10,"after":20}]}]}`
+
+test "a restatement has the bytes that earlier releases sent" {
+  var state = with_closed_year()
+  at = Moment.from_seconds(1_800_000_000)
+  state.voids.put("c", Voiding { reason: "x", voided_by: "admin", voided_at: at })
+  restated = Restating { reason: "x", restated_by: "admin", restated_at: at }
+  expect restating.restate_year(edit state, 2025, true, none, restated) == 1
+
+  site_reports = reports.for_version(state, 2025, 1)
+  beginning = json.encode(manifest(state, 2025, site_reports))
+  expect json.encode(restating.manifest(state, 2025, 1, site_reports))
+    == "{beginning.trim_suffix("}")},{first_sent_ending}"
 }
