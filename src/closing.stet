@@ -4,7 +4,6 @@ import error
 import json
 import sha256
 import time { Year }
-import ./periods { Period }
 import ./report_views
 import ./reports { has_every_day, is_site_report }
 import ./state { Closing, SiteReport, State }
@@ -79,30 +78,7 @@ pub fn close_year(
     fail error.conflict("that year's manifest isn't the one that was read", code: "changed")
   }
 
-  prove every (_, report) in drafts {
-    every meter in report.meters { meter.statement.is_complete() == has_every_day(meter, year) }
-  } by {
-    reports.complete_means_it_has_every_day(meter, state, year)
-  }
-
-  prove every id: Text {
-    if state.has_no_strays()
-        and state.bills.row(id) is some(bill)
-        and bill.usage.period.overlaps(Period.of_year(year)) {
-      any (_, report) in drafts { report.cites(id) }
-    }
-  } by {
-    reports.drafts_cite_every_bill(drafts, state, year, id)
-  }
-
-  prove every (site, report) in drafts {
-    every id: Text {
-      if report.cites(id) { state.bills.row(id) is not none }
-    }
-  } by {
-    reports.a_draft_cites_stored_bills(report, state, site, year, id)
-  }
-
+  proof reports.drafts_are_fit_to_store(drafts, state, year)
   if not accept_incomplete and not reports.are_complete(drafts) {
     fail error.conflict(
       "that year has gaps or overlaps, so closing it needs accept_incomplete",

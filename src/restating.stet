@@ -6,9 +6,9 @@ import json { Json }
 import sha256
 import time { Year }
 import ./changes { Change }
-import ./closing { Checksum }
+import ./closing { Checksum, is_complete }
 import ./report_views { Manifest }
-import ./reports
+import ./reports { is_site_report }
 import ./state { max_restatements, Restating, SiteReport, State }
 
 // `restated` is none in a draft.
@@ -63,6 +63,15 @@ fn checksum_of(state: State, year: Year, number: Int, drafts: [(Text, SiteReport
 // Whether two versions' `sites` are the same. Reports can differ in what isn't sent, such as a
 // meter's service in other years, so those that differ are compared by their views.
 fn have_same_sites(state: State, one: [(Text, SiteReport)], other: [(Text, SiteReport)]) -> Bool {
+  claim result
+    == (one.size == other.size and every at, (id, report) in one {
+      id == other[at].0
+        and if report_views.site_view(state, id, report) returns view
+            and report_views.site_view(state, id, other[at].1) returns other_view {
+              view == other_view
+            }
+    })
+
   if one.size != other.size { return false }
   for at, (id, report) in one {
     (other_id, other_report) = other[at]
@@ -85,6 +94,59 @@ pub fn restate_year(
   manifest_sha256: Checksum?,
   restating: Restating,
 ) -> Int {
+  spec latest = (old state).latest_version(year)
+
+  // It's refused for these five reasons and no other.
+  claim fails
+    == (not (old state).closed_years.has(year)
+      or latest >= 10
+      or (manifest_sha256 is some(expected)
+        and expected != checksum_of(old state, year, latest + 1, reports.drafts(old state, year)))
+      or have_same_sites(
+        old state,
+        reports.drafts(old state, year),
+        reports.for_version(old state, year, latest),
+      )
+      or (not accept_incomplete and not is_complete(reports.drafts(old state, year), year)))
+
+  // Each site's report is stored as it stood, in what's now the latest version.
+  claim if succeeds {
+    result == latest + 1
+      and state.latest_version(year) == result
+      and state.restatements.row((year, result)) == restating
+      and every site: Text {
+        if (old state).sites.has(site) {
+          state.restated_reports.row((year, result, site)) is some(report)
+            and is_site_report(report, old state, site, year)
+        }
+      }
+  }
+
+  // They're the very reports that the checksum is of, and nothing else is stored.
+  claim if succeeds {
+    every (site, report) in reports.drafts(old state, year) {
+      state.restated_reports.row((year, result, site)) == report
+    }
+  }
+
+  claim every key: (Int, Int, Text) {
+    (key.0 == year and key.1 == latest + 1 and (old state).sites.has(key.2))
+      or state.restated_reports.row(key) == (old state).restated_reports.row(key)
+  }
+
+  claim state.restatements.differs_only_at(old state.restatements, (year, latest + 1))
+  claim identical(state, State {
+    ..old state,
+    restatements: state.restatements,
+    restated_reports: state.restated_reports,
+  })
+
+  claim if fails { identical(state, old state) }
+
+  // Those reports cite all of the year's bills, and none that isn't stored.
+  claim if succeeds and (old state).has_no_strays() { state.restates_every_bill_of(year, result) }
+  claim if succeeds and (old state).has_what_is_cited() { state.has_what_is_cited() }
+
   number = next_number(state, year)
   if number > max_restatements {
     fail error.conflict("a year can have at most 10 restatements", code: "too_many_restatements")
@@ -99,6 +161,7 @@ pub fn restate_year(
     fail error.conflict("that year's draft is the same as its latest version", code: "unchanged")
   }
 
+  proof reports.drafts_are_fit_to_store(drafts, state, year)
   if not accept_incomplete and not reports.are_complete(drafts) {
     fail error.conflict(
       "that year's draft has gaps or overlaps, so restating it needs accept_incomplete",
@@ -106,7 +169,14 @@ pub fn restate_year(
     )
   }
 
-  for (site, report) in drafts { state.restated_reports.insert((year, number, site), report) }
+  for at, (site, report) in drafts {
+    invariant every i in 0..at {
+      identical(state.restated_reports.row((year, number, drafts[i].0)), some(drafts[i].1))
+    }
+
+    state.restated_reports.insert((year, number, site), report)
+  }
+
   state.restatements.insert((year, number), restating)
   number
 }

@@ -115,3 +115,32 @@ pub proof fn a_draft_cites_stored_bills(
   require is_site_report(report, state, site, year)
   claim if report.cites(id) { state.bills.row(id) is not none }
 }
+
+// What closing and restating need to know of the reports that they store.
+pub proof fn drafts_are_fit_to_store(reports: [(Text, SiteReport)], state: State, year: Year) {
+  require are_drafts(reports, state, year)
+
+  claim every (_, report) in reports {
+    every meter in report.meters { meter.statement.is_complete() == has_every_day(meter, year) }
+  } by {
+    complete_means_it_has_every_day(meter, state, year)
+  }
+
+  claim every id: Text {
+    if state.has_no_strays()
+        and state.bills.row(id) is some(bill)
+        and bill.usage.period.overlaps(Period.of_year(year)) {
+      any (_, report) in reports { report.cites(id) }
+    }
+  } by {
+    drafts_cite_every_bill(reports, state, year, id)
+  }
+
+  claim every (site, report) in reports {
+    every id: Text {
+      if report.cites(id) { state.bills.row(id) is not none }
+    }
+  } by {
+    a_draft_cites_stored_bills(report, state, site, year, id)
+  }
+}
