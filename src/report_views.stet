@@ -111,7 +111,7 @@ spec fn is_about(finding: Finding, meter: MeterView, stretch: StretchView) -> Bo
     and finding.bills == stretch.bills
 }
 
-spec fn shows_meter(view: MeterView, report: MeterReport) -> Bool {
+pub spec fn shows_meter(view: MeterView, report: MeterReport) -> Bool {
   (meter, statement) = (report.meter, report.statement)
   view.id == report.id
     and view.serial == meter.serial

@@ -5,6 +5,7 @@ import time { Year }
 import server/http { Created, Reply, Request, Response, SignedIn, Staff }
 import server/verbs { Verbs }
 import ./access
+import ./changes { are_between }
 import ./closing { Checksum }
 import ./names { Reason }
 import ./report_views { SiteView }
@@ -42,6 +43,11 @@ fn draft_for(state: State, caller: SignedIn<Text>, year: Year) -> RestatedManife
   claim if succeeds {
     result.number == state.latest_version(year) + 1
       and report_views.shows_year(result.manifest.value, reports.drafts(state, year))
+      and are_between(
+        result.changes,
+        reports.for_version(state, year, result.number - 1),
+        reports.drafts(state, year),
+      )
   }
 
   if not access.viewer_for(state, caller).may(:see_manifest) { fail error.forbidden() }
@@ -125,6 +131,11 @@ fn manifest_for(state: State, caller: SignedIn<Text>, year: Year, number: Int) -
   claim if succeeds {
     result.number == number
       and report_views.shows_year(result.manifest.value, reports.for_version(state, year, number))
+      and are_between(
+        result.changes,
+        reports.for_version(state, year, number - 1),
+        reports.for_version(state, year, number),
+      )
   }
 
   if not access.viewer_for(state, caller).may(:see_manifest) { fail error.forbidden() }

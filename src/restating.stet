@@ -32,6 +32,11 @@ pub fn manifest(
   claim result.manifest.value.year == year
   claim result.manifest.value.closed == state.closed_years.row(year)
   claim report_views.shows_year(result.manifest.value, site_reports)
+  claim changes.are_between(
+    result.changes,
+    reports.for_version(state, year, number - 1),
+    site_reports,
+  )
 
   // The previous version's reports are dropped before the manifest is built.
   changed = changes.between(reports.for_version(state, year, number - 1), site_reports)
