@@ -84,6 +84,7 @@ pub proof fn totals_move_by_their_bills(
     total_in(now, kind) == total_in(was, kind)
   }
 
+  // Both manifests' totals are the sums that `are_between` speaks of.
   a_total_is_what_is_counted(was, before, kind)
   a_total_is_what_is_counted(now, after, kind)
 }
