@@ -4,6 +4,7 @@ An HTTP service that keeps the bills behind a sustainability report. Site manage
 bills. The service lays them along each meter's timeline, lets actual readings supersede estimates,
 and apportions bills that cross the year's end. Auditors get a manifest that links each total to
 the originals, with the gaps and unresolved overlaps. Closing a year fixes its manifest for good.
+The office can then restate it, which adds a version and shows what changed.
 
 ## Running it
 
@@ -25,6 +26,36 @@ The two `ADMIN_` settings make the office's first account. In another shell, wit
     api /years/2025/close --json '{"accept_incomplete":true}'
     api /bills/$bill -X DELETE    # refused, since a closed year cites it
     api /bills/$bill/file -o copy.pdf
+
+## Restating a closed year
+A closed year's *versions* are its original manifest and each restatement. Say that 2025 was closed
+at 36,200 kWh, with December estimated at 2,800, and then the real bill comes. To try that, start
+with no data, and set `token`, `site` and `meter` as above:
+
+    upload() { api "/meters/$meter/bills?first_day=$1&last_day=$2&quantity=$3&reading=$4&file_name=bill.pdf" --data-binary @bill.pdf; }
+
+    upload 2025-01-01 2025-11-30 33400 actual
+    upload 2025-12-01 2025-12-31 2800 estimated
+    api /years/2025/close --json '{}'           # 36,200 kWh
+    upload 2025-12-01 2026-01-14 4500 actual    # late, with a share of 3,100
+
+    api /years/2025/restatements/draft -o draft.json
+    sum=$(sha256sum draft.json | cut -d' ' -f1)
+    api /years/2025/restatements --json '{"reason":"The December bill came","manifest_sha256":"'$sum'"}'
+    api /years/2025/restatements/1              # 36,500 kWh
+    api /years/2025/manifest                    # still the original
+
+The draft and the restatement both end with what changed since the version before:
+
+    "changes": [{"utility": "electricity", "unit": "kWh",
+      "before": {"total": 36200, "estimated": 2800, "gap_days": 0, "overlap_days": 0},
+      "after": {"total": 36500, "estimated": 0, "gap_days": 0, "overlap_days": 0},
+      "bills": [{"id": "…", "site": "…", "meter": "…", "before": 2800, "after": 0},
+                {"id": "…", "site": "…", "meter": "…", "before": 0, "after": 3100}]}]
+
+There's an entry for each utility and unit whose figures differ, or that has a bill whose `counted`
+does, in the order of the new `totals` and then the old. It lists just those bills, in order of
+upload. A total or a bill that a version lacks counts 0 there, and so does a voided bill.
 
 ## Routes
 The *office* may do everything, except that only its first account can add someone to it. An
@@ -48,12 +79,17 @@ twice.
 | `GET /bills/:id`, `/bills/:id/file` | the site's readers | The bill with its `shares` by year, and its scan |
 | `DELETE /bills/:id` | office, manager | To correct a bill, remove it and upload it again |
 | `PUT`, `DELETE /bills/:id/preferred-over/:other` | office, manager | `reason`. Resolves the two bills' overlap in favor of the first |
-| `POST /bills/:id/void` | office | `reason`. Sets a cited bill aside for good, in the years that are still open. Gives the bill with its `void` |
-| `GET /years/:year/sites/:id` | the site's readers | The site's `totals`, `gaps`, `overlaps`, `meters`, and any `voided` bills with their `share` |
+| `POST /bills/:id/void` | office | `reason`. Sets a cited bill aside for good, in open years and later restatements. Gives the bill with its `void` |
+| `GET /years/:year/sites/:id` | the site's readers | The site's `totals`, `gaps`, `overlaps`, `meters`, and any `voided` bills with their `share`. For a closed year, this and the manifest are the original |
 | `GET /years/:year/manifest` | office, auditor | `closed`, the overall `totals`, and that report for all `sites` |
 | `POST /years/:year/close` | office | `{}`, or `accept_incomplete` if there are gaps or overlaps. With `manifest_sha256`, the SHA-256 of the manifest as you read it, it gets 409 `changed` if that's out of date |
-| `GET /years` | anyone logged in | The closed years |
-| `GET /years/:year/late-bills` | the site's readers | Bills that came after the year closed, with the `share` that it missed |
+| `GET /years/:year/restatements/draft` | office, auditor | A closed year's manifest as its bills stand today, with `number`, a null `restated` and `changes` |
+| `POST /years/:year/restatements` | office | `reason`, and what closing takes, but about the draft. Fixes the draft for good, and gives its `number` and `restated` |
+| `GET /years/:year/restatements` | office, auditor | Each one's `number` and `restated`, oldest first |
+| `GET /years/:year/restatements/:number` | office, auditor | The draft as it stood, with `restated` filled in |
+| `GET /years/:year/restatements/draft/sites/:id`, `/years/:year/restatements/:number/sites/:id` | the site's readers | The site's report as it is there |
+| `GET /years` | anyone logged in | The closed years, each with its count of `restatements` |
+| `GET /years/:year/late-bills` | the site's readers | Bills that came after a closed year's latest version, with the `share` that it missed |
 | `GET /healthz` | anyone | |
 
 A utility is `electricity`, `gas`, `heat`, `cooling`, `fuel`, `water` or `other`. There's a total
@@ -63,16 +99,22 @@ its `share` of the year, split into `counted`, `superseded` and `disputed`. **A 
 unresolved overlap is counted from neither bill.** NOTES.md has the other decisions.
 
 The limits are 100 MiB a scan, 1 TiB of scans a site, 10¹² units a bill, 1,000 bills for a meter in
-one year and 20 for one day, and 10,000 meters. With that many meters and monthly bills, the
-manifest is 92 MB, it and closing each take about a second (slow/full_year.stet), and the server
-needs about 400 MB. A manifest of over about 700 MB gets 507, so such a year is read a site at a
-time, and closed without `manifest_sha256`.
+one year and 20 for one day, 10 restatements of a year, and 10,000 meters. With that many meters and
+monthly bills, the manifest is 92 MB, it and closing each take about a second (slow/full_year.stet),
+and the server needs about 400 MB. A manifest of over about 700 MB gets 507, so such a year is read
+a site at a time, and closed or restated without `manifest_sha256`.
+
+At 10,000 meters, reading a draft takes about 0.8 s, and restating with its checksum about 1 s, or a
+fifth longer than closing. The server then peaks at about 450 MB, and each further restatement adds
+about 35 MB. A tenth restatement in which all 130,000 bills changed took 1.3 s, with a peak of
+930 MB. Removing a bill searches every version of every closed year, at about 17 ms each.
 
 ## What's proved, and what isn't
 The proofs trust Stet's libraries, such as the store and its indexes. They say nothing of a request
 that panics or runs out of time. `stet prove --list-claims` lists the claims.
 
-**Proved of an open year's reports,** from the stored rows to the values that are sent:
+**Proved of an open year's reports, and of a closed year's draft,** from the stored rows to the
+values that are sent:
 - The manifest has each site once. A site has each of its meters that was in service that year once,
   and a meter has each of its bills with a day in the year once, unless it's voided. There are no
   others, and the figures and days below go by those bills alone. So a voided bill adds to no total
@@ -97,42 +139,58 @@ that panics or runs out of time. `stet prove --list-claims` lists the claims.
   given `manifest_sha256`, or has a gap or an unresolved overlap without `accept_incomplete`.
   Otherwise it stores just the reports of that manifest.
 - A closed year is shown from those stored reports. They read the same for as long as the bills that
-  they cite are unchanged, which the rules below ensure, and whatever is voided later.
-- The late bills that someone is sent are just those of their sites that the closed year lacks and
-  that aren't voided, each with its share of that year.
+  they cite are unchanged, which the rules below ensure, and whatever is voided or restated later.
+- The late bills that someone is sent are just those of their sites that the year's latest version
+  lacks and that aren't voided, each with its share of that year.
+
+**Proved of restating:**
+- It's refused just if the year isn't closed, has 10 restatements, has a draft whose JSON doesn't
+  match a given `manifest_sha256`, has the same `sites` as its latest version, or has a gap or an
+  unresolved overlap without `accept_incomplete`. A refusal changes nothing. Otherwise it stores the
+  draft's reports as the next version, with its `restated`, and nothing else.
+- A restatement is shown from those stored reports, which read the same as a closed year's do.
+- Each `total` differs from the previous version's by exactly the sum of the differences that
+  `changes` lists for its bills. An entry has both versions' `total`, and just the bills whose
+  `counted` differs, each once and with both counts. No such bill lacks an entry.
 
 **Proved of voiding:** it's refused just if the bill is unknown, isn't cited or is already voided,
 and it stores nothing but the `void`. A new preference that names a voided bill is refused.
 
 **Proved of every route that writes,** including any that's added later:
-- A year that closes cites every bill that has a day in it, and every bill that it cites stays
+- A new version cites every bill that has a day in its year, and every bill that it cites stays
   stored. No bill is edited. The store keeps a file while its bill is there. It can't stop someone
   who can edit the data folder, so compare the `sha256`.
-- A closed year's stored reports never change.
+- No version's stored reports ever change, and nor does its `closed` or `restated`. A restatement is
+  a closed year's next version, and there's no eleventh.
 - Every meter is at a site. A bill keeps its meter and its unit, and stays within its service unless
   it's voided. A voiding is never changed or undone.
 - Only the office and a site's managers change its bills and preferences.
 - A preference is between two stored bills of one meter, and has no opposite.
 
 Most of those are also checked at each change. These three aren't, and assume that the data has only
-ever been changed by this program: that a year cites every bill, that what it cites was stored when
-it closed, and that a preference's bills are stored and share a meter.
+ever been changed by this program: that a version cites every bill, that what it cites was stored
+when it was made, and that a preference's bills are stored and share a meter.
 
 **Proved of each route that reads sites, meters, bills, files or reports:** it answers only the
 office, an auditor or that site's manager, and lists only rows that they may see. What's hidden gets
-the same 404 as what doesn't exist. A manager is refused the manifest. These claims are on today's
-routes, so a new one needs its own. They take the caller from sign-in, and say nothing of timing.
+the same 404 as what doesn't exist. A manager is refused every manifest, and the list of
+restatements. These claims are on today's routes, so a new one needs its own. They take the caller
+from sign-in, and say nothing of timing.
 
 **Checked at each change, and tested:** only the office changes roles, sites and meters, and closes
-years. Only the office voids a bill, and only a cited one. Only the first account adds someone to
-the office. No bill is added to a day that has 20.
+or restates years. Only the office voids a bill, and only a cited one. Only the first account adds
+someone to the office. No bill is added to a day that has 20.
 
 **Only tested:**
 - Reading a request and writing the JSON, and so that a bill is stored as it was sent and that a
-  closed manifest is the same byte for byte. src/model.tests compares the server with a plain model.
-- That the JSON whose checksum closing takes is the same bytes that reading the manifest sends.
-- That a valid upload, removal, preference or other change is accepted, apart from closing a year
-  and voiding a bill, and which error a refusal gets.
+  version is the same byte for byte. src/model.tests compares the server with a plain model.
+- That the JSON whose checksum closing or restating takes is the same bytes that reading sends.
+- The rest of `changes`: `estimated`, `gap_days` and `overlap_days`, that a difference in those
+  alone gets an entry, and each bill's `site` and `meter`.
+- What the list of restatements has, and each year's count of them.
+- That a year which the previous release closed can be restated (test/upgrade.stet).
+- That a valid upload, removal, preference or other change is accepted, apart from closing or
+  restating a year and voiding a bill, and which error a refusal gets.
 - That reading or listing a voided bill shows its `void`.
 - That a file's link leads to the scan that was uploaded, the order of lists, and their pages.
 - That nothing else in a manager's replies depends on another site (src/access.tests).
