@@ -1,10 +1,15 @@
 # Notes
 
 ## Open questions about the spec
-None.
+- **Should a bill that a closed year cites be markable as read to read?** The ticket doesn't mention
+  closed years. Counting such a bill as marked would change its versions (rule 6), and leaving them
+  alone would break rule 17, and rule 4 too if the bill crosses a year's end: 548 in a closed 2025
+  and 433 in 2026 aren't 1,000. So marking it gets 409 `cited`. To put one right, the office voids
+  it, it's uploaded again marked, and the year is restated. That does mean sending its scan again.
 
 ## Rules that must always hold
-A closed year's *versions* are its original manifest and each of its restatements.
+A closed year's *versions* are its original manifest and each of its restatements. A bill's *days*
+are its days of use, so they leave out the `last_day` of one that's marked as read to read.
 
 1. No day of a meter's use is counted from two bills.
 2. An estimate is never counted on a day that has an actual reading.
@@ -27,12 +32,20 @@ A closed year's *versions* are its original manifest and each of its restatement
     no other year.
 16. Each of a restatement's totals differs from the previous version's by exactly the sum of the
     differences that its `changes` lists for its bills.
+17. A marked bill is counted exactly as an unmarked one that ends a day earlier would be.
+18. Marking a bill never changes its quantity, its scan or the dates that it shows. It's never
+    undone, and a bill isn't edited in any other way.
 
 ## Other rules that a user would notice
-- A bill covers both its first and its last day, so two bills that share a reading date overlap by
-  one day.
-- A bill has to end by today (at UTC+14), and lie within its meter's days of service. This goes for
-  an estimate too.
+- An unmarked bill covers both its first and its last day, so two of them that share a reading date
+  overlap by one day.
+- A bill's `last_day` can't be after today (at UTC+14), even if it's marked, and its days have to
+  lie within its meter's days of service. This goes for an estimate too.
+- Marking's refusals go in the order 404, 403, `bad_period`, `cited`. A bill that's already marked
+  gets 200 even if it's cited or voided, and a late bill can be marked until a version cites it.
+- An upload's `read_to_read` that's empty gets 400, and isn't taken as left out.
+- Marking leaves a bill's preferences in place, even if the two bills no longer share a day. Such a
+  preference can be withdrawn, but not made again or reversed.
 - A day with an unresolved overlap is counted from neither bill. The total is short by that day
   until the overlap is resolved, and the manifest says how much is in dispute.
 - A meter can have 20 bills for one day. Superseded, disputed and voided bills count toward that,
