@@ -37,6 +37,7 @@ pub data BillView is Json {
   meter: Text,
   first_day: Date,
   last_day: Date,
+  read_to_read: Bool?,  // It's left out unless it's true, so older versions keep their bytes.
   quantity: Int,
   reading: Reading,
   shares: List<Share>,
@@ -50,7 +51,9 @@ pub fn view_of(id: Str, bill: Bill, void: Voiding?) -> BillView {
   claim result.id == id and result.meter == bill.meter and result.void == void
   claim result.quantity == bill.usage.quantity and result.reading == bill.reading
   claim time.epoch_day(result.first_day) == bill.usage.period.first
-  claim time.epoch_day(result.last_day) == bill.usage.period.last
+  claim time.epoch_day(result.last_day)
+    == bill.usage.period.last + if bill.read_to_read { 1 } else { 0 }
+  claim if bill.read_to_read { result.read_to_read == true } else { result.read_to_read is none }
   claim result.shares.sum(share => share.quantity) == result.quantity
   claim result.shares == bill.usage.shares()
   claim result.file.sha256 == bill.file.sha256
@@ -58,8 +61,9 @@ pub fn view_of(id: Str, bill: Bill, void: Voiding?) -> BillView {
   BillView {
     id,
     meter: bill.meter,
-    first_day: bill.usage.period.first_day(),
-    last_day: bill.usage.period.last_day(),
+    first_day: bill.typed_period().first_day(),
+    last_day: bill.typed_period().last_day(),
+    read_to_read: if bill.read_to_read { true } else { none },
     quantity: bill.usage.quantity,
     reading: bill.reading,
     shares: bill.usage.shares(),
@@ -75,6 +79,9 @@ pub fn view_of(id: Str, bill: Bill, void: Voiding?) -> BillView {
   }
 }
 
+// A query's Bool would take other spellings too.
+type TrueOrFalse = Text where it == "true" or it == "false", "must be true or false"
+
 // The request's body is the scan, so what it says comes in the query.
 data NewBill is http.Query {
   first_day: Date,
@@ -82,12 +89,25 @@ data NewBill is http.Query {
   quantity: Quantity,
   reading: Reading,
   file_name: Name,
+  read_to_read: TrueOrFalse = "false",
+}
+
+fn NewBill.is_marked(self) -> Bool { @read_to_read == "true" }
+
+// The bill's days of use.
+fn NewBill.period(self) -> Period {
+  typed = Period.between(@first_day, @last_day)
+    else fail error.bad_request("last_day is before first_day", code: "bad_period")
+
+  if not @is_marked() { return typed }
+  typed.without_last_day() else fail error.bad_request(
+    "a read-to-read bill can't end on its first day",
+    code: "bad_period",
+  )
 }
 
 fn upload(caller: SignedIn<Text>, edit out: http.Stream, request: Request, id: Str, new: NewBill) {
-  period = Period.between(new.first_day, new.last_day)
-    else fail error.bad_request("last_day is before first_day", code: "bad_period")
-
+  period = new.period()
   attachments.receive(
     request,
     rules.caller(caller),
@@ -98,7 +118,8 @@ fn upload(caller: SignedIn<Text>, edit out: http.Stream, request: Request, id: S
     // This runs before the scan is read, and again in the change that saves it.
     (state, tx) => {
       meter = access.meter_to_bill(state, access.author_of(state, tx), id)
-      check_period(state, id, meter, period, tx.now)
+      check_last_day(new.last_day, tx.now)
+      check_period(state, id, meter, period)
       meter.site
     },
     (state, tx, file) => {
@@ -113,6 +134,7 @@ fn upload(caller: SignedIn<Text>, edit out: http.Stream, request: Request, id: S
         file_name: new.file_name,
         uploaded_by: author_name(tx),
         uploaded_at: tx.now,
+        read_to_read: new.is_marked(),
       }
 
       bill_id = tx.new_id()
@@ -122,12 +144,14 @@ fn upload(caller: SignedIn<Text>, edit out: http.Stream, request: Request, id: S
   )
 }
 
-fn check_period(state: State, meter_id: Str, meter: Meter, period: Period, now: Moment) {
-  // A mistyped year would otherwise hide that meter's gaps for years to come.
-  if period.last_day() > periods.latest_date(now) {
+// A mistyped year would otherwise hide that meter's gaps for years to come.
+fn check_last_day(last_day: Date, now: Moment) {
+  if last_day > periods.latest_date(now) {
     fail error.bad_request("last_day is in the future", code: "bad_period")
   }
+}
 
+fn check_period(state: State, meter_id: Str, meter: Meter, period: Period) {
   check_service(meter, period)
   (first_year, last_year) = period.year_range()
   for year in first_year..=last_year {

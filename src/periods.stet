@@ -53,6 +53,11 @@ pub fn Period.intersection(self, other: Period) -> Period? {
   Period { first: max(@first, other.first), last: min(@last, other.last) }
 }
 
+// Returns none if the period has only one day.
+pub fn Period.without_last_day(self) -> Period? {
+  if @first == @last { none } else { Period { first: @first, last: @last - 1 } }
+}
+
 // The first and the last reporting year that have a day of this period.
 pub fn Period.year_range(self) -> (Year, Year) {
   claim result.0 <= result.1

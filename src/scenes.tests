@@ -58,9 +58,11 @@ pub fn send_bill(
   last_day: Str,
   quantity: Int,
   reading: Str = "actual",
+  read_to_read: Text? = none,
 ) -> Reply {
   query = "first_day={first_day}&last_day={last_day}&quantity={quantity}&reading={reading}"
-  path = "/meters/{meter}/bills?{query}&file_name=bill.pdf"
+  var path = "/meters/{meter}/bills?{query}&file_name=bill.pdf"
+  if read_to_read is some(value) { path.add("&read_to_read={value}") }
   client.call_with_bytes("POST", path, scan(first_day, quantity))
 }
 

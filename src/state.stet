@@ -1,6 +1,6 @@
 // The stored data, and the rules that every change to it has to follow.
 import json { Json }
-import time { Date, Year }
+import time { Date, DayNumber, Year }
 import unicode
 import server/attachments
 import server/saved_state { Tx }
@@ -58,12 +58,20 @@ pub MeterIndexes is store.Indexes<Text, Meter> {
 // A bill is never edited. One that was entered wrongly is removed and uploaded again.
 pub data Bill {
   meter: Text,
-  usage: Usage,
+  usage: Usage,  // Its period is the days of use, which all counting and limits go by.
   reading: Reading,
   file: attachments.File,  // The store keeps the file for as long as a row holds this.
   file_name: Name,
   uploaded_by: Text,
   uploaded_at: Moment,
+  read_to_read: Bool = false,
+} where not read_to_read or DayNumber.of(usage.period.last + 1) is not none
+
+// The days as they were typed. A read-to-read bill's last one is that of its closing reading, and
+// isn't a day of use.
+pub fn Bill.typed_period(self) -> Period {
+  used = @usage.period
+  if @read_to_read { Period { first: used.first, last: used.last + 1 } } else { used }
 }
 
 pub data BillIndexes { meter: store.Index<Text>, meter_and_year: store.Index<(Text, Int)> }
