@@ -3,8 +3,8 @@
 import server/scenarios { Reply, anonymous }
 import server/two_worlds
 import ./scenes {
-  add_meter, add_site, close_year, created_id, Depot, log_in, new_person, restate, send_bill,
-  void_bill, with_server,
+  add_meter, add_site, close_year, created_id, Depot, log_in, mark_bill, new_person, restate,
+  send_bill, void_bill, with_server,
 }
 
 with scenarios
@@ -35,6 +35,7 @@ fn is_hidden_from_bo(then_restates: Bool = false, secret: fn(Depot, Str, Str) ->
     // two_worlds can't make these requests up.
     expect restate(bo, 2025).status() == 403
     expect bo.delete("/bills/{ids[0]}").status() == 404
+    expect mark_bill(bo, ids[0]).status() == 404
     expect void_bill(bo, ids[0]).status() == 403
     expect bo.delete("/meters/{depot.meter}").status() == 403
     wrong = `{"password":"not his password","new_password":"a new password"}`

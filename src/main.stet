@@ -15,6 +15,7 @@ import ./bills
 import ./meters
 import ./overlaps
 import ./people
+import ./read_to_read
 import ./restatements
 import ./roles { first_account_rank, office_rank }
 import ./sites
@@ -36,6 +37,7 @@ fn add_routes(edit router: http.Router<Text>) {
   sites.add_routes(edit router)
   meters.add_routes(edit router)
   bills.add_routes(edit router)
+  read_to_read.add_routes(edit router)
   overlaps.add_routes(edit router)
   voiding.add_routes(edit router)
   years.add_routes(edit router)

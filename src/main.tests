@@ -5,8 +5,8 @@ import server/access_test { Customer }
 import server/request_search
 import server/scenarios { Reply, TestClient, power_loss, start }
 import ./scenes {
-  add_meter, add_person, add_site, close_year, created_id, Depot, is_conflict, log_in, new_person,
-  restate, scan, send_bill, void_bill, with_depot, with_server,
+  add_meter, add_person, add_site, close_year, created_id, Depot, is_conflict, log_in, mark_bill,
+  new_person, restate, scan, send_bill, void_bill, with_depot, with_server,
 }
 
 with scenarios
@@ -167,6 +167,7 @@ fn set_up_site(name: Str) -> Customer {
     quantity => created_id(send_bill(manager, meter, "2026-12-22", "2027-01-10", quantity))
   )
   expect manager.put("/bills/{ids[0]}/preferred-over/{ids[1]}", `{"reason":"x"}`).status() == 200
+  expect mark_bill(manager, ids[1]).status() == 200
 
   // The sites share their years, so each closes a different one. It then has a bill voided that
   // runs on into open ones, restates the year without it, and gets a late bill for that year.

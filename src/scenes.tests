@@ -122,6 +122,10 @@ pub fn restate(
   client.post("/years/{year}/restatements", body.finish())
 }
 
+pub fn mark_bill(client: TestClient, id: Str) -> Reply {
+  client.post("/bills/{id}/read-to-read", "")
+}
+
 pub fn void_bill(client: TestClient, id: Str, reason: Str = "mistyped") -> Reply {
   client.post("/bills/{id}/void", json.object().put("reason", reason).finish())
 }

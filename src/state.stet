@@ -55,7 +55,8 @@ pub MeterIndexes is store.Indexes<Text, Meter> {
   }
 }
 
-// A bill is never edited. One that was entered wrongly is removed and uploaded again.
+// A bill is never edited, except to mark it as read to read. One that was entered wrongly is
+// removed and uploaded again.
 pub data Bill {
   meter: Text,
   usage: Usage,  // Its period is the days of use, which all counting and limits go by.
@@ -72,6 +73,13 @@ pub data Bill {
 pub fn Bill.typed_period(self) -> Period {
   used = @usage.period
   if @read_to_read { Period { first: used.first, last: used.last + 1 } } else { used }
+}
+
+// Whether this is `unmarked` with its mark, and with all that was typed and uploaded as it was.
+pub fn Bill.is_marking_of(self, unmarked: Bill) -> Bool {
+  @read_to_read
+    and unmarked
+      == Bill { ..self, usage: Usage { ..@usage, period: @typed_period() }, read_to_read: false }
 }
 
 pub data BillIndexes { meter: store.Index<Text>, meter_and_year: store.Index<(Text, Int)> }
@@ -390,11 +398,11 @@ pub State is saved_state.Stored {
       )
     tx.guard_rule("only the office and a site's managers change its bills", is_own_site)
 
-    is_unedited = bills.all_changes(
-      before.bills,
-      (_, old_bill, new_bill) => old_bill is none or new_bill is none,
-    )
-    kept_unedited = tx.keeps_rule("a bill and its file are never edited", is_unedited)
+    is_unedited = bills.all_changes(before.bills, (_, old_bill, new_bill) => {
+      old_bill is not some(was) or new_bill is not some(bill) or bill.is_marking_of(was)
+    })
+
+    kept_unedited = tx.keeps_rule("a bill is never edited, except to mark it", is_unedited)
     proved require kept_unedited
 
     fits_meter = bills.all_changes(
@@ -411,8 +419,10 @@ pub State is saved_state.Stored {
     )
     proved require kept_meter
 
-    has_room = bills.all_changes(before.bills, (_, _, new_bill) => {
-      new_bill is not some(bill)
+    // Marking adds no day, so it needs no room, even among bills that are older than the limit.
+    has_room = bills.all_changes(before.bills, (_, old_bill, new_bill) => {
+      old_bill is not none
+        or new_bill is not some(bill)
         or after.most_bills_on_a_day(bill.meter, bill.usage.period) <= max_bills_per_day
     })
 

@@ -160,6 +160,52 @@ test "no bill is edited, and one that's cited isn't removed" {
   })
 }
 
+// This is `bill_for`'s bill from `first_day` to the day after `last_day_of_use`, once it's marked.
+fn marked_bill(first_day: Str, last_day_of_use: Str) -> Bill {
+  Bill { ..bill_for(first_day, last_day_of_use), read_to_read: true }
+}
+
+test "only the office and a site's managers mark a bill, and not a cited one" {
+  user = each("office", "ann", "bo", "ida", "")
+  (open, cited) = (marked_bill("2026-01-01", "2026-01-30"), marked_bill("2025-12-01", "2025-12-30"))
+  expect is_allowed(user, state => state.bills.put("open", open)) == (user is "office" | "ann")
+  expect not is_allowed(user, state => state.bills.put("cited", cited))
+}
+
+test "marking changes nothing that was typed or uploaded, and is final" {
+  marked = marked_bill("2026-01-01", "2026-01-30")
+  for edited in [
+    marked_bill("2026-01-01", "2026-01-31"),
+    marked_bill("2026-01-01", "2026-01-29"),
+    marked_bill("2026-01-02", "2026-01-30"),
+    Bill { ..marked, read_to_read: false },
+    Bill { ..marked, usage: Usage { ..marked.usage, quantity: 2 } },
+    Bill { ..marked, reading: :estimated },
+    Bill { ..marked, file: attachments.fake_file("forged") },
+  ] {
+    expect not is_allowed("office", state => state.bills.put("open", edited))
+  }
+
+  var before = sample()
+  before.bills.put("open", marked)
+  for edited in [bill_for("2026-01-01", "2026-01-31"), marked_bill("2026-01-01", "2026-01-29")] {
+    var after = copy before
+    after.bills.put("open", edited)
+    expect not follows_rules("office", before, after)
+  }
+}
+
+test "a bill can be marked on days that had over 20 before there was a limit" {
+  var before = sample()
+  for number in 0..20 {
+    before.bills.put("{number}", bill_for("2026-01-01", "2026-01-31"))
+  }
+
+  var after = copy before
+  after.bills.put("open", marked_bill("2026-01-01", "2026-01-30"))
+  expect follows_rules("ann", before, after)
+}
+
 const voiding = Voiding { reason: "x", voided_by: "office", voided_at: Moment.epoch() }
 
 test "only the office voids a bill, and only a cited one" {
