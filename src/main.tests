@@ -3,7 +3,7 @@ import json
 import tasks
 import server/access_test { Customer }
 import server/request_search
-import server/scenarios { Reply, TestClient, power_loss, start }
+import server/scenarios { Reply, TestClient, power_loss, start, wait }
 import ./scenes {
   add_meter, add_person, add_site, close_year, created_id, Depot, is_conflict, log_in, mark_bill,
   new_person, restate, scan, send_bill, void_bill, with_depot, with_server,
@@ -101,6 +101,30 @@ test "when two people restate as a late bill is removed, it's either cited once 
   })
 }
 
+test "a bill that two people mark as its year closes is marked once or not at all, and adds up" {
+  with_depot(depot => {
+    Depot { office, ann, .. } = depot
+    id = depot.add_bill("2025-12-15", "2026-01-14", 1000)
+    (closed, one, other) = simulate(
+      only: [],
+      () => tasks.all(
+        () => close_year(office, 2025),
+        () => mark_bill(ann, id),
+        () => mark_bill(office, id),
+      ),
+    )
+
+    expect closed.status() == 200
+    totals = [2025, 2026].map(year => office.get("/years/{year}/manifest").int_at("totals.0.total"))
+    bill = ann.get("/bills/{id}")
+    if bill.contains("read_to_read") {
+      expect totals == [567, 433] and one.body == bill.body and other.body == bill.body
+    } else {
+      expect totals == [548, 452] and is_conflict(one, "cited") and is_conflict(other, "cited")
+    }
+  })
+}
+
 fn send_january(depot: Depot) -> Reply {
   client = depot.ann.with_header("idempotency-key", "january")
   send_bill(client, depot.meter, "2026-01-01", "2026-01-31", 310)
@@ -118,6 +142,21 @@ test "whatever fails, an acknowledged bill keeps its scan, and a retry doesn't s
     start([])
     expect depot.ann.get("/meters/{depot.meter}/bills").int_at("bills.size") == 1
     expect depot.ann.get("/bills/{id}/file").body == scan("2026-01-01", 310)
+  })
+}
+
+test "whatever fails, a bill that's being marked keeps its scan, and a retry takes no second day" {
+  with_depot(depot => {
+    ann = depot.ann
+    id = depot.add_bill("2025-12-15", "2026-01-14", 1000)
+    reply = simulate(() => mark_bill(ann, id))
+    if reply.end is :status(200) { expect ann.get("/bills/{id}").body == reply.body }
+
+    expect mark_bill(ann, id).int_at("shares.0.quantity") == 567
+    wait(48h)  // A file that no row held would be gone by now.
+    power_loss()
+    start([])
+    expect log_in("ann").get("/bills/{id}/file").body == scan("2025-12-15", 1000)
   })
 }
 

@@ -4,7 +4,9 @@
 import json
 import time { Date }
 import server/scenarios { Reply, TestClient, kill, start }
-import ./scenes { add_site, created_id, log_in, restate, scan, send_bill, void_bill, with_server }
+import ./scenes {
+  add_site, created_id, log_in, mark_bill, restate, scan, send_bill, void_bill, with_server,
+}
 
 with scenarios
 
@@ -24,7 +26,16 @@ table Year | number: Int | first: Int | last: Int {
 type Meter = depot | lab
 type Reading = actual | estimated
 type Quantity = Int where 0 <= it <= 1_000
-data Upload { meter: Meter, one_end: Day, other_end: Day, quantity: Quantity, reading: Reading }
+
+// The two ends are days of use, so a marked upload is sent with the day after the later one.
+data Upload {
+  meter: Meter,
+  one_end: Day,
+  other_end: Day,
+  quantity: Quantity,
+  reading: Reading,
+  is_marked: Bool = false,
+}
 
 // A bill is picked by its place among those that are stored, going round if there are fewer.
 type Pick = Int where 0 <= it <= 5
@@ -32,6 +43,7 @@ type Pick = Int where 0 <= it <= 5
 type Action =
   | remove(Pick)
   | upload(Upload)
+  | mark(Pick)
   | prefer(Pick, Pick)
   | withdraw(Pick)
   | void(Pick)
@@ -39,7 +51,18 @@ type Action =
   | restate(Year, accept_incomplete: Bool)
   | crash
 
-data Bill { id: Text, meter: Meter, first: Int, last: Int, quantity: Int, reading: Reading }
+// `last` is the last day of use, and `typed_last` is the one that was sent.
+data Bill {
+  id: Text,
+  meter: Meter,
+  first: Int,
+  last: Int,
+  typed_last: Int,
+  quantity: Int,
+  reading: Reading,
+}
+
+fn Bill.is_marked(self) -> Bool { @last != @typed_last }
 
 fn Bill.is_in(self, year: Year) -> Bool { @first <= year.last and year.first <= @last }
 
@@ -117,18 +140,22 @@ fn Model.pick(self, place: Pick) -> Bill? {
 
 fn Model.act(edit self, action: Action) {
   match action {
-    :upload(Upload { meter, one_end, other_end, quantity, reading }) => {
+    :upload(Upload { meter, one_end, other_end, quantity, reading, is_marked }) => {
       (first, last) = (min(one_end, other_end), max(one_end, other_end))
+      typed_last = if is_marked { last + 1 } else { last }
       reply = send_bill(
         @office,
         @meters[Int(meter)],
         date_of(first),
-        date_of(last),
+        date_of(typed_last),
         quantity,
         reading.name,
+        "{is_marked}",
       )
-      @books.bills.push(Bill { id: created_id(reply), meter, first, last, quantity, reading })
+      id = created_id(reply)
+      @books.bills.push(Bill { id, meter, first, last, typed_last, quantity, reading })
     }
+    :mark(place) => @mark(@pick(place) else return)
     :remove(place) => {
       bill = @pick(place) else return
       is_cited = @is_cited(bill)
@@ -179,6 +206,20 @@ fn Model.act(edit self, action: Action) {
     :crash => {
       kill()
       start([])
+    }
+  }
+}
+
+fn Model.mark(edit self, bill: Bill) {
+  reply = mark_bill(@office, bill.id)
+  if bill.first == bill.typed_last {
+    expect reply.status() == 409 and reply.text_at("error") == "bad_period"
+  } else if @is_cited(bill) and not bill.is_marked() {
+    expect reply.status() == 409 and reply.text_at("error") == "cited"
+  } else {
+    expect reply.status() == 200
+    for edit it in @books.bills {
+      if it.id == bill.id { it.last = it.typed_last - 1 }
     }
   }
 }
@@ -347,6 +388,11 @@ fn play(actions: [Action]) {
     }
 
     for bill in model.books.bills {
+      shown = office.get("/bills/{bill.id}")
+      expect shown.text_at("first_day") == date_of(bill.first)
+      expect shown.text_at("last_day") == date_of(bill.typed_last)
+      expect shown.int_at("quantity") == bill.quantity
+      expect shown.contains("read_to_read") == bill.is_marked()
       expect office.get("/bills/{bill.id}/file").body == scan(date_of(bill.first), bill.quantity)
     }
   })
@@ -402,6 +448,24 @@ test "the server agrees with the model as a year is restated twice" (
       + restating
       + actions
   )
+}
+
+// Marking matters most to a bill that has a preference, and to one that a closed year may cite.
+test "the server agrees with the model as bills are marked before and after a year closes" (
+  uploads: Uploads,
+  preferred: (Pick, Pick),
+  marked: (Pick, Pick),
+  closed: Year,
+  actions: Actions,
+) {
+  set_time_limit(5m)
+  marking: List<Action> = [
+    :prefer(preferred.0, preferred.1),
+    :mark(marked.0),
+    :close(closed, accept_incomplete: true),
+    :mark(marked.1),
+  ]
+  play(uploads.map(upload => Action.upload(upload)) + marking + actions)
 }
 
 fn whole_span(meter: Meter, quantity: Quantity) -> Action {
