@@ -46,6 +46,11 @@ fn main() {
   late = office.add_bill(meters[0].0, day_of_2025(0), day_of_2025(0), 1, "late scan")
   timed("removing a bill", () => office.remove_bill(late))
 
+  // The same goes for marking one.
+  marked = office.add_bill(meters[0].0, day_of_2025(0), day_of_2025(1), 1, "marked scan")
+  timed("marking a bill", () => office.mark_bill(marked))
+  office.remove_bill(marked)
+
   // They're searched for one that's voided too. Each meter's last bill has 15 days in 2026.
   timed("voiding 200 bills", () => {
     for (_, last_bill) in meters[..200] { office.void_bill(last_bill) }
@@ -79,7 +84,8 @@ fn main() {
     panic("restating didn't change just the latest version")
   }
 
-  later = office.add_bill(meters[0].0, day_of_2025(0), day_of_2025(0), 1, "later scan")
+  later = office.add_bill(meters[0].0, day_of_2025(0), day_of_2025(1), 1, "later scan")
+  timed("marking a bill under 11 versions", () => office.mark_bill(later))
   timed("removing a bill from under 11 versions", () => office.remove_bill(later))
   driver.stop(server)
 }

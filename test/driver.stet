@@ -56,14 +56,14 @@ pub fn is_refused<T: Owned, E>(code: Str, create: fn() -> T fails Refused | E) -
 }
 
 fn Office.create(self, path: Url, body: web.Body) -> Text {
-  json.decode<Row>(@post_new(path, body)).id
+  json.decode<Row>(@post_for(201, path, body)).id
 }
 
-// Returns the reply's body if it's a 201.
-fn Office.post_new(self, path: Url, body: web.Body) -> List<u8> {
+// Returns the reply's body if it has this status.
+fn Office.post_for(self, status: u16, path: Url, body: web.Body) -> List<u8> {
   :response(reply) =
     @api.send(path, web.Request { method: "POST", body }) else panic("no reply came")
-  if reply.status != 201 {
+  if reply.status != status {
     fail Refused { status: reply.status, code: json.parse(reply.body).at("error").text() }
   }
 
@@ -89,9 +89,10 @@ pub fn Office.add_bill(
   last_day: time.Date,
   quantity: Int,
   scan: [u8],
+  read_to_read: Bool = false,
 ) -> Text {
   @create(
-    "/meters/{meter}/bills?first_day={first_day}&last_day={last_day}&quantity={quantity}&reading=actual&file_name=bill.pdf",
+    "/meters/{meter}/bills?first_day={first_day}&last_day={last_day}&quantity={quantity}&reading=actual&file_name=bill.pdf&read_to_read={read_to_read}",
     :bytes("application/pdf", scan),
   )
 }
@@ -99,6 +100,8 @@ pub fn Office.add_bill(
 pub fn Office.remove_bill(self, id: Str) {
   _ = @api.request("/bills/{id}", web.Request { method: "DELETE" })
 }
+
+pub fn Office.mark_bill(self, id: Str) { _ = @post_for(200, "/bills/{id}/read-to-read", :empty) }
 
 pub fn Office.void_bill(self, id: Str) {
   longest = json.object().put("reason", "x".repeat(2_000))
@@ -121,7 +124,7 @@ pub fn Office.restate(self, year: Int, draft: [u8]) {
   checksum = codec.hex(sha256.sha256(draft))
   body = json.object().put("accept_incomplete", true).put("manifest_sha256", checksum)
   longest = body.put("reason", "x".repeat(2_000))
-  _ = @post_new("/years/{year}/restatements", :bytes("application/json", longest.finish()))
+  _ = @post_for(201, "/years/{year}/restatements", :bytes("application/json", longest.finish()))
 }
 
 // `version` is a restatement's number, or "draft".

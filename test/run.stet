@@ -15,7 +15,8 @@ fn main() {
   )
 
   scan = List.filled_by(100 << 20, i => u8(i % 251))
-  largest = office.add_bill(meters[0], day_of_2025(0), day_of_2025(364), 1_000_000_000_000, scan)
+  largest = office.add_bill(meters[0], day_of_2025(0), day_of_2025(365), 1_000_000_000_000, scan)
+  office.mark_bill(largest)  // Its use now ends with the year.
 
   // Seventeen cover the whole year, and the rest one day each. So every day has its own set of
   // bills, and most have the 20 that are allowed.
@@ -31,6 +32,9 @@ fn main() {
     ),
     "one more bill is refused",
   )
+
+  // This one is accepted, since all that it has in the full year is its closing reading.
+  _ = office.add_bill(meters[1], day_of_2025(-31), day_of_2025(0), 1, "scan", read_to_read: true)
 
   office.close(2025, office.manifest(2025))
   manifest = office.manifest(2025)
@@ -48,6 +52,6 @@ fn main() {
   server = driver.start()
   check(office.manifest(2025) == manifest, "the manifest outlasts a voiding and a kill")
   check(office.restatement(2025, "1") == restated, "the restatement outlasts a kill")
-  check(office.download(largest) == scan, "the scan outlasts a voiding and a kill")
+  check(office.download(largest) == scan, "the scan outlasts marking, voiding and a kill")
   driver.stop(server)
 }

@@ -25,7 +25,11 @@ fn main() {
     "there's nothing to restate",
   )
 
-  meter = json.parse(original).at("totals").item(0).at("meters").item(0).text()
+  parsed = json.parse(original)
+  cited = parsed.at("sites").item(0).at("meters").item(0).at("bills").item(0).at("id").text()
+  check(is_refused("cited", () => office.mark_bill(cited)), "a bill that it cites isn't marked")
+
+  meter = parsed.at("totals").item(0).at("meters").item(0).text()
   last_day = Date { year: 2026, month: 1, day: 14 }
   late = office.add_bill(meter, day_of_2025(334), last_day, 4_500, "late scan")
   draft = office.restatement(2025, "draft")
