@@ -96,6 +96,12 @@ fn NewBill.is_marked(self) -> Bool { @read_to_read == "true" }
 
 // The bill's days of use.
 fn NewBill.period(self) -> Period {
+  spec last = time.epoch_day(@last_day) - if @read_to_read == "true" { 1 } else { 0 }
+  claim succeeds == (time.epoch_day(@first_day) <= last)
+  claim if succeeds {
+    result.first == time.epoch_day(@first_day) and result.last == last
+  }
+
   typed = Period.between(@first_day, @last_day)
     else fail error.bad_request("last_day is before first_day", code: "bad_period")
 

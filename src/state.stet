@@ -238,7 +238,7 @@ fn State.lets_change(self, role: Role, changed: Bill?) -> Bool {
 }
 
 // A day outside its meter's service is in no report, so a bill for it would be lost.
-fn State.is_in_service(self, bill: Bill) -> Bool {
+pub fn State.is_in_service(self, bill: Bill) -> Bool {
   @meters.get(bill.meter) is some(meter) and meter.service().contains(bill.usage.period)
 }
 
