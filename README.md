@@ -27,6 +27,31 @@ The two `ADMIN_` settings make the office's first account. In another shell, wit
     api /bills/$bill -X DELETE    # refused, since a closed year cites it
     api /bills/$bill/file -o copy.pdf
 
+## Bills that run from reading to reading
+Many suppliers date a bill from one reading to the next: 1 January to 1 February, then 1 February to
+1 March. Typed as printed, each pair shares a day. Mark such a bill as *read to read*, and its
+`last_day` is the day of its closing reading, so its use ends the day before. Here's a year of them,
+at 100 kWh a day. Start with no data, and set `token`, `site` and `meter` as above:
+
+    ids= month=0 from=2025-01-01
+    for days in 31 28 31 30 31 30 31 31 30 31 30 31; do
+      month=$((month + 1))
+      to=$(printf %d-%02d-01 $((2025 + month / 12)) $((month % 12 + 1)))
+      ids="$ids $(api "/meters/$meter/bills?first_day=$from&last_day=$to&quantity=${days}00&reading=actual&file_name=bill.pdf" --data-binary @bill.pdf | field id)"
+      from=$to
+    done
+
+    api /years/2025/manifest    # 34,269 kWh, and 11 overlaps
+    for id in $ids; do api /bills/$id/read-to-read -X POST; done
+    api /years/2025/manifest    # 36,500 kWh, and none
+
+Uploading them with `read_to_read=true` in the query gives 36,500 at once. A marked bill shows its
+dates as they were typed, with `"read_to_read": true`. Its shares, the timeline, the limits and its
+meter's service go by its days of use. There's no unmarking, so remove the bill and upload it again.
+
+**Mark bills before their year is closed.** Marking one that a closed year cites gets 409 `cited`.
+The office can void it instead, and restate the year once it's been uploaded again, marked.
+
 ## Restating a closed year
 A closed year's *versions* are its original manifest and each restatement. Say that 2025 was closed
 at 36,200 kWh, with December estimated at 2,800, and then the real bill comes. To try that, start
@@ -74,9 +99,10 @@ twice.
 | `POST /sites`, `PUT /sites/:id` | office | `name` |
 | `POST /sites/:id/meters`, `PUT /meters/:id` | office | `serial`, `utility`, `unit`, and its service from `first_day` to an optional `last_day` |
 | `DELETE /meters/:id` | office | |
-| `POST /meters/:id/bills` | office, manager | The scan as the body. In the query, `first_day`, `last_day`, `quantity`, `reading` (`actual` or `estimated`), `file_name` |
+| `POST /meters/:id/bills` | office, manager | The scan as the body. In the query, `first_day`, `last_day`, `quantity`, `reading` (`actual` or `estimated`), `file_name`, and an optional `read_to_read` (`true` or `false`) |
 | `GET /meters/:id/bills` | the site's readers | Pages of `limit` bills. Pass `next` as `from` |
 | `GET /bills/:id`, `/bills/:id/file` | the site's readers | The bill with its `shares` by year, and its scan |
+| `POST /bills/:id/read-to-read` | office, manager | No body. Gives the bill, marked as read to read. It gets 409 `bad_period` if it begins and ends on one day |
 | `DELETE /bills/:id` | office, manager | To correct a bill, remove it and upload it again |
 | `PUT`, `DELETE /bills/:id/preferred-over/:other` | office, manager | `reason`. Resolves the two bills' overlap in favor of the first |
 | `POST /bills/:id/void` | office | `reason`. Sets a cited bill aside for good, in open years and later restatements. Gives the bill with its `void` |
@@ -107,11 +133,13 @@ a site at a time, and closed or restated without `manifest_sha256`.
 At 10,000 meters, reading a draft takes about 0.8 s, and restating with its checksum about 1 s, or a
 fifth longer than closing. The server then peaks at about 450 MB, and each further restatement adds
 about 35 MB. A tenth restatement in which all 130,000 bills changed took 1.3 s, with a peak of
-930 MB. Removing a bill searches every version of every closed year, at about 17 ms each.
+930 MB. Removing or marking a bill searches every version of every closed year, at about 17 ms for
+each version.
 
 ## What's proved, and what isn't
 The proofs trust Stet's libraries, such as the store and its indexes. They say nothing of a request
-that panics or runs out of time. `stet prove --list-claims` lists the claims.
+that panics or runs out of time. `stet prove --list-claims` lists the claims. Below, a bill's days
+are its days of use.
 
 **Proved of an open year's reports, and of a closed year's draft,** from the stored rows to the
 values that are sent:
@@ -156,10 +184,18 @@ values that are sent:
 **Proved of voiding:** it's refused just if the bill is unknown, isn't cited or is already voided,
 and it stores nothing but the `void`. A new preference that names a voided bill is refused.
 
+**Proved of marking a bill as read to read:**
+- For someone who may change the bill, it's refused just if the bill is unmarked, and has only one
+  day or is cited. It changes no other row, and nothing at all if it's refused or already marked.
+- The bill keeps its scan, and shows all that it did apart from its `shares` and its mark.
+- A marked bill has the same days and shares as an unmarked one that shows the same quantity and
+  `first_day`, and a `last_day` that's a day earlier. The figures above go by those days.
+
 **Proved of every route that writes,** including any that's added later:
 - A new version cites every bill that has a day in its year, and every bill that it cites stays
-  stored. No bill is edited. The store keeps a file while its bill is there. It can't stop someone
-  who can edit the data folder, so compare the `sha256`.
+  stored and unchanged. No bill is edited except to mark it, and none is unmarked. The store keeps
+  a file while its bill is there. It can't stop someone who can edit the data folder, so compare the
+  `sha256`.
 - No version's stored reports ever change, and nor does its `closed` or `restated`. A restatement is
   a closed year's next version, and there's no eleventh.
 - Every meter is at a site. A bill keeps its meter and its unit, and stays within its service unless
@@ -190,7 +226,8 @@ someone to the office. No bill is added to a day that has 20.
 - What the list of restatements has, and each year's count of them.
 - That a year which the previous release closed can be restated (test/upgrade.stet).
 - That a valid upload, removal, preference or other change is accepted, apart from closing or
-  restating a year and voiding a bill, and which error a refusal gets.
+  restating a year and voiding or marking a bill, and which error a refusal gets.
+- That the limits go by a marked bill's days of use, and that its `last_day` isn't in the future.
 - That reading or listing a voided bill shows its `void`.
 - That a file's link leads to the scan that was uploaded, the order of lists, and their pages.
 - That nothing else in a manager's replies depends on another site (src/access.tests).
