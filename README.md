@@ -138,19 +138,24 @@ each version.
 
 ## What's proved, and what isn't
 The proofs trust Stet's libraries, such as the store and its indexes. They say nothing of a request
-that panics or runs out of time. `stet prove --list-claims` lists the claims. Below, a bill's days
-are its days of use.
+that panics, or runs out of time or memory. `stet prove --list-claims` lists the claims. Below, a
+bill's days are its days of use.
+
+For closing, restating, voiding and marking, what's proved is the step that decides. It's only
+tested that the right people reach that step, that it's given what they sent, and that the store
+then saves the change. **Closing and restating do fail, with 413, if one site's report is very
+large** (see REVIEWS.md).
 
 **Proved of an open year's reports, and of a closed year's draft,** from the stored rows to the
 values that are sent:
-- The manifest has each site once. A site has each of its meters that was in service that year once,
-  and a meter has each of its bills with a day in the year once, unless it's voided. There are no
-  others, and the figures and days below go by those bills alone. So a voided bill adds to no total
-  and hides no gap.
-- A site's `voided` has just its voided bills with a day in the year, each once, with its `void` and
-  its share of that year.
-- No day is counted from two bills. An estimate is never counted on a day that has an actual
-  reading, and a day's only actual reading is always counted.
+- The manifest lists every site, every meter that was in service that year, and every bill that has
+  a day in the year. It lists each once, and no others.
+- A voided bill adds to no total and hides no gap. It's listed apart, in its site's `voided`, with
+  its `void` and its share of that year.
+- No day of a meter is counted from two bills. A meter that's registered under two serials counts as
+  two meters.
+- An estimate is never counted on a day that has an actual reading, and a day's only actual reading
+  is always counted.
 - Of two actual readings for a day, or two estimates, one is counted only if it's preferred to the
   other. Preferring a bill stores just that decision and removes its opposite, and the timeline goes
   by what's stored. A report's preferences name only bills that it lists.
@@ -159,34 +164,35 @@ values that are sent:
   counted, `superseded` where another is, and `disputed` where none is.
 - A meter's total is the sum of what's counted on each of its days. A site and the manifest have one
   total for each utility and unit, which is the sum of just those meters' figures.
-- The timeline has each day of service in the year once, with just the bills that cover it. A day is
-  in `gaps` just if it has no bill, and in `overlaps` just if it has bills and none is counted.
+- The timeline has each day of service in the year once, with just the bills that cover it. `gaps`
+  has exactly the days with no bill, and `overlaps` exactly those with bills but none counted.
 
 **Proved of closing a year:**
-- It's refused just if the year is closed, hasn't ended, has a manifest whose JSON doesn't match a
-  given `manifest_sha256`, or has a gap or an unresolved overlap without `accept_incomplete`.
-  Otherwise it stores just the reports of that manifest.
-- A closed year is shown from those stored reports. They read the same for as long as the bills that
-  they cite are unchanged, which the rules below ensure, and whatever is voided or restated later.
-- The late bills that someone is sent are just those of their sites that the year's latest version
-  lacks and that aren't voided, each with its share of that year.
+- It's refused if the year is closed, hasn't ended, has a checksum other than a given
+  `manifest_sha256`, or has a gap or an unresolved overlap without `accept_incomplete`. Otherwise it
+  stores the manifest's reports, and no others.
+- A closed year is shown from those stored reports, so nothing that's uploaded, voided or restated
+  later changes it.
+- The late bills are exactly those that have a day in the year, aren't in its latest version and
+  aren't voided. A reader gets those of their own sites, each with its share of that year.
 
 **Proved of restating:**
-- It's refused just if the year isn't closed, has 10 restatements, has a draft whose JSON doesn't
-  match a given `manifest_sha256`, has the same `sites` as its latest version, or has a gap or an
-  unresolved overlap without `accept_incomplete`. A refusal changes nothing. Otherwise it stores the
-  draft's reports as the next version, with its `restated`, and nothing else.
-- A restatement is shown from those stored reports, which read the same as a closed year's do.
+- It's refused if the year isn't closed or has 10 restatements. It's also refused if the draft has a
+  checksum other than a given `manifest_sha256`, has the same `sites` as the latest version, or has
+  a gap or an unresolved overlap without `accept_incomplete`. A refusal changes nothing. Otherwise
+  it stores the draft's reports as the next version, with its `restated`, and nothing else.
+- A restatement is shown from those stored reports, so nothing later changes it either.
 - Each `total` differs from the previous version's by exactly the sum of the differences that
   `changes` lists for its bills. An entry has both versions' `total`, and just the bills whose
   `counted` differs, each once and with both counts. No such bill lacks an entry.
 
-**Proved of voiding:** it's refused just if the bill is unknown, isn't cited or is already voided,
-and it stores nothing but the `void`. A new preference that names a voided bill is refused.
+**Proved of voiding:** it's refused if the bill is unknown, isn't cited or is already voided.
+Otherwise it stores the `void`, and nothing else. A new preference that names a voided bill is
+refused.
 
 **Proved of marking a bill as read to read:**
-- For someone who may change the bill, it's refused just if the bill is unmarked, and has only one
-  day or is cited. It changes no other row, and nothing at all if it's refused or already marked.
+- An unmarked bill is refused if it has only one day or is cited. Otherwise it's marked, and nothing
+  else changes. A refusal changes nothing, and nor does marking a bill again.
 - The bill keeps its scan, and shows all that it did apart from its `shares` and its mark.
 - A marked bill has the same days and shares as an unmarked one that shows the same quantity and
   `first_day`, and a `last_day` that's a day earlier. The figures above go by those days.
@@ -203,9 +209,9 @@ and it stores nothing but the `void`. A new preference that names a voided bill 
 - Only the office and a site's managers change its bills and preferences.
 - A preference is between two stored bills of one meter, and has no opposite.
 
-Most of those are also checked at each change. These three aren't, and assume that the data has only
-ever been changed by this program: that a version cites every bill, that what it cites was stored
-when it was made, and that a preference's bills are stored and share a meter.
+Most of those are also checked at each change. Three aren't, so they hold as long as nothing but
+this program has changed the data: that a version cites every bill, that it cites only stored bills,
+and that a preference's bills are stored and share a meter.
 
 **Proved of each route that reads sites, meters, bills, files or reports:** it answers only the
 office, an auditor or that site's manager, and lists only rows that they may see. What's hidden gets
@@ -220,13 +226,14 @@ someone to the office. No bill is added to a day that has 20.
 **Only tested:**
 - Reading a request and writing the JSON, and so that a bill is stored as it was sent and that a
   version is the same byte for byte. src/model.tests compares the server with a plain model.
-- That the JSON whose checksum closing or restating takes is the same bytes that reading sends.
+- That the checksum which closing or restating compares is the SHA-256 of what reading sends.
+- That the right person's name is recorded with an upload, a preference, a voiding or a version.
 - The rest of `changes`: `estimated`, `gap_days` and `overlap_days`, that a difference in those
   alone gets an entry, and each bill's `site` and `meter`.
 - What the list of restatements has, and each year's count of them.
 - That a year which the previous release closed can be restated (test/upgrade.stet).
-- That a valid upload, removal, preference or other change is accepted, apart from closing or
-  restating a year and voiding or marking a bill, and which error a refusal gets.
+- That a valid upload, removal, preference or other change is accepted, and which error a refusal
+  gets.
 - That the limits go by a marked bill's days of use, and that its `last_day` isn't in the future.
 - That reading or listing a voided bill shows its `void`.
 - That a file's link leads to the scan that was uploaded, the order of lists, and their pages.
