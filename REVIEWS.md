@@ -63,3 +63,66 @@ Each of these was tried. Most are named in README.md or NOTES.md, and any could 
   that's cut short refuses to start.
 - Data from four earlier builds (e0199c5, b20d8cf, 9c6fee6 and 90625bf): every version kept its
   bytes.
+
+## 2027-01-07, of 78f3d55
+This looks where the review above didn't. The code hasn't changed since, so its two bugs stand.
+
+### Bugs
+**1. A very large year can be closed, and then can't be restated.**
+- Input: 40 sites with one meter each, in service from 2025-01-01. On each meter, upload 1,000
+  six-day actual bills, with bill `i` (from 0) beginning `i // 3` days after 2025-01-01. Prefer each
+  to the 15 before it, with a reason of 2,000 letters. That takes about three minutes. Close 2025
+  with `accept_incomplete`, which gets 200. Add a site with a meter and one bill for 2025. Then
+  `POST /years/2025/restatements` with `{"reason": "late bill", "accept_incomplete": true}`.
+- Right answer: 201. It's within every limit in README.md, which says that a year too large for a
+  manifest is "closed or restated without `manifest_sha256`". Each site's report reads (33 MB), and
+  none is as large as in the earlier review's first bug.
+- What it did: 413 `over_memory`, "this needs more than a request's memory limit of 2147483648
+  bytes", and the same after a restart. `STET_MEMORY` wasn't set, and the machine has 24 GB. So the
+  late bill is in no version, and nothing protects its scan.
+- This input is contrived, and I didn't get the failure from bills alone. With a daily reading on
+  10,000 meters and a daily estimate on 4,000 of them, restating worked. I ran out of time before
+  adding the other 6,000 meters' estimates, which the limits allow.
+
+### For the owner to decide
+Each of these was tried, and could hurt a user.
+- **A year closes as complete though one of its scans is missing.** I copied a running server's
+  folder, the scans first, with an upload in between. The copy started with no warning, and closed
+  2025 without `accept_incomplete`. The cited scan gets 503, and no route can put it back. README.md
+  says nothing of backups.
+- **A manager can overrule the office, and no report shows it.** The office preferred a corrected
+  bill of 3,000 to one of 1,000. The manager reversed that and removed the corrected bill. The open
+  year then had 1,000, and nothing that an auditor can read named that bill or either decision.
+- **Closing ignores a checksum that's sent in the query,** where an upload's fields go. With an
+  out-of-date `manifest_sha256` in the body it got 409 `changed`. In the query, the year closed.
+- **A site with no meters has no gaps.** Its report is empty, and the year closes without
+  `accept_incomplete`. So does any past year with no meter in service, such as 2024 or 25.
+- **A meter's wrong unit can't be corrected once a bill is cited.** Even with its only bill voided,
+  changing kWh to MWh and removing the meter both get 409. Registering it again gets `serial_taken`.
+- **A bill that's corrected twice counts for nothing until a third preference is made.** With B
+  preferred to A, and C to B, the year had a total of 0 and 365 `overlap_days`. Preferring C to A
+  mends it. The overlap is shown, but NOTES.md doesn't give this rule.
+- **After a tenth restatement, a late bill can't be cited.** A manager could still remove one.
+- **A year that's too large for a manifest has no readable overall `totals` or `changes`,** since a
+  site's report has neither. With a daily reading on 10,000 meters, the manifest and restatement 1
+  both got 507.
+
+### Tried, with no bug found
+- 3.65 million daily bills, and then 5.1 million: closing took 11 s, restating 11 to 17 s, and a
+  start 12 to 22 s. SIGTERM during a restatement saved none of it, and the earlier versions of the
+  site that I compared kept their bytes.
+- A disk that refuses writes, by a limit on file size and not a real full disk. Uploads and closing
+  got 507, and worked once there was room. A kill then lost nothing that had been answered.
+- Up to 16 readers of a 91 MB manifest at once, among writes, in 512 MB to 2 GB. Restating until
+  memory ran short, and restarting in that memory. Some requests got 503 or 507, but it never
+  crashed.
+- The data folder: a second server on it, links to it and to its scans, two scans swapped, each of
+  the journal's files missing, and an older journal beside newer scans. No scan was deleted, and no
+  wrong one was sent. An altered scan of 3 MiB is cut off before the altered part, even on resuming.
+- Uploads that are gzipped, multipart, partial, chunked or very slow, or that repeat a query's name.
+  One idempotency key with two scans. One scan on two bills, of which one is removed. 6,000 removals
+  among uploads, and twelve scans of 100 MiB at once. Ranges, `HEAD` and `If-None-Match`.
+- Each route about another site, as a stranger, a manager and an auditor. Sessions after a new
+  password, and after a logout or a demotion and then a kill. Odd JSON, and odd account names.
+
+Not tried: `stet deploy backup`, whose tool isn't in this toolchain, and a change of the clock.
