@@ -35,14 +35,19 @@ are its days of use, so they leave out the `last_day` of one that's marked as re
 17. A marked bill is counted exactly as an unmarked one that ends a day earlier would be.
 18. Marking a bill never changes its quantity, its scan or the dates that it shows. It's never
     undone, and a bill isn't edited in any other way.
+19. A write with an unknown name in its query changes nothing.
 
 ## Other rules that a user would notice
 - An unmarked bill covers both its first and its last day, so two of them that share a reading date
   overlap by one day.
 - A bill's `last_day` can't be after today (at UTC+14), even if it's marked, and its days have to
   lie within its meter's days of service. This goes for an estimate too.
-- Marking's refusals go in the order 404, 403, `bad_period`, `cited`. A bill that's already marked
-  gets 200 even if it's cited or voided, and a late bill can be marked until a version cites it.
+- A write's `unknown_name` for its query comes after the 401, and after the 403 of a route that's
+  only for the office. It comes before any other refusal, and names the first such name. A read
+  ignores names that it doesn't know.
+- Marking's refusals go in the order 400, 404, 403, `bad_period`, `cited`. A bill that's already
+  marked gets 200 even if it's cited or voided, and a late bill can be marked until a version cites
+  it.
 - An upload's `read_to_read` that's empty gets 400, and isn't taken as left out.
 - Marking leaves a bill's preferences in place, even if the two bills no longer share a day. Such a
   preference can be withdrawn, but not made again or reversed.

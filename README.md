@@ -86,7 +86,8 @@ upload. A total or a bill that a version lacks counts 0 there, and so does a voi
 The *office* may do everything, except that only its first account can add someone to it. An
 *auditor* reads every site. A *manager* reads their own sites and changes their bills. An error is
 `{"error": code, "message": text}`. A write that repeats an `idempotency-key` header isn't done
-twice.
+twice. A write whose query has a name that its route doesn't take gets 400 `unknown_name`, with that
+`field`, and changes nothing. Only an upload takes any.
 
 | Route | Who | Takes, or gives |
 |-|-|-|
@@ -102,7 +103,7 @@ twice.
 | `POST /meters/:id/bills` | office, manager | The scan as the body. In the query, `first_day`, `last_day`, `quantity`, `reading` (`actual` or `estimated`), `file_name`, and an optional `read_to_read` (`true` or `false`) |
 | `GET /meters/:id/bills` | the site's readers | Pages of `limit` bills. Pass `next` as `from` |
 | `GET /bills/:id`, `/bills/:id/file` | the site's readers | The bill with its `shares` by year, and its scan |
-| `POST /bills/:id/read-to-read` | office, manager | No body. Gives the bill, marked as read to read. It gets 409 `bad_period` if it begins and ends on one day |
+| `POST /bills/:id/read-to-read` | office, manager | No body, or `{}`. Gives the bill, marked as read to read. It gets 409 `bad_period` if it begins and ends on one day |
 | `DELETE /bills/:id` | office, manager | To correct a bill, remove it and upload it again |
 | `PUT`, `DELETE /bills/:id/preferred-over/:other` | office, manager | `reason`. Resolves the two bills' overlap in favor of the first |
 | `POST /bills/:id/void` | office | `reason`. Sets a cited bill aside for good, in open years and later restatements. Gives the bill with its `void` |
@@ -226,6 +227,8 @@ someone to the office. No bill is added to a day that has 20.
 **Only tested:**
 - Reading a request and writing the JSON, and so that a bill is stored as it was sent and that a
   version is the same byte for byte. src/model.tests compares the server with a plain model.
+- That a write with an unknown name in its query changes nothing. src/queries.tests tries every
+  route that the server has.
 - That the checksum which closing or restating compares is the SHA-256 of what reading sends.
 - That the right person's name is recorded with an upload, a preference, a voiding or a version.
 - The rest of `changes`: `estimated`, `gap_days` and `overlap_days`, that a difference in those

@@ -92,6 +92,11 @@ data NewBill is http.Query {
   read_to_read: TrueOrFalse = "false",
 }
 
+// NewBill's fields. An upload with any other name is refused (queries.stet).
+pub const upload_names: List<Text> = [
+  "first_day", "last_day", "quantity", "reading", "file_name", "read_to_read",
+]
+
 fn NewBill.is_marked(self) -> Bool { @read_to_read == "true" }
 
 // The bill's days of use.

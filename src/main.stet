@@ -15,6 +15,7 @@ import ./bills
 import ./meters
 import ./overlaps
 import ./people
+import ./queries
 import ./read_to_read
 import ./restatements
 import ./roles { first_account_rank, office_rank }
@@ -72,6 +73,7 @@ fn main() {
         http.coded_errors,
         add_routes,
         store: database.upkeep(),
+        order: queries.KnownNamesOnly {},
       )
     })
   }

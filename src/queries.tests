@@ -132,7 +132,7 @@ test "marking refuses any body but an empty one" {
       "\{}\{}",
       "read_to_read=false",
     ] {
-      for body_type in scenarios.BodyType.all {
+      for body_type in [scenarios.BodyType.json, :form, :text, :bytes] {
         expect depot.ann.post(path, body, body_type).status() == 400
       }
     }

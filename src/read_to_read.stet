@@ -1,7 +1,8 @@
 // The route that marks an uploaded bill as running from reading to reading.
 import error
+import json { Json }
 import time
-import server/http { Request, Response, SignedIn }
+import server/http { Body, Later, Request, Response, SignedIn }
 import server/verbs { Verbs }
 import ./access
 import ./bills { BillView }
@@ -13,7 +14,16 @@ pub fn add_routes(edit router: http.Router<Text>) {
   router.with(http.Options { cpu: 10s }, group => group.write("POST /bills/:id/read-to-read", mark))
 }
 
-fn mark(caller: SignedIn<Text>, request: Request, id: Str) -> Response {
+data NoFields is Json {}
+
+fn mark(
+  caller: SignedIn<Text>,
+  request: Request,
+  id: Str,
+  body: Body,
+  fields: Later<NoFields>,
+) -> Response {
+  if not body.bytes.is_empty() { _ = fields.read() }  // This fails unless it's `{}`.
   database.write(request, caller, (state, tx) => {
     _ = access.bill_to_change(state, access.author_of(state, tx), id)
     bill = mark_stored(edit state, id)
