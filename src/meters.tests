@@ -1,5 +1,7 @@
 import server/scenarios
-import ./scenes { add_meter, add_site, log_in, new_person, with_depot, with_server }
+import ./scenes {
+  add_meter, add_site, created_id, Depot, is_conflict, log_in, new_person, with_depot, with_server,
+}
 
 with scenarios
 
@@ -60,5 +62,32 @@ test "a meter that has bills keeps its unit and their days" {
     expect depot.office.delete(path).text_at("error") == "has_bills"
     just_january = details("E-2", "electricity", "kWh", "2026-01-01", "2026-01-31")
     expect depot.office.put(path, just_january).status() == 200
+  })
+}
+
+fn register(depot: Depot, site: Str, serial: Str, utility: Str = "electricity") -> scenarios.Reply {
+  meter = details(serial, utility, "kWh", "2025-01-01", "2026-12-31")
+  depot.office.post("/sites/{site}/meters", meter)
+}
+
+fn change(depot: Depot, id: Str, serial: Str, utility: Str = "electricity") -> scenarios.Reply {
+  depot.office.put("/meters/{id}", details(serial, utility, "kWh", "2025-01-01", "2026-12-31"))
+}
+
+test "serials are compared by their letters, digits and dots, and shown as they were typed" {
+  with_depot(depot => {
+    lab = add_site(depot.office, "Lab")
+    for site in [depot.site, lab] {
+      for serial in ["E1", "e 1", "E-1\u{200b}", "E\u{2011}1"] {
+        expect is_conflict(register(depot, site, serial), "serial_taken")
+      }
+    }
+
+    ids = ["E-01", "E-11", "E-1.1"].map(serial => created_id(register(depot, lab, serial)))
+    gas = created_id(register(depot, lab, "E1", "gas"))
+    expect is_conflict(change(depot, ids[1], "E1"), "serial_taken")
+    expect is_conflict(change(depot, gas, "E1"), "serial_taken")
+    expect change(depot, depot.meter, "E 1").status() == 200
+    expect depot.ann.get("/meters/{depot.meter}").text_at("serial") == "E 1"
   })
 }

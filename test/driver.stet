@@ -1,6 +1,7 @@
 // Starts the built server and calls it, for the scripts in test/ and slow/.
 import codec
 import exec
+import io
 import json { Json }
 import settings
 import sha256
@@ -10,6 +11,15 @@ import web
 data Login is Json { name: Text, password: Text }
 data Session is Json { token: Text }
 data Row is Json { id: Text }
+
+// Gives the server the data folder that an earlier release wrote.
+pub fn restore(files: [(Str, [u8])]) {
+  io.make_folders("data/blobs")
+  folder: Path = "data"
+  for (name, bytes) in files {
+    io.save(folder.inside(name) else panic("it's a file's name"), bytes)
+  }
+}
 
 // Starts the server, and waits until it says that it's ready.
 pub fn start() -> exec.Child {
@@ -68,6 +78,14 @@ fn Office.post_for(self, status: u16, path: Url, body: web.Body) -> List<u8> {
   }
 
   reply.body
+}
+
+// Returns the reply's status, and its code if it's an error, as in "409 cited".
+pub fn Office.answer(self, method: Literal, path: Url, body: Str = "") -> Text {
+  request = web.Request { method, body: :bytes("application/json", body) }
+  :response(reply) = @api.send(path, request) else panic("no reply came")
+  if reply.status < 400 { return "{reply.status}" }
+  "{reply.status} {json.parse(reply.body).at("error").text()}"
 }
 
 pub fn Office.add_site(self, number: Int) -> Text {

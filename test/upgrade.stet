@@ -1,7 +1,6 @@
 // Restates a year that was closed by the release before restatements. That release wrote
 // earlier_release/data/, and sent earlier_release/manifest.json, so neither may be edited. It has
 // one meter, with a reading of 33,400 and an estimate of 2,800 for December.
-import io
 import json
 import time { Date }
 import ./driver { changed_bills, check, day_of_2025, figure, is_refused }
@@ -10,12 +9,7 @@ const stored = embed "earlier_release/data/"
 const original: [u8] = embed "earlier_release/manifest.json"
 
 fn main() {
-  io.make_folders("data/blobs")
-  folder: Path = "data"
-  for (name, bytes) in stored {
-    io.save(folder.inside(name) else panic("it's a file's name"), bytes)
-  }
-
+  driver.restore(stored)
   var server = driver.start()
   office = driver.log_in()
   check(office.manifest(2025) == original, "the manifest has the bytes that it had")
