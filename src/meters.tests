@@ -91,3 +91,54 @@ test "serials are compared by their letters, digits and dots, and shown as they 
     expect depot.ann.get("/meters/{depot.meter}").text_at("serial") == "E 1"
   })
 }
+
+// What counts in a serial, each in two ways that it might be typed.
+table Symbol | usual: Str | other: Str {
+  e          | "E"        | "e"
+  accented   | "É"        | "e\u{301}"
+  sigma      | "Σ"        | "ς"
+  zero       | "0"        | "0"
+  one        | "1"        | "1"
+  arabic_one | "\u{661}"  | "\u{661}"
+  dot        | "."        | "."
+}
+
+// Punctuation, spaces, and what can't be seen. The last is a letter to Unicode, but it's blank.
+const fillers: List<Text> = [
+  "",
+  "-",
+  " ",
+  "/",
+  "_",
+  "#",
+  ",",
+  "\t",
+  "\u{a0}",
+  "\u{ad}",
+  "\u{200b}",
+  "\u{200e}",
+  "\u{2011}",
+  "\u{2212}",
+  "\u{fe0f}",
+  "\u{feff}",
+  "\u{3164}",
+]
+
+test "a serial is refused just if another meter has its symbols, however they're typed" {
+  with_depot(depot => {
+    for first in Symbol.all {
+      for second in Symbol.all {
+        _ = created_id(register(depot, depot.site, "M{first.usual}{second.usual}"))
+        for filler in fillers {
+          serial = ["", "m", first.other, second.other, ""].join(filler)
+          expect is_conflict(register(depot, depot.site, serial), "serial_taken")
+        }
+
+        expect is_conflict(
+          change(depot, depot.meter, "m/{first.other}/{second.other}"),
+          "serial_taken",
+        )
+      }
+    }
+  })
+}
