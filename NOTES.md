@@ -36,6 +36,7 @@ are its days of use, so they leave out the `last_day` of one that's marked as re
 18. Marking a bill never changes its quantity, its scan or the dates that it shows. It's never
     undone, and a bill isn't edited in any other way.
 19. A write with an unknown name in its query changes nothing.
+20. No meter is registered with, or changed to, a serial that matches another of its utility.
 
 ## Other rules that a user would notice
 - An unmarked bill covers both its first and its last day, so two of them that share a reading date
@@ -88,10 +89,13 @@ are its days of use, so they leave out the `last_day` of one that's marked as re
   version's manifest, and an unknown or hidden site's draft gets 404 even if the year is open.
 - A manifest of over about 700 MB, or about a million bills, gets 507 even once its year is closed,
   and is read a site at a time. Sites have no quota that would prevent that.
-- Sites' names are unique, as are the serials of one utility's meters, ignoring case. A site can be
-  renamed but not removed. A site has no report in a version that was made before it was added.
-- A meter doesn't move to another site, even for days after it was retired. A respelled serial is
-  another meter, and nothing compares the two meters' days.
+- Sites' names are unique, ignoring case. A site can be renamed but not removed. A site has no
+  report in a version that was made before it was added.
+- A serial's letters and digits may be of any script, and `É` isn't `E`. Serials that have no letter,
+  digit or dot all match each other. Changing a meter's utility is checked as a new serial is.
+- A stored meter that already matches another keeps its serial just as it's typed, or gets one that
+  matches none. Both meters are counted until the office puts that right.
+- A meter doesn't move to another site, even for days after it was retired.
 - A meter that has bills, even voided ones, can't be removed or change its utility or unit. Its
   service has to keep the days of those that aren't voided.
 - Units are compared as they're spelled, so `kWh` and `kwh` get separate totals.

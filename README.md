@@ -125,6 +125,11 @@ for each utility and unit, which lists its meters. A meter has a `timeline` of s
 its `share` of the year, split into `counted`, `superseded` and `disputed`. **A day with an
 unresolved overlap is counted from neither bill.** NOTES.md has the other decisions.
 
+One utility's serials are compared by their letters, digits and dots alone, ignoring case, and are
+shown as they were typed. So once there's an `E-1`, registering `E1` or `e 1`, or changing another
+meter's serial to that, gets 409 `serial_taken`. **Other respellings, such as `E-01`, still make two
+meters,** and both are counted. So are any that an earlier release stored with matching serials.
+
 The limits are 100 MiB a scan, 1 TiB of scans a site, 10¹² units a bill, 1,000 bills for a meter in
 one year and 20 for one day, 10 restatements of a year, and 10,000 meters. With that many meters and
 monthly bills, the manifest is 92 MB, it and closing each take about a second (slow/full_year.stet),
@@ -222,7 +227,8 @@ from sign-in, and say nothing of timing.
 
 **Checked at each change, and tested:** only the office changes roles, sites and meters, and closes
 or restates years. Only the office voids a bill, and only a cited one. Only the first account adds
-someone to the office. No bill is added to a day that has 20.
+someone to the office. No bill is added to a day that has 20. No meter is given a serial that matches
+another's.
 
 **Only tested:**
 - Reading a request and writing the JSON, and so that a bill is stored as it was sent and that a

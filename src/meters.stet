@@ -119,7 +119,9 @@ fn meter_at(site: Str, details: MeterDetails) -> Meter {
 }
 
 fn save(edit state: State, id: Str, meter: Meter) -> MeterView {
-  if state.meters.has_conflict(id, meter) {
+  keeps_serial = state.meters.get(id) is some(was) and meter.has_serial_of(was)
+  matches = state.meters.all_with_key(it => it.serial, meter.serial_key()).keys()
+  if not keeps_serial and matches.any(other => other != id) {
     fail error.conflict("another meter for that utility has that serial", code: "serial_taken")
   }
 

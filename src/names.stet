@@ -7,3 +7,16 @@ pub type Name = Text
 pub type Reason = Text
   where not unicode.trim(it).is_empty() and it.size <= 2_000,
     "must be 1 to 2,000 bytes, and not blank"
+
+// What a meter's serial is compared by: its letters, digits and dots, ignoring case.
+pub fn serial_key(serial: Str) -> Text {
+  var key = ""
+  for c in unicode.nfc(unicode.name_key(serial)).chars {
+    is_symbol = unicode.is_letter(c) or unicode.is_digit(c) or c == '.'
+
+    // Unicode counts a few invisible characters as letters.
+    if is_symbol and not unicode.is_default_ignorable(c) { key.push_char(c) }
+  }
+
+  key
+}

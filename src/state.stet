@@ -44,14 +44,19 @@ pub fn Meter.service(self) -> Period {
   Period { first: @first_day.day_number(), last: last_day.day_number() }
 }
 
+// Two meters that have the same key are taken to be one meter, registered twice.
+pub fn Meter.serial_key(self) -> (Text, Text) { (@utility.name, names.serial_key(@serial)) }
+
+pub fn Meter.has_serial_of(self, other: Meter) -> Bool {
+  @utility == other.utility and @serial == other.serial
+}
+
 pub data MeterIndexes { site: store.Index<Text>, serial: store.Index<(Text, Text)> }
 
 pub MeterIndexes is store.Indexes<Text, Meter> {
   fn add_keys(edit self, _id: Text, meter: Meter) {
     @site.add(meter.site)
-
-    // A meter that was registered twice could have each of its days counted twice.
-    @serial.add_unique((meter.utility.name, unicode.name_key(meter.serial)))
+    @serial.add(meter.serial_key())  // It isn't unique, since earlier releases let some match.
   }
 }
 
@@ -427,6 +432,15 @@ pub State is saved_state.Stored {
     })
 
     tx.guard_rule("no day of a meter has too many bills", has_room)
+
+    // A meter that was registered twice could have each of its days counted twice.
+    has_own_serial = meters.all_changes(before.meters, (_, old_meter, new_meter) => {
+      new_meter is not some(meter)
+        or (old_meter is some(was) and meter.has_serial_of(was))
+        or meters.count_by(it => it.serial, meter.serial_key()) == 1
+    })
+
+    tx.guard_rule("no meter is given a serial that matches another's", has_own_serial)
 
     has_site = meters.all_new_values(before.meters, meter => meter.site, site => sites.has(site))
       and sites.all_changes(

@@ -125,6 +125,25 @@ test "a bill is refused just if one of its days has 20 already" (piles: Piles) {
   }
 }
 
+test "no meter is given a serial that matches another's, but those that match already can stay" {
+  twin = Meter { ..gas_meter, serial: "e1" }
+  expect not is_allowed("office", state => state.meters.put("twin", twin))
+  expect is_allowed("office", state => state.meters.put("twin", Meter { ..twin, utility: :heat }))
+  expect is_allowed("office", state => state.meters.put("meter", twin))
+
+  var before = sample()
+  before.meters.put("twin", twin)
+  for (edited, may) in [
+    (Meter { ..twin, unit: "MWh" }, true),
+    (Meter { ..twin, serial: "E-2" }, true),
+    (Meter { ..twin, serial: "E 1" }, false),
+  ] {
+    var after = copy before
+    after.meters.put("twin", edited)
+    expect follows_rules("office", before, after) == may
+  }
+}
+
 test "every meter is at a site" {
   stray = Meter { ..gas_meter, site: "lab", serial: "E-2" }
   expect not is_allowed("office", state => state.meters.put("stray", stray))
