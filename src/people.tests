@@ -1,4 +1,4 @@
-import server/scenarios
+import server/scenarios { TestClient, start }
 import ./scenes { add_person, add_site, log_in, new_person, try_login, with_server }
 
 with scenarios
@@ -86,5 +86,54 @@ test "people change their own passwords, and the office resets a forgotten one" 
 
     expect office.put("/people/{id}/password", `{"password":"a fresh start"}`).status() == 204
     expect try_login("ann", "a fresh start").status() == 200
+  })
+}
+
+// Starts the server again with this ADMIN_NAME, and the password that `log_in` sends.
+fn start_as(name: Str) {
+  start(["ADMIN_NAME={name}", "ADMIN_PASSWORD={name} password"])
+}
+
+// What can be done to someone else's account, and the status if it's allowed.
+table Power      | suffix: Str | body: Str                             | status: Int {
+  disable        | ""          | `{"role":"office","disabled":true}`   | 200
+  demote         | ""          | `{"role":"auditor","disabled":false}` | 200
+  keep_in_office | ""          | `{"role":"office","disabled":false}`  | 200
+  reset          | "/password" | `{"password":"a fresh start"}`        | 204
+}
+
+fn use_power(client: TestClient, power: Power, id: Str) -> scenarios.Reply {
+  client.put("/people/{id}{power.suffix}", power.body)
+}
+
+fn add_to_office(client: TestClient, name: Str) -> Int {
+  person = json.object().put("name", name).put("password", "{name} password")
+  client.post("/people", person.put("role", "office").finish()).status()
+}
+
+test "a new first account locks out the one whose owner has left" {
+  with_server(() => {
+    admin = log_in("admin")
+    start_as("second")
+    second = log_in("second")
+    ids = [0, 1].map(at => second.get("/people").text_at("people.{at}.id"))
+    for power in Power.all {
+      refused = use_power(admin, power, ids[1])
+      expect refused.status() == 403 and refused.text_at("error") == "outranked"
+    }
+
+    expect add_to_office(admin, "oz") == 201
+
+    expect use_power(second, :reset, ids[0]).status() == 204
+    expect admin.get("/sites").status() == 401
+    expect try_login("admin", "admin password").status() == 401
+    expect use_power(second, :disable, ids[0]).status() == 200
+
+    start_as("admin")
+    expect try_login("admin", "admin password").status() == 401
+    expect try_login("admin", "a fresh start").status() == 403
+    expect use_power(second, :keep_in_office, ids[0]).status() == 200
+    back = scenarios.as_user("admin").with_login(try_login("admin", "a fresh start"))
+    expect back.get("/people").status() == 200 and add_to_office(back, "spare") == 403
   })
 }

@@ -22,14 +22,14 @@ pub fn restore(files: [(Str, [u8])]) {
 }
 
 // Starts the server, and waits until it says that it's ready.
-pub fn start() -> exec.Child {
+pub fn start(admin_name: Setting = "admin") -> exec.Child {
   program = settings.program("PROGRAM") else panic("PROGRAM isn't set")
   options = exec.Start {
     output: :pipe,
     error: :inherit,
     overrides: exec.any_environment(),
     settings: [
-      exec.EnvVar { name: "ADMIN_NAME", value: "admin" },
+      exec.EnvVar { name: "ADMIN_NAME", value: admin_name },
       exec.EnvVar { name: "ADMIN_PASSWORD", value: "a long password" },
     ],
   }
@@ -45,10 +45,10 @@ pub fn stop(take server: exec.Child) {
 
 pub type Office { api: web.Client }
 
-pub fn log_in() -> Office {
+pub fn log_in(name: Str = "admin") -> Office {
   url = settings.url("URL") else panic("URL isn't set")
   var api = web.Client { site: web.site(url), timeout: 120s }
-  login = Login { name: "admin", password: "a long password" }
+  login = Login { name, password: "a long password" }
   api.auth =
     web.bearer_from_secret(copy api.post_json<Session>("/login", json.encode(login)).token, url)
   Office { api }
@@ -86,6 +86,12 @@ pub fn Office.answer(self, method: Literal, path: Url, body: Str = "") -> Text {
   :response(reply) = @api.send(path, request) else panic("no reply came")
   if reply.status < 400 { return "{reply.status}" }
   "{reply.status} {json.parse(reply.body).at("error").text()}"
+}
+
+// The id of the account that was added in this place, from 0.
+pub fn Office.person(self, at: Int) -> Text {
+  people = json.parse(@api.request("/people", web.Request {}).body)
+  people.at("people").item(at).at("id").text()
 }
 
 pub fn Office.add_site(self, number: Int) -> Text {
