@@ -137,3 +137,30 @@ test "a new first account locks out the one whose owner has left" {
     expect back.get("/people").status() == 200 and add_to_office(back, "spare") == 403
   })
 }
+
+test "a first account is in the power of just the later ones, and is only one until it's given a role" {
+  with_server(() => {
+    _ = add_person(log_in("admin"), "oz", "office")
+
+    // A name that was used before neither adds an account nor moves one up.
+    for name in ["second", "admin", "third", "second"] { start_as(name) }
+
+    // Oz isn't a first account, so comes below them all.
+    names = ["oz", "admin", "second", "third"]
+    (by, on, power) = (each(0..4), each(1..4), each(Power.all))
+    id = try_login(names[on], "{names[on]} password").text_at("id")
+    expect use_power(log_in(names[by]), power, id).status()
+      == if by > on { power.status } else { 403 }
+
+    start_as(names[on])
+    password = if by > on and power is :reset { "a fresh start" } else { "{names[on]} password" }
+    login = try_login(names[on], password)
+    if by > on and power is :disable {
+      expect login.status() == 403
+    } else {
+      is_first = by <= on or power is :reset
+      client = scenarios.as_user(names[on]).with_login(login)
+      expect add_to_office(client, "spare") == if is_first { 201 } else { 403 }
+    }
+  })
+}
