@@ -27,7 +27,7 @@ are its days of use, so they leave out the `last_day` of one that's marked as re
     after the voiding, and its share of each of those is shown to auditors.
 12. Only the office voids a bill, and only one that a version cites. Voiding is final.
 13. A version that's made with `manifest_sha256` holds exactly the reports that were read.
-14. Only the first account creates an office account or raises someone to the office.
+14. Only a first account creates an office account or raises someone to the office.
 15. Only the office restates a year, only once it's closed, and at most 10 times. Restating changes
     no other year.
 16. Each of a restatement's totals differs from the previous version's by exactly the sum of the
@@ -37,6 +37,7 @@ are its days of use, so they leave out the `last_day` of one that's marked as re
     undone, and a bill isn't edited in any other way.
 19. A write with an unknown name in its query changes nothing.
 20. No meter is registered with, or changed to, a serial that matches another of its utility.
+21. Only a later first account can disable, demote or reset a first account.
 
 ## Other rules that a user would notice
 - An unmarked bill covers both its first and its last day, so two of them that share a reading date
@@ -100,6 +101,8 @@ are its days of use, so they leave out the `last_day` of one that's marked as re
   service has to keep the days of those that aren't voided.
 - Units are compared as they're spelled, so `kWh` and `kwh` get separate totals.
 - A scan may be any file that isn't empty, and is always sent back as a download.
-- Only the first account can change, disable or reset the accounts of the rest of the office. The
+- Only a first account can change, disable or reset the accounts of the rest of the office. The
   office sets other people's first and forgotten passwords, so it could log in as them.
-- An account that the operator adds by starting with a new `ADMIN_NAME` ranks as a first account.
+- A first account stays one when its password is reset. Any `PUT /people/:id` that's accepted for
+  it ends that, even with the role `office`. First accounts that an earlier release added are equal,
+  so none of them can lock out another.

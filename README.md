@@ -27,6 +27,21 @@ The two `ADMIN_` settings make the office's first account. In another shell, wit
     api /bills/$bill -X DELETE    # refused, since a closed year cites it
     api /bills/$bill/file -o copy.pdf
 
+## Handing over
+An account that's added by starting with a new `ADMIN_NAME` is a *first account*. It can disable,
+demote or reset any first account that was added before it, and never a later one. So when the owner
+of one leaves:
+
+1. Start the server again with a new `ADMIN_PASSWORD`, and an `ADMIN_NAME` that no account has. A
+   name that's in use adds nobody.
+2. Log in with those, and find the old account's `id` in `GET /people`. It keeps its other powers
+   until the next step.
+3. Send `{"role": "office", "disabled": true}` to `PUT /people/:id`, which also ends its sessions.
+4. Disable or reset any other account whose password its owner may know.
+
+One that's disabled or given a role is no longer a first account. Enabling it or starting with its
+name doesn't make it one again.
+
 ## Bills that run from reading to reading
 Many suppliers date a bill from one reading to the next: 1 January to 1 February, then 1 February to
 1 March. Typed as printed, each pair shares a day. Mark such a bill as *read to read*, and its
@@ -83,7 +98,7 @@ does, in the order of the new `totals` and then the old. It lists just those bil
 upload. A total or a bill that a version lacks counts 0 there, and so does a voided bill.
 
 ## Routes
-The *office* may do everything, except that only its first account can add someone to it. An
+The *office* may do everything, except that only a first account can add someone to it. An
 *auditor* reads every site. A *manager* reads their own sites and changes their bills. An error is
 `{"error": code, "message": text}`. A write that repeats an `idempotency-key` header isn't done
 twice. A write whose query has a name that its route doesn't take gets 400 `unknown_name`, with that
@@ -226,7 +241,7 @@ restatements. These claims are on today's routes, so a new one needs its own. Th
 from sign-in, and say nothing of timing.
 
 **Checked at each change, and tested:** only the office changes roles, sites and meters, and closes
-or restates years. Only the office voids a bill, and only a cited one. Only the first account adds
+or restates years. Only the office voids a bill, and only a cited one. Only a first account adds
 someone to the office. No bill is added to a day that has 20. No meter is given a serial that matches
 another's.
 
@@ -247,4 +262,5 @@ another's.
 - That reading or listing a voided bill shows its `void`.
 - That a file's link leads to the scan that was uploaded, the order of lists, and their pages.
 - That nothing else in a manager's replies depends on another site (src/access.tests).
+- That only a later first account can disable, demote or reset a first account.
 - Accounts, signing in and giving out roles, the limits, and surviving crashes and races.

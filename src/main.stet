@@ -18,7 +18,7 @@ import ./people
 import ./queries
 import ./read_to_read
 import ./restatements
-import ./roles { first_account_rank, office_rank }
+import ./roles { office_rank }
 import ./sites
 import ./state { database }
 import ./voiding
@@ -63,7 +63,8 @@ fn main() {
   // Check the settings first, since opening the data may upgrade it, and that can't be undone.
   http_config.validate(host)
   with saved_state.Store = database.open(store_options) {
-    members.add_admin_from_env("ADMIN_NAME", "ADMIN_PASSWORD", database, role: first_account_rank)
+    rank = roles.next_first_account_rank(database.members().list().items.map(member => member.role))
+    members.add_admin_from_env("ADMIN_NAME", "ADMIN_PASSWORD", database, role: rank)
     cores.each(config.core_count(port), _ => {
       http.serve(
         host,

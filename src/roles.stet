@@ -3,8 +3,17 @@
 // The lowest of server/members' roles that belongs to the sustainability office.
 pub const office_rank = 1
 
-// The first account outranks the rest of the office, so that it can manage their accounts.
+// The lowest rank of a first account. It outranks the rest of the office, so that it can manage
+// their accounts.
 pub const first_account_rank = office_rank + 1
+
+// server/members lets one account manage another only if its rank is higher. So nobody can lower
+// the highest, and this puts a new first account above all that were ever added before it.
+pub fn next_first_account_rank(ranks: [Int]) -> Int {
+  claim result >= first_account_rank and every rank in ranks { result > rank }
+
+  max((ranks.max() else office_rank) + 1, first_account_rank)
+}
 
 pub type Role = office | auditor | manager(sites: List<Text>)
 
