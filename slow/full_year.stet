@@ -1,8 +1,8 @@
-// Gives the most meters a year of monthly bills each, closes that year, restates it ten times, and
-// prints how long that took. Run it in an empty folder, with PROGRAM, PORT and URL set as for the
-// scripts in test/.
+// Gives the most meters a year of monthly bills each, closes that year, restates it ten times,
+// marks and removes a later bill on each, and prints how long that took. Run it in an empty folder,
+// with PROGRAM, PORT and URL set as for the scripts in test/.
 import tasks
-import ../test/driver { changed_bills, day_of_2025, figure }
+import ../test/driver { changed_bills, check, day_of_2025, figure, is_refused }
 
 const meter_count = 10_000
 
@@ -11,6 +11,15 @@ fn timed<T: Owned, E>(what: Str, step: fn() -> T fails E) -> T fails E {
   answer = step()
   Console.print("{what}: {Clock.monotonic() - started}")
   answer
+}
+
+// Runs `step` for each meter, 16 at a time.
+fn each_within_a_minute<E: Copy + Owned>(step: concurrent fn(Int) fails E) fails E {
+  deadline = Clock.monotonic() + 1m
+  _ = tasks.map_index(meter_count, max_tasks: 16, i => {
+    step(i)
+    check(Clock.monotonic() < deadline, "it takes seconds, and not minutes")
+  })
 }
 
 fn main() {
@@ -87,5 +96,18 @@ fn main() {
   later = office.add_bill(meters[0].0, day_of_2025(0), day_of_2025(1), 1, "later scan")
   timed("marking a bill under 11 versions", () => office.mark_bill(later))
   timed("removing a bill from under 11 versions", () => office.remove_bill(later))
+
+  februaries = timed("uploading a bill for 2026 on each", () => {
+    tasks.map_index(meter_count, max_tasks: 16, i => {
+      office.add_bill(meters[i].0, day_of_2025(396), day_of_2025(424), 28, "February {i}")
+    })
+  })
+
+  timed("marking them all", () => each_within_a_minute(i => office.mark_bill(februaries[i])))
+  timed("removing them all", () => each_within_a_minute(i => office.remove_bill(februaries[i])))
+
+  cited = meters[meter_count / 2].1
+  check(is_refused("cited", () => office.mark_bill(cited)), "a cited bill isn't marked")
+  check(office.answer("DELETE", "/bills/{cited}") == "409 cited", "a cited bill isn't removed")
   driver.stop(server)
 }
