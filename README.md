@@ -154,8 +154,7 @@ a site at a time, and closed or restated without `manifest_sha256`.
 At 10,000 meters, reading a draft takes about 0.8 s, and restating with its checksum about 1 s, or a
 fifth longer than closing. The server then peaks at about 450 MB, and each further restatement adds
 about 35 MB. A tenth restatement in which all 130,000 bills changed took 1.3 s, with a peak of
-930 MB. Removing or marking a bill searches every version of every closed year, at about 17 ms for
-each version.
+930 MB. Removing, marking or voiding a bill takes about 1 ms, however many versions there are.
 
 ## What's proved, and what isn't
 The proofs trust Stet's libraries, such as the store and its indexes. They say nothing of a request

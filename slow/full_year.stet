@@ -51,16 +51,14 @@ fn main() {
     panic("the total is wrong")
   }
 
-  // Before a bill is removed, every closed report is searched for it.
   late = office.add_bill(meters[0].0, day_of_2025(0), day_of_2025(0), 1, "late scan")
   timed("removing a bill", () => office.remove_bill(late))
 
-  // The same goes for marking one.
   marked = office.add_bill(meters[0].0, day_of_2025(0), day_of_2025(1), 1, "marked scan")
   timed("marking a bill", () => office.mark_bill(marked))
   office.remove_bill(marked)
 
-  // They're searched for one that's voided too. Each meter's last bill has 15 days in 2026.
+  // Each meter's last bill has 15 days in 2026.
   timed("voiding 200 bills", () => {
     for (_, last_bill) in meters[..200] { office.void_bill(last_bill) }
   })

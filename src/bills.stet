@@ -25,9 +25,7 @@ pub fn add_routes(edit router: http.Router<Text>) {
   router.read("GET /meters/:id/bills", list)
   router.read("GET /bills/:id", show)
   router.stream("GET /bills/:id/file", download)
-
-  // This searches every closed year for the bill.
-  router.with(http.Options { cpu: 10s }, group => group.write("DELETE /bills/:id", delete))
+  router.write("DELETE /bills/:id", delete)
 }
 
 pub data FileView is Json { url: Text, name: Text, bytes: Int, sha256: Text }

@@ -10,8 +10,7 @@ import ./state { Bill, database, State }
 import ./usage { Usage }
 
 pub fn add_routes(edit router: http.Router<Text>) {
-  // This searches every closed year for the bill.
-  router.with(http.Options { cpu: 10s }, group => group.write("POST /bills/:id/read-to-read", mark))
+  router.write("POST /bills/:id/read-to-read", mark)
 }
 
 data NoFields is Json {}

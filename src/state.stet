@@ -143,6 +143,24 @@ pub fn SiteReport.cites(self, bill: Str) -> Bool {
     or @meters.any(meter => meter.statement.lines.any(line => line.entry.id == bill))
 }
 
+// The ids of the bills that it cites.
+pub fn SiteReport.cited(self) -> List<Text> {
+  claim every id: Text { result.has(id) == @cites(id) }
+
+  listed = @meters.flat_map(meter => meter.statement.lines.map(line => line.entry.id))
+  listed + @voided.map(it => it.id)
+}
+
+pub data ReportIndexes<K> { bill: store.Index<Text> }
+
+pub ReportIndexes<K: store.SavedKey> is store.Indexes<K, SiteReport> {
+  fn add_keys(edit self, _key: K, report: SiteReport) {
+    claim every id: Text { @bill.has(id) == ((old @bill).has(id) or report.cites(id)) }
+
+    for id in report.cited() { @bill.add(id) }
+  }
+}
+
 pub data Closing is Json { closed_by: Text, closed_at: Moment }
 
 // The office's decision to give a closed year a new version.
@@ -165,12 +183,19 @@ pub type State {
   pub closed_years: store.Table<Int, Closing> = store.Table(),
 
   // The reports of closed years, as they stood then, by year and site.
-  pub closed_reports: store.Table<(Int, Text), SiteReport> = store.Table(),
+  pub closed_reports: store.Table<(Int, Text), SiteReport, store.InMemory, ReportIndexes<(
+    Int,
+    Text,
+  )>> = store.Table(),
 
   pub restatements: store.Table<(Int, Int), Restating> = store.Table(),  // by year and number
 
   // The reports of restatements, as they stood then, by year, number and site.
-  pub restated_reports: store.Table<(Int, Int, Text), SiteReport> = store.Table(),
+  pub restated_reports: store.Table<(Int, Int, Text), SiteReport, store.InMemory, ReportIndexes<(
+    Int,
+    Int,
+    Text,
+  )>> = store.Table(),
 }
 
 pub State is store.Tables
@@ -220,15 +245,8 @@ pub fn State.is_cited(self, bill: Str) -> Bool {
         @restated_reports.row(key) is some(report) and report.cites(bill)
       })
 
-  for row in @closed_reports.all() {
-    if row.value().cites(bill) { return true }
-  }
-
-  for row in @restated_reports.all() {
-    if row.value().cites(bill) { return true }
-  }
-
-  false
+  @closed_reports.count_by(it => it.bill, bill) > 0
+    or @restated_reports.count_by(it => it.bill, bill) > 0
 }
 
 // The name of the person who is making a change, to keep with what they did.

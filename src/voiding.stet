@@ -7,10 +7,7 @@ import ./bills
 import ./names { Reason }
 import ./state { author_name, Bill, database, State, Voiding }
 
-pub fn add_routes(edit router: http.Router<Text>) {
-  // This searches every closed year for the bill.
-  router.with(http.Options { cpu: 10s }, group => group.write("POST /bills/:id/void", void))
-}
+pub fn add_routes(edit router: http.Router<Text>) { router.write("POST /bills/:id/void", void) }
 
 data Explanation is Json { reason: Reason }
 
