@@ -1,11 +1,9 @@
 # Notes
 
 ## Open questions about the spec
-- **Should a bill that a closed year cites be markable as read to read?** The ticket doesn't mention
-  closed years. Counting such a bill as marked would change its versions (rule 6), and leaving them
-  alone would break rule 17, and rule 4 too if the bill crosses a year's end: 548 in a closed 2025
-  and 433 in 2026 aren't 1,000. So marking it gets 409 `cited`. To put one right, the office voids
-  it, it's uploaded again marked, and the year is restated. That does mean sending its scan again.
+- **Should the other writes that take no body refuse one, as marking does?** The ticket names only
+  marking. So the three `DELETE` routes and `POST /logout` still ignore a body, and removing a bill
+  with `{"dry_run": true}` removes it. `POST /login` also ignores names that it doesn't know in its body.
 
 ## Rules that must always hold
 A closed year's *versions* are its original manifest and each of its restatements. A bill's *days*
@@ -71,6 +69,8 @@ are its days of use, so they leave out the `last_day` of one that's marked as re
   may name it.
 - A site's `voided` is in order of upload, across all of its meters, even those that were out of
   service that year. It's left out if it's empty.
+- Preferences don't chain. With B preferred to A, and C to B, a day that has all three is an
+  unresolved overlap until C is preferred to A as well.
 - Preferring a bill reverses any opposite preference. A closed year shows it only once restated.
 - A year's report shows a preference only if both of its bills have a day in that year.
 - A year can be closed once it has ended in UTC, and years can be closed in any order. Closing or
