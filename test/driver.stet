@@ -5,6 +5,7 @@ import io
 import json { Json }
 import settings
 import sha256
+import tasks
 import time
 import web
 
@@ -90,7 +91,7 @@ pub fn Office.answer(self, method: Literal, path: Url, body: Str = "") -> Text {
 
 // The id of the account that was added in this place, from 0.
 pub fn Office.person(self, at: Int) -> Text {
-  people = json.parse(@api.request("/people", web.Request {}).body)
+  people = json.parse(@read("/people"))
   people.at("people").item(at).at("id").text()
 }
 
@@ -114,11 +115,30 @@ pub fn Office.add_bill(
   quantity: Int,
   scan: [u8],
   read_to_read: Bool = false,
+  reading: Str = "actual",
 ) -> Text {
   @create(
-    "/meters/{meter}/bills?first_day={first_day}&last_day={last_day}&quantity={quantity}&reading=actual&file_name=bill.pdf&read_to_read={read_to_read}",
+    "/meters/{meter}/bills?first_day={first_day}&last_day={last_day}&quantity={quantity}&reading={reading}&file_name=bill.pdf&read_to_read={read_to_read}",
     :bytes("application/pdf", scan),
   )
+}
+
+// Gives the meter 1,000 six-day bills, each preferred to the 15 before it with the longest reason.
+// Its report is then about 32 MB.
+pub fn Office.pile(self, meter: Str) {
+  ids = tasks.map_index(1_000, max_tasks: 32, i => {
+    @add_bill(meter, day_of_2025(i / 3), day_of_2025(i / 3 + 5), 600, "scan {i}")
+  })
+
+  longest = json.object().put("reason", "x".repeat(2_000)).finish()
+  _ = tasks.map_index(1_000, max_tasks: 64, i => {
+    for other in ids[max(i - 15, 0)..i] {
+      check(
+        @answer("PUT", "/bills/{ids[i]}/preferred-over/{other}", longest) == "200",
+        "it's piled",
+      )
+    }
+  })
 }
 
 pub fn Office.remove_bill(self, id: Str) {
@@ -139,9 +159,11 @@ pub fn Office.close(self, year: Int, draft: [u8]) {
   _ = @api.post("/years/{year}/close", :bytes("application/json", body.finish()))
 }
 
-pub fn Office.manifest(self, year: Int) -> List<u8> {
-  @api.request("/years/{year}/manifest", web.Request { max_body: 1 << 30 }).body
+pub fn Office.read(self, path: Url) -> List<u8> {
+  @api.request(path, web.Request { max_body: 1 << 30 }).body
 }
+
+pub fn Office.manifest(self, year: Int) -> List<u8> { @read("/years/{year}/manifest") }
 
 // `draft` is the year's draft, as it was just read.
 pub fn Office.restate(self, year: Int, draft: [u8]) {
@@ -153,7 +175,7 @@ pub fn Office.restate(self, year: Int, draft: [u8]) {
 
 // `version` is a restatement's number, or "draft".
 pub fn Office.restatement(self, year: Int, version: Str) -> List<u8> {
-  @api.request("/years/{year}/restatements/{version}", web.Request { max_body: 1 << 30 }).body
+  @read("/years/{year}/restatements/{version}")
 }
 
 // How many restatements the first closed year has.
@@ -162,13 +184,16 @@ pub fn Office.restatement_count(self) -> Int {
   years.at("years").item(0).at("restatements").int()
 }
 
-pub fn Office.download(self, bill: Str) -> List<u8> {
-  @api.request("/bills/{bill}/file", web.Request { max_body: 1 << 30 }).body
-}
+pub fn Office.download(self, bill: Str) -> List<u8> { @read("/bills/{bill}/file") }
 
 // One figure of a manifest's first total.
 pub fn figure(manifest: [u8], name: Str) -> Int {
   json.parse(manifest).at("totals").item(0).at(name).int()
+}
+
+// All of a manifest from its `sites` on.
+pub fn sites_of(manifest: [u8]) -> [u8] {
+  manifest.cut_bytes(`"sites":`).1 else panic("a manifest has sites")
 }
 
 // How many bills a restatement's first change lists, and the sum of their differences.
