@@ -36,6 +36,7 @@ are its days of use, so they leave out the `last_day` of one that's marked as re
 19. A write with an unknown name in its query changes nothing.
 20. No meter is registered with, or changed to, a serial that matches another of its utility.
 21. Only a later first account can disable, demote or reset a first account.
+22. Only the machine's memory or disk stops a year from being closed or restated for its size.
 
 ## Other rules that a user would notice
 - An unmarked bill covers both its first and its last day, so two of them that share a reading date
@@ -89,7 +90,8 @@ are its days of use, so they leave out the `last_day` of one that's marked as re
 - Who may read is settled before whether there's anything to read. So a manager gets 403 for any
   version's manifest, and an unknown or hidden site's draft gets 404 even if the year is open.
 - A manifest of over about 700 MB, or about a million bills, gets 507 even once its year is closed,
-  and is read a site at a time. Sites have no quota that would prevent that.
+  and is read a site at a time. So does one site's report of that size, which then can't be read,
+  though its scans are kept. Sites have no quota that would prevent either.
 - Sites' names are unique, ignoring case. A site can be renamed but not removed. A site has no
   report in a version that was made before it was added.
 - A serial's letters and digits may be of any script, and `É` isn't `E`. Serials that have no letter,

@@ -151,6 +151,13 @@ monthly bills, the manifest is 92 MB, it and closing each take about a second (s
 and the server needs about 400 MB. A manifest of over about 700 MB gets 507, so such a year is read
 a site at a time, and closed or restated without `manifest_sha256`.
 
+**Only the machine's memory or disk stops a year from being closed or restated for its size.** If
+either runs out, the answer is 507, or 503 if most of the memory was in use already. Nothing is then
+saved, so try again once there's more room. The server uses up to three quarters of the machine's
+memory, or of `STET_MEMORY`. Closing a year of 1.3 GB (40 sites, each with 15,000 of the longest
+reasons) took 10 s, and restating it took 11 s, with a peak of 8 GB (slow/large_years.stet). Once
+this release has closed or restated a year, an earlier one won't start on its data.
+
 At 10,000 meters, reading a draft takes about 0.8 s, and restating with its checksum about 1 s, or a
 fifth longer than closing. The server then peaks at about 450 MB, and each further restatement adds
 about 35 MB. A tenth restatement in which all 130,000 bills changed took 1.3 s, with a peak of
@@ -163,8 +170,10 @@ bill's days are its days of use.
 
 For closing, restating, voiding and marking, what's proved is the step that decides. It's only
 tested that the right people reach that step, that it's given what they sent, and that the store
-then saves the change. **Closing and restating do fail, with 413, if one site's report is very
-large** (see REVIEWS.md).
+then saves the change.
+
+A version's reports are saved as bytes, in pieces (src/archive.stet). That a report reads back as
+it was written is checked each time that one is stored, and the proofs rest on that check.
 
 **Proved of an open year's reports, and of a closed year's draft,** from the stored rows to the
 values that are sent:
@@ -229,9 +238,10 @@ refused.
 - Only the office and a site's managers change its bills and preferences.
 - A preference is between two stored bills of one meter, and has no opposite.
 
-Most of those are also checked at each change. Three aren't, so they hold as long as nothing but
-this program has changed the data: that a version cites every bill, that it cites only stored bills,
-and that a preference's bills are stored and share a meter.
+Most of those are also checked at each change. Four aren't, so they hold as long as nothing but this
+program has changed the data: that a version cites every bill, that it cites only stored bills, that
+the bills which get 409 `cited` are just those that it lists, and that a preference's bills are
+stored and share a meter.
 
 **Proved of each route that reads sites, meters, bills, files or reports:** it answers only the
 office, an auditor or that site's manager, and lists only rows that they may see. What's hidden gets
@@ -254,7 +264,9 @@ another's.
 - The rest of `changes`: `estimated`, `gap_days` and `overlap_days`, that a difference in those
   alone gets an entry, and each bill's `site` and `meter`.
 - What the list of restatements has, and each year's count of them.
-- That a year which the previous release closed can be restated (test/upgrade.stet).
+- That an earlier release's versions keep their bytes, and that its years can be restated
+  (test/upgrade.stet and test/twins.stet).
+- That a large year can be closed and restated, and that closed years don't slow down other writes.
 - That a valid upload, removal, preference or other change is accepted, and which error a refusal
   gets.
 - That the limits go by a marked bill's days of use, and that its `last_day` isn't in the future.

@@ -59,5 +59,50 @@ test "however a report grows, each version of it is kept whole, and in small row
     start([])
     expect office.get("/years/2026/sites/{site}").body == original
     expect office.get("/years/2026/restatements/1/sites/{site}").body == restated
+    expect office.get("/years/2026/restatements/0/sites/{site}").status() == 404
   })
 }
+
+test "a year that the disk has no room for gets 507, and stays open until there is" {
+  with_depot(depot => {
+    id = depot.add_bill("2026-01-01", "2026-01-31", 310)
+    scenarios.set_disk_fault(:full)
+    expect close_year(depot.office, 2026).status() == 507
+    expect depot.office.get("/years").json_at("years") == "[]"
+
+    scenarios.set_disk_fault(:ok)
+    expect scenarios.becomes_true(1m, () => close_year(depot.office, 2026).status() == 200)
+    expect depot.ann.delete("/bills/{id}").status() == 409
+  })
+}
+
+// For state.tests, these are the ways to add, alter or remove a report's rows.
+pub type Tampering = count | piece | next_piece | whole | no_count | no_piece
+
+pub fn tamper(edit archive: Archive, tampering: Tampering, key: ReportKey) {
+  (year, version, site) = key
+  match tampering {
+    :count => archive.piece_counts.put(key, 2)
+    :piece => archive.pieces.put((year, version, site, 0), [])
+    :next_piece => archive.pieces.put((year, version, site, 1), [])
+    :whole => put_whole(edit archive, key, SiteReport { name: "Depot", meters: [] })
+    :no_count => archive.piece_counts.remove(key)
+    :no_piece => archive.pieces.remove((year, version, site, 0))
+  }
+}
+
+// Keeps a report as an earlier release did.
+pub fn put_whole(edit archive: Archive, key: ReportKey, report: SiteReport) {
+  if key.1 == 0 {
+    archive.closed_reports.put((key.0, key.2), report)
+  } else {
+    archive.restated_reports.put(key, report)
+  }
+}
+
+pub fn remove_whole(edit archive: Archive, key: ReportKey) {
+  archive.closed_reports.remove((key.0, key.2))
+  archive.restated_reports.remove(key)
+}
+
+pub fn remove_citation(edit archive: Archive, bill: Str) { archive.citations.remove(bill) }

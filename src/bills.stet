@@ -244,7 +244,7 @@ fn readable(state: State, caller: SignedIn<Text>, id: Str) -> Bill {
 fn delete(caller: SignedIn<Text>, request: Request, id: Str) -> Response {
   database.write(request, caller, (state, tx) => {
     _ = access.bill_to_change(state, access.author_of(state, tx), id)
-    if state.is_cited(id) {
+    if state.archive.is_cited(id) {
       fail error.conflict("a closed year cites this bill", code: "cited")
     }
 

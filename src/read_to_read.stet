@@ -34,7 +34,8 @@ fn mark(
 fn mark_stored(edit state: State, id: Str) -> Bill {
   claim succeeds
     == ((old state).bills.row(id) is some(was)
-      and (was.read_to_read or (was.usage.period.days() > 1 and not (old state).is_cited(id))))
+      and (was.read_to_read
+        or (was.usage.period.days() > 1 and not (old state).archive.is_cited(id))))
   claim if succeeds and (old state).bills.row(id) is some(was) {
     identical(state.bills.row(id), some(result))
       and if was.read_to_read { identical(result, was) } else { result.is_marking_of(was) }
@@ -51,7 +52,7 @@ fn mark_stored(edit state: State, id: Str) -> Bill {
     else fail error.conflict("a read-to-read bill can't end on its first day", code: "bad_period")
 
   // A version shows its bills from their rows, and has already taken its share of each.
-  if state.is_cited(id) {
+  if state.archive.is_cited(id) {
     fail error.conflict("a closed year cites this bill", code: "cited")
   }
 

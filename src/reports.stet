@@ -147,9 +147,9 @@ pub spec fn are_stored(
   version: Int,
 ) -> Bool {
   reports.all_distinct(it => it.0)
-    and (every (site, report) in reports { state.report_in(year, version, site) == report })
+    and (every (site, report) in reports { state.archive.report((year, version, site)) == report })
     and every site: Text {
-      if state.report_in(year, version, site) is not none {
+      if state.archive.report((year, version, site)) is not none {
         any it in reports { it.0 == site }
       }
     }
@@ -158,14 +158,14 @@ pub spec fn are_stored(
 // Returns none if there's no such site, or it was added after the year was closed.
 pub fn for_site(state: State, year: Year, id: Str) -> SiteReport? {
   claim if state.closed_years.has(year) {
-    result == state.closed_reports.row((year, id))
+    result == state.archive.report((year, 0, id))
   } else if result is some(report) {
     is_site_report(report, state, id, year)
   } else {
     not state.sites.has(id)
   }
 
-  if state.closed_years.has(year) { return state.closed_reports.get((year, id)) }
+  if state.closed_years.has(year) { return state.archive.get((year, 0, id)) }
   draft(state, year, id, try state.sites.get(id))
 }
 
@@ -184,17 +184,9 @@ pub fn for_year(state: State, year: Year) -> List<(Text, SiteReport)> {
 pub fn for_version(state: State, year: Year, version: Int) -> List<(Text, SiteReport)> {
   claim are_stored(result, state, year, version)
 
-  if version == 0 {
-    keys = state.closed_reports.all().under(year).keys()
-    prove every key in keys { key.0 == year }
-    prove keys.all_distinct(key => key)
-    return keys.map(key => (key.1, state.closed_reports.get(key) else panic("it was just listed")))
-  }
-
-  keys = state.restated_reports.all().under((year, version)).keys()
-  prove every key in keys { key.0 == year and key.1 == version }
-  prove keys.all_distinct(key => key)
-  keys.map(key => (key.2, state.restated_reports.get(key) else panic("it was just listed")))
+  state.archive.sites_in(year, version).map(site => {
+    (site, state.archive.get((year, version, site)) else panic("it was just listed"))
+  })
 }
 
 // Every site's report as its bills stand now, even if the year is closed.
@@ -205,12 +197,7 @@ pub fn drafts(state: State, year: Year) -> List<(Text, SiteReport)> {
 }
 
 spec fn latest_report(state: State, year: Year, site: Str) -> SiteReport? {
-  number = state.restatements.count_under(year)
-  if number == 0 {
-    state.closed_reports.row((year, site))
-  } else {
-    state.restated_reports.row((year, number, site))
-  }
+  state.archive.report((year, state.restatements.count_under(year), site))
 }
 
 // The bill is the site's, isn't voided, and has a day in a closed year whose latest version lacks
@@ -271,20 +258,8 @@ fn cited_ids(state: State, year: Year, site: Str) -> Set<Text> {
     result.has(id) == (latest_report(state, year, site) is some(report) and report.cites(id))
   }
 
-  var cited = Set<Text>()
-  report = state.report_in(year, state.latest_version(year), site) else return cited
-  for at, meter in report.meters {
-    invariant every id: Text {
-      cited.has(id) == any i in 0..at {
-        any line in report.meters[i].statement.lines { line.entry.id == id }
-      }
-    }
-
-    cited.extend(meter.statement.lines.map(line => line.entry.id))
-  }
-
-  cited.extend(report.voided.map(it => it.id))
-  cited
+  report = state.archive.get((year, state.latest_version(year), site)) else return Set()
+  Set.of(report.cited())
 }
 
 // Each of the meter's days of service in the year is counted from a bill.

@@ -18,11 +18,11 @@ pub fn add_routes(edit router: http.Router<Text>) {
   router.with(whole_year, group => {
     group.read("GET /years/:year/restatements/draft", show_draft)
     group.read("GET /years/:year/restatements/draft/sites/:id", show_draft_site)
-    group.write("POST /years/:year/restatements", restate)
     group.read("GET /years/:year/restatements/:number", show)
     group.read("GET /years/:year/restatements/:number/sites/:id", show_site)
   })
 
+  years.without_limits(edit router, group => group.write("POST /years/:year/restatements", restate))
   router.read("GET /years/:year/restatements", list)
 }
 
@@ -162,13 +162,15 @@ fn site_for(state: State, caller: SignedIn<Text>, year: Year, number: Int, id: S
   claim succeeds
     == (state.sites.has(id)
       and access.sees(state, caller, id)
-      and state.restated_reports.has((year, number, id)))
+      and number != 0
+      and state.archive.report((year, number, id)) is not none)
   claim if fails refusal { access.tells_nothing(refusal) }
   claim if succeeds {
-    state.restated_reports.row((year, number, id)) is some(report)
+    state.archive.report((year, number, id)) is some(report)
       and report_views.shows_site(result, report)
   }
 
   _ = access.site(state, access.viewer_for(state, caller), id)
-  report_views.site_view(state, id, error.found(state.restated_reports.get((year, number, id))))
+  if number == 0 { fail error.not_found() }  // That version is the original.
+  report_views.site_view(state, id, error.found(state.archive.get((year, number, id))))
 }

@@ -5,6 +5,7 @@ import format { Flat }
 import json { Json }
 import sha256
 import time { Year }
+import ./archive { ReportKey }
 import ./changes { Change }
 import ./closing { Checksum, is_complete }
 import ./report_views { Manifest }
@@ -117,11 +118,12 @@ pub fn restate_year(
   // Each site's report is stored as it stood, in what's now the latest version.
   claim if succeeds {
     result == latest + 1
+      and (old state).restatements.row((year, result)) is none
       and state.latest_version(year) == result
       and state.restatements.row((year, result)) == restating
       and every site: Text {
         if (old state).sites.has(site) {
-          state.restated_reports.row((year, result, site)) is some(report)
+          state.archive.report((year, result, site)) is some(report)
             and is_site_report(report, old state, site, year)
         }
       }
@@ -130,26 +132,26 @@ pub fn restate_year(
   // They're the very reports that the checksum is of, and nothing else is stored.
   claim if succeeds {
     every (site, report) in reports.drafts(old state, year) {
-      state.restated_reports.row((year, result, site)) == report
+      state.archive.report((year, result, site)) == report
     }
   }
 
-  claim every key: (Int, Int, Text) {
+  claim every key: ReportKey {
     (key.0 == year and key.1 == latest + 1 and (old state).sites.has(key.2))
-      or state.restated_reports.row(key) == (old state).restated_reports.row(key)
+      or state.archive.report(key) == (old state).archive.report(key)
   }
 
   claim state.restatements.differs_only_at(old state.restatements, (year, latest + 1))
   claim identical(state, State {
     ..old state,
     restatements: state.restatements,
-    restated_reports: state.restated_reports,
+    archive: state.archive,
   })
 
   claim if fails { identical(state, old state) }
 
   // Those reports cite all of the year's bills, and none that isn't stored.
-  claim if succeeds and (old state).has_no_strays() { state.restates_every_bill_of(year, result) }
+  claim if succeeds and (old state).has_no_strays() { state.cites_every_bill_of(year, result) }
   claim if succeeds and (old state).has_what_is_cited() { state.has_what_is_cited() }
 
   number = next_number(state, year)
@@ -174,14 +176,7 @@ pub fn restate_year(
     )
   }
 
-  for at, (site, report) in drafts {
-    invariant every i in 0..at {
-      identical(state.restated_reports.row((year, number, drafts[i].0)), some(drafts[i].1))
-    }
-
-    state.restated_reports.insert((year, number, site), report)
-  }
-
+  state.archive.add_version(year, number, drafts)
   state.restatements.insert((year, number), restating)
   number
 }

@@ -1,10 +1,12 @@
 // The stored data, and the rules that every change to it has to follow.
+import bytes { Bytes }
 import json { Json }
 import time { Date, DayNumber, Year }
 import unicode
 import server/attachments
 import server/saved_state { Tx }
 import server/store
+import ./archive { Archive, ReportKey }
 import ./names { Name }
 import ./periods { Period }
 import ./roles { first_account_rank, office_rank, Role }
@@ -35,6 +37,8 @@ pub data Meter {
   first_day: Date,
   last_day: Date?,
 } where first_day.day_number() <= (last_day else first_day).day_number()
+
+pub Meter is Bytes
 
 pub fn Meter.service(self) -> Period {
   claim result.first == time.epoch_day(@first_day)
@@ -123,7 +127,7 @@ pub PreferenceIndexes is store.Indexes<(Text, Text), Preference> {
 }
 
 // The office's decision that a bill is no evidence for open years, or for later restatements.
-pub data Voiding is Json { reason: Text, voided_by: Text, voided_at: Moment }
+pub data Voiding is Json, Bytes { reason: Text, voided_by: Text, voided_at: Moment }
 
 // `share` is the part of the bill that falls in a report's year, and so is in no total.
 pub data VoidedBill { id: Text, void: Voiding, share: Int }
@@ -132,6 +136,9 @@ pub data MeterReport { id: Text, meter: Meter, statement: Statement }
 
 // One site's part of a year's report.
 pub data SiteReport { name: Name, meters: List<MeterReport>, voided: List<VoidedBill> = [] }
+
+// The archive saves these bytes, so a row type that's inside a report needs a line for Bytes too.
+pub SiteReport is Bytes { is_saved = true }
 
 pub fn SiteReport.cites(self, bill: Str) -> Bool {
   claim result
@@ -149,16 +156,6 @@ pub fn SiteReport.cited(self) -> List<Text> {
 
   listed = @meters.flat_map(meter => meter.statement.lines.map(line => line.entry.id))
   listed + @voided.map(it => it.id)
-}
-
-pub data ReportIndexes<K> { bill: store.Index<Text> }
-
-pub ReportIndexes<K: store.SavedKey> is store.Indexes<K, SiteReport> {
-  fn add_keys(edit self, _key: K, report: SiteReport) {
-    claim every id: Text { @bill.has(id) == ((old @bill).has(id) or report.cites(id)) }
-
-    for id in report.cited() { @bill.add(id) }
-  }
 }
 
 pub data Closing is Json { closed_by: Text, closed_at: Moment }
@@ -181,24 +178,13 @@ pub type State {
   pub voids: store.Table<Text, Voiding> = store.Table(),  // by bill id
 
   pub closed_years: store.Table<Int, Closing> = store.Table(),
-
-  // The reports of closed years, as they stood then, by year and site.
-  pub closed_reports: store.Table<(Int, Text), SiteReport, store.InMemory, ReportIndexes<(
-    Int,
-    Text,
-  )>> = store.Table(),
-
   pub restatements: store.Table<(Int, Int), Restating> = store.Table(),  // by year and number
 
-  // The reports of restatements, as they stood then, by year, number and site.
-  pub restated_reports: store.Table<(Int, Int, Text), SiteReport, store.InMemory, ReportIndexes<(
-    Int,
-    Int,
-    Text,
-  )>> = store.Table(),
+  // The reports of each closing and restatement, as they stood then.
+  pub archive: Archive = Archive(),
 }
 
-pub State is store.Tables
+pub State is store.Tables { archive as store.flat }
 
 pub const database = saved_state.Database<State>.new()
 
@@ -222,31 +208,8 @@ pub fn State.role_of(self, account: Str, rank: Int) -> Role {
 // A closed year's original is its version 0, and its restatements are numbered from 1.
 pub fn State.latest_version(self, year: Int) -> Int { @restatements.count_under(year) }
 
-// Returns none if there's no such version, or it was made before the site was added.
-pub fn State.report_in(self, year: Int, version: Int, site: Str) -> SiteReport? {
-  claim result
-    == if version == 0 {
-      @closed_reports.row((year, site))
-    } else {
-      @restated_reports.row((year, version, site))
-    }
-
-  if version == 0 { return @closed_reports.get((year, site)) }
-  @restated_reports.get((year, version, site))
-}
-
-// Whether any version of a closed year lists this bill, even as superseded, disputed or voided.
-pub fn State.is_cited(self, bill: Str) -> Bool {
-  claim result
-    == ((any key: (Int, Text) {
-      @closed_reports.row(key) is some(report) and report.cites(bill)
-    })
-      or any key: (Int, Int, Text) {
-        @restated_reports.row(key) is some(report) and report.cites(bill)
-      })
-
-  @closed_reports.count_by(it => it.bill, bill) > 0
-    or @restated_reports.count_by(it => it.bill, bill) > 0
+fn State.has_version(self, year: Int, version: Int) -> Bool {
+  if version == 0 { @closed_years.has(year) } else { @restatements.has((year, version)) }
 }
 
 // The name of the person who is making a change, to keep with what they did.
@@ -318,23 +281,12 @@ pub spec fn State.has_no_strays(self) -> Bool {
     }
 }
 
-// Every bill that has a day in the year is listed in one of that year's stored reports.
-pub spec fn State.cites_every_bill_of(self, year: Year) -> Bool {
+// Every bill that has a day in the year is listed in one of this version's stored reports.
+pub spec fn State.cites_every_bill_of(self, year: Year, version: Int) -> Bool {
   every id: Text {
     if @bills.row(id) is some(bill) and bill.usage.period.overlaps(Period.of_year(year)) {
       any site: Text {
-        @closed_reports.row((year, site)) is some(report) and report.cites(id)
-      }
-    }
-  }
-}
-
-// The same, of one of the year's restatements.
-pub spec fn State.restates_every_bill_of(self, year: Year, number: Int) -> Bool {
-  every id: Text {
-    if @bills.row(id) is some(bill) and bill.usage.period.overlaps(Period.of_year(year)) {
-      any site: Text {
-        @restated_reports.row((year, number, site)) is some(report) and report.cites(id)
+        @archive.report((year, version, site)) is some(report) and report.cites(id)
       }
     }
   }
@@ -353,22 +305,11 @@ pub spec fn State.has_sound_preferences(self) -> Bool {
   }
 }
 
-// Whatever any version of a closed year links to is there to download.
+// Whatever any version of a closed year links to is known to be cited, and is there to download.
 pub spec fn State.has_what_is_cited(self) -> Bool {
-  (every key: (Int, Text) {
-    every id: Text {
-      if @closed_reports.row(key) is some(report) and report.cites(id) {
-        @bills.row(id) is not none
-      }
-    }
-  })
-    and every key: (Int, Int, Text) {
-      every id: Text {
-        if @restated_reports.row(key) is some(report) and report.cites(id) {
-          @bills.row(id) is not none
-        }
-      }
-    }
+  @archive.has_true_citations() and every id: Text {
+    if @archive.lists_as_cited(id) { @bills.row(id) is not none }
+  }
 }
 
 pub proof fn new_state_is_valid() {
@@ -390,9 +331,8 @@ pub State is saved_state.Stored {
       preferences,
       voids,
       closed_years,
-      closed_reports,
       restatements,
-      restated_reports,
+      archive,
     } = after
 
     role = before.role_of(tx.user_id, tx.role)
@@ -478,11 +418,8 @@ pub State is saved_state.Stored {
     proved require kept_filed
 
     is_final = closed_years.all_old_rows(before.closed_years, _ => false)
-      and closed_reports.all_changes(before.closed_reports, ((year, _), old_report, _) => {
-        old_report is none and closed_years.has(year) and not before.closed_years.has(year)
-      })
-
-    kept_final = tx.keeps_rule("a closed year's reports never change", is_final)
+      and restatements.all_old_rows(before.restatements, _ => false)
+    kept_final = tx.keeps_rule("closing and restating are final", is_final)
     proved require kept_final
 
     tx.guard_rule(
@@ -502,29 +439,33 @@ pub State is saved_state.Stored {
     )
     proved require kept_next_version
 
-    is_restatement_final = restatements.all_old_rows(before.restatements, _ => false)
-      and restated_reports.all_changes(
-        before.restated_reports,
-        ((year, number, _), old_report, _) => {
-          old_report is none
-            and restatements.has((year, number))
-            and not before.restatements.has((year, number))
-        },
-      )
+    Archive { piece_counts, pieces, citations, closed_reports, restated_reports } = archive
+    are_reports_final = piece_counts.all_changes(
+      before.archive.piece_counts,
+      ((year, version, _), was, _) => {
+        was is none and after.has_version(year, version) and not before.has_version(year, version)
+      },
+    )
+      and pieces.all_changes(before.archive.pieces, ((year, version, _, _), was, _) => {
+        was is none and after.has_version(year, version) and not before.has_version(year, version)
+      })
+      and citations.all_old_rows(before.archive.citations, _ => false)
+      and closed_reports.all_changes(before.archive.closed_reports, (_, _, _) => false)
+      and restated_reports.all_changes(before.archive.restated_reports, (_, _, _) => false)
 
-    kept_restatement = tx.keeps_rule("a restatement never changes", is_restatement_final)
-    proved require kept_restatement
+    kept_reports = tx.keeps_rule("a version's reports never change", are_reports_final)
+    proved require kept_reports
 
     is_evidence_kept = bills.all_changes(
       before.bills,
-      (id, old_bill, _) => old_bill is none or not after.is_cited(id),
+      (id, old_bill, _) => old_bill is none or not archive.is_cited(id),
     )
     kept_evidence =
       tx.keeps_rule("a bill that a closed year cites is kept, with its file", is_evidence_kept)
     proved require kept_evidence
 
     is_voided_rightly =
-      voids.all_changes(before.voids, (id, _, _) => role is :office and before.is_cited(id))
+      voids.all_changes(before.voids, (id, _, _) => role is :office and before.archive.is_cited(id))
     tx.guard_rule("only the office voids a bill, and only a cited one", is_voided_rightly)
 
     kept_voided = tx.keeps_rule("voiding is final", voids.all_old_rows(before.voids, _ => false))
@@ -537,11 +478,15 @@ pub State is saved_state.Stored {
       proved require if before.has_sound_preferences() { is_own_site }
       proved require if before.has_what_is_cited() { after.has_what_is_cited() }
 
+      proved require every key: ReportKey {
+        if before.has_version(key.0, key.1) { archive.report(key) == before.archive.report(key) }
+      }
+
       // So the rule above keeps the file of every bill that a year had when it closed or was
       // restated.
       proved require every year: Year {
         if before.has_no_strays() and closed_years.has(year) and not before.closed_years.has(year) {
-          after.cites_every_bill_of(year)
+          after.cites_every_bill_of(year, 0)
         }
       }
 
@@ -550,7 +495,7 @@ pub State is saved_state.Stored {
           if before.has_no_strays()
               and restatements.has((year, number))
               and not before.restatements.has((year, number)) {
-            after.restates_every_bill_of(year, number)
+            after.cites_every_bill_of(year, number)
           }
         }
       }

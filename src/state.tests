@@ -2,6 +2,7 @@
 // would notice if a rule were weakened or removed.
 import ./dates { date, period }
 import ./reports
+import ./archive { Tampering }
 
 fn bill_for(first_day: Str, last_day: Str) -> Bill {
   Bill {
@@ -31,7 +32,7 @@ fn preference_over(bill: Str) -> Preference {
 }
 
 fn State.close(edit self, year: time.Year) {
-  for (site, report) in reports.for_year(self, year) { @closed_reports.put((year, site), report) }
+  @archive.add_version(year, 0, reports.drafts(self, year))
   @closed_years.put(year, closing)
 }
 
@@ -259,20 +260,26 @@ test "a voided bill keeps its meter and its unit, but not its days of service" {
   expect not is_allowed_once_voided(state => state.meters.remove("meter"))
 }
 
+fn State.tamper(edit self, tampering: Tampering, key: archive.ReportKey) {
+  archive.tamper(edit @archive, tampering, key)
+}
+
 test "a closed year's reports never change" {
-  empty = SiteReport { name: "Depot", meters: [] }
   expect not is_allowed("office", state => state.closed_years.remove(2025))
-  expect not is_allowed("office", state => state.closed_reports.remove((2025, "depot")))
-  expect not is_allowed("office", state => state.closed_reports.put((2025, "depot"), empty))
-  expect not is_allowed("office", state => state.closed_reports.put((2025, "lab"), empty))
-  expect not is_allowed("office", state => state.closed_reports.put((2026, "depot"), empty))
+  expect not is_allowed("office", state => archive.remove_citation(edit state.archive, "cited"))
+  tampering = each(Tampering.all)
+  expect not is_allowed("office", state => state.tamper(tampering, (2025, 0, "depot")))
+  if tampering is :no_count | :no_piece { return }
+  expect not is_allowed("office", state => state.tamper(tampering, (2025, 0, "lab")))
+  expect not is_allowed("office", state => state.tamper(tampering, (2026, 0, "depot")))
 }
 
 const restating = Restating { reason: "x", restated_by: "office", restated_at: Moment.epoch() }
 
 fn State.restate(edit self, year: time.Year, number: Int) {
-  for (site, report) in reports.drafts(self, year) {
-    @restated_reports.put((year, number, site), report)
+  // Version 0 is the original, whose reports are there already.
+  if number != 0 {
+    @archive.add_version(year, number, reports.drafts(self, year))
   }
 
   @restatements.put((year, number), restating)
@@ -304,15 +311,32 @@ test "a restatement is a closed year's next version, up to the tenth" {
 }
 
 test "a restatement never changes" {
-  empty = SiteReport { name: "Depot", meters: [] }
   reworded = Restating { ..restating, reason: "y" }
   expect not is_allowed_once_restated(1, state => state.restatements.put((2025, 1), reworded))
   expect not is_allowed_once_restated(1, state => state.restatements.remove((2025, 1)))
-  expect not is_allowed_once_restated(1, state => state.restated_reports.remove((2025, 1, "depot")))
-  keys: List<(Int, Int, Text)> = [(2025, 1, "depot"), (2025, 1, "lab"), (2025, 2, "depot")]
-  for key in keys {
-    expect not is_allowed_once_restated(1, state => state.restated_reports.put(key, empty))
+  tampering = each(Tampering.all)
+  expect not is_allowed_once_restated(1, state => state.tamper(tampering, (2025, 1, "depot")))
+  if tampering is :no_count | :no_piece { return }
+  expect not is_allowed_once_restated(1, state => state.tamper(tampering, (2025, 1, "lab")))
+  expect not is_allowed_once_restated(1, state => state.tamper(tampering, (2025, 2, "depot")))
+}
+
+test "a report that an earlier release kept whole never changes, and its bills are kept" {
+  var before = sample()
+  key: archive.ReportKey = (2026, each(0, 1), "depot")
+  before.closed_years.put(2026, closing)
+  before.restatements.put((2026, 1), restating)
+  archive.put_whole(edit before.archive, key, reports.drafts(before, 2026)[0].1)
+
+  var after = copy before
+  match each(0..4) {
+    0 => after.bills.remove("open")
+    1 => after.tamper(:whole, key)
+    2 => after.tamper(:count, key)
+    else => archive.remove_whole(edit after.archive, key)
   }
+
+  expect not follows_rules("office", before, after)
 }
 
 test "a bill that only a restatement cites can be voided, and not removed" {

@@ -1,10 +1,16 @@
 // Lays one meter's bills along its days, and decides which bill each day is counted from.
+import bytes { Bytes }
 import json { Json }
 import ./periods { Period }
 import ./usage { Reading, Usage }
 
 // Someone's decision that a bill is to be counted instead of the bill whose id is `over`.
-pub data Preference is Json { over: Text, reason: Text, decided_by: Text, decided_at: Moment }
+pub data Preference is Json, Bytes {
+  over: Text,
+  reason: Text,
+  decided_by: Text,
+  decided_at: Moment,
+}
 
 // What the timeline needs to know of a bill.
 pub data Entry { id: Text, usage: Usage, reading: Reading, preferences: List<Preference> = [] }

@@ -21,7 +21,9 @@ fn void(caller: Staff<Text>, request: Request, id: Str, why: Explanation) -> Res
 
 fn set_aside(edit state: State, id: Str, voiding: Voiding) -> Bill {
   claim succeeds
-    == ((old state).bills.has(id) and (old state).is_cited(id) and not (old state).voids.has(id))
+    == ((old state).bills.has(id)
+      and (old state).archive.is_cited(id)
+      and not (old state).voids.has(id))
   claim if succeeds { state.voids.row(id) == voiding }
   claim state.voids.differs_only_at(old state.voids, id)
   claim identical(state, State { ..old state, voids: state.voids })
@@ -31,7 +33,7 @@ fn set_aside(edit state: State, id: Str, voiding: Voiding) -> Bill {
     fail error.conflict("that bill is already voided", code: "voided")
   }
 
-  if not state.is_cited(id) {
+  if not state.archive.is_cited(id) {
     fail error.conflict("no closed year cites this bill, so it can be removed", code: "not_cited")
   }
 

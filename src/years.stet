@@ -2,6 +2,7 @@
 import error
 import format { Flat }
 import json { Json }
+import system
 import time { Year }
 import server/http { Request, Response, SignedIn, Staff }
 import server/verbs { Verbs }
@@ -16,14 +17,20 @@ import ./state { author_name, Closing, database, State }
 // These routes may go through every bill of a year.
 pub const whole_year = http.Options { cpu: 30s, time_limit: 120s, memory: 2 << 30 }
 
+// Adds routes that make a version, which only the machine's memory or disk may stop for its size.
+pub fn without_limits(edit router: http.Router<Text>, add: readonly fn(edit http.Router<Text>)) {
+  options = http.Options { time_limit: forever, memory: system.no_limit }
+  router.any_cpu(unlimited => unlimited.with(options, add))
+}
+
 pub fn add_routes(edit router: http.Router<Text>) {
   router.with(whole_year, group => {
     group.read("GET /years/:year/sites/:id", show_site)
     group.read("GET /years/:year/manifest", show_manifest)
     group.read("GET /years/:year/late-bills", list_late)
-    group.write("POST /years/:year/close", close)
   })
 
+  without_limits(edit router, group => group.write("POST /years/:year/close", close))
   router.read("GET /years", list_closed)
 }
 
