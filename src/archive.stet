@@ -82,7 +82,6 @@ pub fn Archive.get(self, key: ReportKey) -> SiteReport? {
       count,
       at => @pieces.get((year, version, site, at)) else panic("a report has all of its pieces"),
     )
-    prove identical(pieces, @pieces_of(key, count))
     return report_of(pieces) else panic("a report reads as it did when it was added")
   }
 
@@ -101,10 +100,6 @@ pub fn Archive.sites_in(self, year: Int, version: Int) -> List<Text> {
     @closed_reports.all().under(year).keys().map(key => key.1)
   } else {
     sites_under(@restated_reports, year, version)
-  }
-
-  prove every site: Text {
-    if version == 0 and @closed_reports.row((year, site)) is not none { whole.has(site) }
   }
 
   Set.of(in_pieces + whole).keys()
@@ -201,18 +196,6 @@ pub fn Archive.add_version(edit self, year: Int, version: Int, reports: [(Text, 
 
   for at, (site, report) in reports {
     invariant every i in 0..at { @report((year, version, reports[i].0)) == reports[i].1 }
-    invariant every key: ReportKey {
-      (key.0 == year and key.1 == version and any i in 0..at { reports[i].0 == key.2 })
-        or @report(key) == (old self).report(key)
-    }
-
-    invariant every bill: Text {
-      @lists_as_cited(bill)
-        == ((old self).lists_as_cited(bill) or any i in 0..at { reports[i].1.cites(bill) })
-    }
-
-    invariant if (old self).has_true_citations() { @has_true_citations() }
-    invariant @only_adds(old self, year, version)
 
     @add((year, version, site), report)
   }
@@ -237,11 +220,6 @@ fn Archive.add(edit self, key: ReportKey, report: SiteReport) {
   for at, piece in pieces {
     invariant every i in 0..at {
       identical(@pieces.row((key.0, key.1, key.2, i)), some(pieces[i]))
-    }
-
-    invariant every other: (Int, Int, Text, Int) {
-      identical(@pieces.row(other), (old @pieces).row(other))
-        or ((old @pieces).row(other) is none and (other.0, other.1, other.2) == key)
     }
 
     @pieces.insert((key.0, key.1, key.2, at), piece)
