@@ -1,3 +1,4 @@
+import tasks
 import server/scenarios
 import ./scenes {
   add_meter, add_site, created_id, Depot, is_conflict, log_in, new_person, with_depot, with_server,
@@ -140,5 +141,19 @@ test "a serial is refused just if another meter has its symbols, however they're
         )
       }
     }
+  })
+}
+
+test "when two spellings of a serial are sent at once, just one meter gets it" {
+  with_depot(depot => {
+    (registered, changed) = simulate(
+      only: [],
+      () => tasks.all(
+        () => register(depot, depot.site, "E-2"),
+        () => change(depot, depot.meter, "e2"),
+      ),
+    )
+
+    expect (registered.status(), changed.status()) is (201, 409) | (409, 200)
   })
 }
