@@ -63,8 +63,7 @@ fn main() {
   // Check the settings first, since opening the data may upgrade it, and that can't be undone.
   http_config.validate(host)
   with saved_state.Store = database.open(store_options) {
-    rank = roles.next_first_account_rank(database.members().list().items.map(member => member.role))
-    members.add_admin_from_env("ADMIN_NAME", "ADMIN_PASSWORD", database, role: rank)
+    people.add_first_account()
     cores.each(config.core_count(port), _ => {
       http.serve(
         host,

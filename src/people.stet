@@ -19,6 +19,20 @@ pub fn add_routes(edit router: http.Router<Text>) {
   })
 }
 
+// Adds the first account that the settings name, unless that name has been used.
+pub fn add_first_account() {
+  everyone = database.members()
+
+  // The library warns if a name that's in use has less than this rank.
+  rank = if Env.get("ADMIN_NAME") is some(name) and everyone.by_name(name) is not none {
+    first_account_rank
+  } else {
+    roles.next_first_account_rank(everyone.list().items.map(member => member.role))
+  }
+
+  members.add_admin_from_env("ADMIN_NAME", "ADMIN_PASSWORD", database, role: rank)
+}
+
 type RoleName = office | auditor | manager
 
 data PersonView is Json { id: Text, name: Text, role: RoleName, sites: List<Text>, disabled: Bool }

@@ -164,3 +164,17 @@ test "a first account is in the power of just the later ones, and is only one un
     }
   })
 }
+
+test "a start warns of its ADMIN_NAME only once that's no longer a first account" {
+  with_server(() => {
+    since = scenarios.checkpoint()
+    for name in ["admin", "second", "admin", "second"] { start_as(name) }
+    expect not since.was_logged("no working admin")
+
+    second = log_in("second")
+    expect use_power(second, :keep_in_office, second.get("/people").text_at("people.0.id")).status()
+      == 200
+    start_as("admin")
+    expect since.was_logged("no working admin")
+  })
+}
