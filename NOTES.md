@@ -3,7 +3,8 @@
 ## Open questions about the spec
 - **Should the other writes that take no body refuse one, as marking does?** The ticket names only
   marking. So the three `DELETE` routes and `POST /logout` still ignore a body, and removing a bill
-  with `{"dry_run": true}` removes it. `POST /login` also ignores names that it doesn't know in its body.
+  with `{"dry_run": true}` removes it. `POST /login` also ignores names that it doesn't know in its
+  body.
 
 ## Rules that must always hold
 A closed year's *versions* are its original manifest and each of its restatements. A bill's *days*
@@ -94,8 +95,8 @@ are its days of use, so they leave out the `last_day` of one that's marked as re
   though its scans are kept. Sites have no quota that would prevent either.
 - Sites' names are unique, ignoring case. A site can be renamed but not removed. A site has no
   report in a version that was made before it was added.
-- A serial's letters and digits may be of any script, and `É` isn't `E`. Serials that have no letter,
-  digit or dot all match each other. Changing a meter's utility is checked as a new serial is.
+- A serial's letters and digits may be of any script, and `É` isn't `E`. Serials that have no
+  letter, digit or dot all match each other. Changing a meter's utility is checked as a new serial is.
 - A stored meter that already matches another keeps its serial just as it's typed, or gets one that
   matches none. Both meters are counted until the office puts that right.
 - A meter doesn't move to another site, even for days after it was retired.

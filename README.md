@@ -251,8 +251,8 @@ from sign-in, and say nothing of timing.
 
 **Checked at each change, and tested:** only the office changes roles, sites and meters, and closes
 or restates years. Only the office voids a bill, and only a cited one. Only a first account adds
-someone to the office. No bill is added to a day that has 20. No meter is given a serial that matches
-another's.
+someone to the office. No bill is added to a day that has 20. No meter is given a serial that
+matches another's.
 
 **Only tested:**
 - Reading a request and writing the JSON, and so that a bill is stored as it was sent and that a
