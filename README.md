@@ -158,10 +158,10 @@ memory, or of `STET_MEMORY`. Closing a year of 1.3 GB (40 sites, each with 15,00
 reasons) took 10 s, and restating it took 11 s, with a peak of 8 GB (slow/large_years.stet). Once
 this release has closed or restated a year, an earlier one won't start on its data.
 
-At 10,000 meters, reading a draft takes about 0.8 s, and restating with its checksum about 1 s, or a
-fifth longer than closing. The server then peaks at about 450 MB, and each further restatement adds
-about 35 MB. A tenth restatement in which all 130,000 bills changed took 1.3 s, with a peak of
-930 MB. Removing, marking or voiding a bill takes about 1 ms, however many versions there are.
+At 10,000 meters, reading a draft takes about 0.8 s, and restating with its checksum about 1 s. The
+server then peaks at about 450 MB, and each further restatement adds about 15 MB. A tenth
+restatement in which all 130,000 bills changed also took 1 s, with a peak of 700 MB. Removing,
+marking or voiding a bill takes about 1 ms, however many versions there are.
 
 ## What's proved, and what isn't
 The proofs trust Stet's libraries, such as the store and its indexes. They say nothing of a request

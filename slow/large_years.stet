@@ -3,7 +3,7 @@
 // - `sites`: 40 sites with a piled meter each.
 //
 // Run it once for each, in an empty folder, with PROGRAM, PORT and URL set as for the scripts in
-// test/. Each takes some minutes, and `sites` needs about 12 GB of memory.
+// test/. `daily` takes about half an hour. `sites` takes four minutes, and needs 12 GB of memory.
 import codec
 import sha256
 import tasks
