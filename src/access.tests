@@ -3,8 +3,8 @@
 import server/scenarios { Reply, anonymous }
 import server/two_worlds
 import ./scenes {
-  add_meter, add_site, close_year, created_id, Depot, log_in, mark_bill, new_person, restate,
-  send_bill, void_bill, with_server,
+  add_meter, add_site, close_year, created_id, Depot, log_in, mark_bill, meter_json, new_person,
+  restate, send_bill, send_meter, void_bill, with_server,
 }
 
 with scenarios
@@ -83,8 +83,8 @@ test "a manager can't tell that another site has resolved an overlap" {
 
 test "a manager can't tell that another site has a new meter" {
   set_time_limit(5m)
-  meter = `{"serial":"G-1","utility":"gas","unit":"m3","first_day":"2020-01-01"}`
-  is_hidden_from_bo((depot, _, _) => depot.office.post("/sites/{depot.site}/meters", meter))
+  meter = meter_json("G-1", "gas", "m3")
+  is_hidden_from_bo((depot, _, _) => send_meter(depot.office, depot.site, meter))
 }
 
 test "a manager can't tell that there's a new site" {

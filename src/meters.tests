@@ -1,15 +1,11 @@
 import tasks
 import server/scenarios
 import ./scenes {
-  add_meter, add_site, created_id, Depot, is_conflict, log_in, new_person, with_depot, with_server,
+  add_meter, add_site, created_id, Depot, is_conflict, log_in, meter_json, new_person, send_meter,
+  with_depot, with_server,
 }
 
 with scenarios
-
-fn details(serial: Str, utility: Str, unit: Str, first_day: Str, last_day: Str) -> Text {
-  meter = json.object().put("serial", serial).put("utility", utility).put("unit", unit)
-  meter.put("first_day", first_day).put("last_day", last_day).finish()
-}
 
 test "the office registers, retires and removes a meter, which only its site's manager sees" {
   with_server(() => {
@@ -22,10 +18,13 @@ test "the office registers, retires and removes a meter, which only its site's m
     expect bo.get("/sites/{depot}/meters").status() == 404
     expect bo.get("/meters/{meter}").status() == 404
 
-    retired = details("E-1", "electricity", "kWh", "2020-01-01", "2026-06-30")
+    retired = meter_json("E-1", last_day: "2026-06-30")
     expect ann.put("/meters/{meter}", retired).status() == 403
     expect office.put("/meters/{meter}", retired).status() == 200
     expect ann.get("/meters/{meter}").text_at("last_day") == "2026-06-30"
+
+    back_in_use = retired.replace(`"2026-06-30"`, "null")
+    expect office.put("/meters/{meter}", back_in_use).json_at("last_day") == "null"
 
     expect office.delete("/meters/{meter}").status() == 204
     expect office.get("/meters/{meter}").status() == 404
@@ -37,13 +36,12 @@ test "a meter can't be registered twice, or end before it starts" {
     office = log_in("admin")
     (depot, lab) = (add_site(office, "Depot"), add_site(office, "Lab"))
     _ = add_meter(office, depot, "E-1")
-    path = "/sites/{lab}/meters"
-    again = details("e-1 ", "electricity", "kWh", "2026-01-01", "2026-01-01")
-    expect office.post(path, again).text_at("error") == "serial_taken"
-    backward = details("E-1", "gas", "m3", "2026-01-02", "2026-01-01")
-    expect office.post(path, backward).text_at("error") == "bad_period"
-    expect office.post(path, details("E-1", "gas", "m3", "2026-01-01", "2026-01-01")).status()
-      == 201
+    again = meter_json("e-1 ", first_day: "2026-01-01", last_day: "2026-01-01")
+    expect send_meter(office, lab, again).text_at("error") == "serial_taken"
+    backward = meter_json("E-1", "gas", "m3", "2026-01-02", "2026-01-01")
+    expect send_meter(office, lab, backward).text_at("error") == "bad_period"
+    one_day = meter_json("E-1", "gas", "m3", "2026-01-01", "2026-01-01")
+    expect send_meter(office, lab, one_day).status() == 201
   })
 }
 
@@ -52,27 +50,26 @@ test "a meter that has bills keeps its unit and their days" {
     _ = depot.add_bill("2026-01-01", "2026-01-31", 310)
     path = "/meters/{depot.meter}"
     for changed in [
-      details("E-1", "electricity", "MWh", "2020-01-01", "2026-12-31"),
-      details("E-1", "gas", "kWh", "2020-01-01", "2026-12-31"),
-      details("E-1", "electricity", "kWh", "2026-01-02", "2026-12-31"),
-      details("E-1", "electricity", "kWh", "2020-01-01", "2026-01-30"),
+      meter_json("E-1", unit: "MWh", last_day: "2026-12-31"),
+      meter_json("E-1", "gas", last_day: "2026-12-31"),
+      meter_json("E-1", first_day: "2026-01-02", last_day: "2026-12-31"),
+      meter_json("E-1", last_day: "2026-01-30"),
     ] {
       expect depot.office.put(path, changed).text_at("error") == "has_bills"
     }
 
     expect depot.office.delete(path).text_at("error") == "has_bills"
-    just_january = details("E-2", "electricity", "kWh", "2026-01-01", "2026-01-31")
+    just_january = meter_json("E-2", first_day: "2026-01-01", last_day: "2026-01-31")
     expect depot.office.put(path, just_january).status() == 200
   })
 }
 
 fn register(depot: Depot, site: Str, serial: Str, utility: Str = "electricity") -> scenarios.Reply {
-  meter = details(serial, utility, "kWh", "2025-01-01", "2026-12-31")
-  depot.office.post("/sites/{site}/meters", meter)
+  send_meter(depot.office, site, meter_json(serial, utility, "kWh", "2025-01-01", "2026-12-31"))
 }
 
 fn change(depot: Depot, id: Str, serial: Str, utility: Str = "electricity") -> scenarios.Reply {
-  depot.office.put("/meters/{id}", details(serial, utility, "kWh", "2025-01-01", "2026-12-31"))
+  depot.office.put("/meters/{id}", meter_json(serial, utility, "kWh", "2025-01-01", "2026-12-31"))
 }
 
 test "serials are compared by their letters, digits and dots, and shown as they were typed" {

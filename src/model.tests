@@ -5,7 +5,8 @@ import json
 import time { Date }
 import server/scenarios { Reply, TestClient, kill, start }
 import ./scenes {
-  add_site, created_id, log_in, mark_bill, restate, scan, send_bill, void_bill, with_server,
+  add_site, created_id, log_in, mark_bill, meter_json, restate, scan, send_bill, send_meter,
+  void_bill, with_server,
 }
 
 with scenarios
@@ -376,9 +377,8 @@ fn play(actions: [Action]) {
   with_server(() => {
     office = log_in("admin")
     meters = Meter.all.map(meter => {
-      details = json.object().put("serial", meter.name).put("utility", "gas").put("unit", "kWh")
-      body = details.put("first_day", date_of(0)).put("last_day", date_of(5)).finish()
-      created_id(office.post("/sites/{add_site(office, meter.name)}/meters", body))
+      details = meter_json(meter.name, "gas", "kWh", date_of(0), date_of(5))
+      created_id(send_meter(office, add_site(office, meter.name), details))
     })
 
     var model = Model { office, meters }

@@ -2,17 +2,10 @@
 import server/scenarios { Reply, anonymous, power_loss, start }
 import ./scenes {
   add_site, close_year, created_id, Depot, is_conflict, mark_bill, new_person, restate, scan,
-  send_bill, void_bill, with_depot,
+  send_bill, void_bill, with_meter_from_2025,
 }
 
 with scenarios
-
-fn with_meter_from_2025(scene: fn(Depot)) {
-  with_depot(depot => {
-    expect depot.set_service("2025-01-01").status() == 200
-    scene(depot)
-  })
-}
 
 fn send_marked(depot: Depot, first_day: Str, last_day: Str, quantity: Int) -> Reply {
   send_bill(depot.ann, depot.meter, first_day, last_day, quantity, read_to_read: "true")

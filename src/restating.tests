@@ -1,7 +1,7 @@
 import server/scenarios { Reply, TestClient, power_loss, start }
 import ./scenes {
-  add_meter, add_site, close_year, created_id, Depot, is_conflict, new_person, restate, scan,
-  send_bill, void_bill, with_depot,
+  add_meter, add_site, close_year, created_id, Depot, is_conflict, meter_json, new_person, restate,
+  scan, send_bill, send_meter, void_bill, with_depot,
 }
 
 with scenarios
@@ -200,16 +200,11 @@ test "restating one year leaves another's late bills and count of restatements a
   })
 }
 
-fn add_gas_meter(office: TestClient, site: Str, first_day: Str) -> Text {
-  meter = json.object().put("serial", "G-1").put("utility", "gas").put("unit", "m3")
-  created_id(office.post("/sites/{site}/meters", meter.put("first_day", first_day).finish()))
-}
-
 test "a site that was added after closing is in the restatement, and not in the original" {
   with_closed_year(books => {
     Depot { office, ann, site, .. } = books.depot
     lab = add_site(office, "Lab")
-    meter = add_gas_meter(office, lab, "2025-07-01")
+    meter = created_id(send_meter(office, lab, meter_json("G-1", "gas", "m3", "2025-07-01")))
     gas = created_id(send_bill(office, meter, "2025-07-01", "2025-09-30", 920))
     expect is_conflict(restate(office, 2025), "incomplete")
     expect restate(office, 2025, accept_incomplete: true).status() == 201
@@ -234,7 +229,7 @@ test "a site that was added after closing is in the restatement, and not in the 
 test "a total that's gone is listed as a change, with no bills" {
   with_open_year(books => {
     Depot { office, site, .. } = books.depot
-    meter = add_gas_meter(office, site, "2025-01-01")
+    meter = created_id(send_meter(office, site, meter_json("G-1", "gas", "m3", "2025-01-01")))
     expect close_year(office, 2025).status() == 200
     expect is_conflict(restate(office, 2025), "unchanged")
     expect office.delete("/meters/{meter}").status() == 204
@@ -308,7 +303,7 @@ test "a change that the year's sites don't show leaves it unchanged" {
   with_closed_year(books => {
     Depot { office, site, .. } = books.depot
     _ = books.depot.add_bill("2026-01-01", "2026-01-31", 310)
-    _ = add_gas_meter(office, site, "2026-01-01")
+    _ = created_id(send_meter(office, site, meter_json("G-1", "gas", "m3", "2026-01-01")))
     expect books.depot.set_service("2024-01-01", "2026-01-31").status() == 200
     expect is_conflict(restate(office, 2025), "unchanged")
 

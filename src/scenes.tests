@@ -42,10 +42,27 @@ pub fn new_person(office: TestClient, name: Str, role: Str, sites: List<Text> = 
   log_in(name)
 }
 
+// The body that registers or changes a meter.
+pub fn meter_json(
+  serial: Str,
+  utility: Str = "electricity",
+  unit: Str = "kWh",
+  first_day: Str = "2020-01-01",
+  last_day: Text? = none,
+) -> Text {
+  var meter = json.object().put("serial", serial).put("utility", utility).put("unit", unit)
+  meter = meter.put("first_day", first_day)
+  if last_day is some(day) { meter = meter.put("last_day", day) }
+  meter.finish()
+}
+
+pub fn send_meter(client: TestClient, site: Str, meter: Str) -> Reply {
+  client.post("/sites/{site}/meters", meter)
+}
+
 // Adds an electricity meter that has been in service since 2020, and returns its id.
 pub fn add_meter(office: TestClient, site: Str, serial: Str, unit: Str = "kWh") -> Text {
-  meter = json.object().put("serial", serial).put("utility", "electricity").put("unit", unit)
-  created_id(office.post("/sites/{site}/meters", meter.put("first_day", "2020-01-01").finish()))
+  created_id(send_meter(office, site, meter_json(serial, unit: unit)))
 }
 
 // What `send_bill` sends as a bill's scan.
@@ -132,9 +149,13 @@ pub fn void_bill(client: TestClient, id: Str, reason: Str = "mistyped") -> Reply
 
 // Has the office change the meter's days of service.
 pub fn Depot.set_service(self, first_day: Str, last_day: Text? = none) -> Reply {
-  meter = json.object().put("serial", "E-1").put("utility", "electricity").put("unit", "kWh")
-  @office.put(
-    "/meters/{@meter}",
-    meter.put("first_day", first_day).put("last_day", last_day).finish(),
-  )
+  @office.put("/meters/{@meter}", meter_json("E-1", first_day: first_day, last_day: last_day))
+}
+
+// Like `with_depot`, but the meter has only been in service since 2025.
+pub fn with_meter_from_2025(scene: fn(Depot)) {
+  with_depot(depot => {
+    expect depot.set_service("2025-01-01").status() == 200
+    scene(depot)
+  })
 }

@@ -1,8 +1,7 @@
-import json
 import server/scenarios { Reply, TestClient, power_loss, start }
 import ./scenes {
-  add_meter, close_year, created_id, Depot, is_conflict, new_person, scan, send_bill, void_bill,
-  with_depot,
+  add_meter, close_year, created_id, Depot, is_conflict, meter_json, new_person, scan, send_bill,
+  void_bill, with_depot,
 }
 
 with scenarios
@@ -112,8 +111,7 @@ test "a voided bill is listed after its meter's service has ended, and keeps the
 
     expect office.delete("/meters/{meter}").text_at("error") == "has_bills"
     for (utility, unit) in [("electricity", "MWh"), ("gas", "kWh")] {
-      details = json.object().put("serial", "E-1").put("utility", utility).put("unit", unit)
-      body = details.put("first_day", "2025-12-01").finish()
+      body = meter_json("E-1", utility, unit, "2025-12-01")
       expect office.put("/meters/{meter}", body).text_at("error") == "has_bills"
     }
   })

@@ -2,7 +2,8 @@ import json
 import time { Date }
 import server/scenarios { Reply, day, power_loss, start, wait }
 import ./scenes {
-  add_meter, add_site, close_year, created_id, Depot, new_person, scan, send_bill, with_depot,
+  add_meter, add_site, close_year, created_id, Depot, meter_json, new_person, scan, send_bill,
+  send_meter, with_depot,
 }
 
 with scenarios
@@ -72,8 +73,7 @@ test "the manifest adds up each figure across sites, and keeps utilities with on
   with_depot(depot => {
     office = depot.office
     lab = add_site(office, "Lab")
-    gas = `{"serial":"G-1","utility":"gas","unit":"kWh","first_day":"2020-01-01"}`
-    gas_meter = created_id(office.post("/sites/{lab}/meters", gas))
+    gas_meter = created_id(send_meter(office, lab, meter_json("G-1", "gas")))
     lab_meter = add_meter(office, lab, "E-2")
     for (meter, daily) in [(depot.meter[..], 1), (gas_meter, 10), (lab_meter, 100)] {
       _ = created_id(send_bill(office, meter, "2026-01-01", "2026-01-03", daily * 3, "estimated"))
@@ -142,8 +142,7 @@ test "one day's gap at any site holds up closing, but a day out of service doesn
     refused = office.post("/years/2026/close", `{"accept_incomplete":false}`)
     expect refused.text_at("error") == "incomplete"
 
-    meter = json.object().put("serial", "E-2").put("utility", "electricity").put("unit", "kWh")
-    retired = meter.put("first_day", "2020-01-01").put("last_day", "2026-12-30").finish()
+    retired = meter_json("E-2", last_day: "2026-12-30")
     expect office.put("/meters/{lab_meter}", retired).status() == 200
     expect office.post("/years/2026/close", `{"accept_incomplete":false}`).status() == 200
   })
@@ -168,7 +167,7 @@ test "a closed year keeps its manifest and every file that it cites, whatever ha
       expect office.delete("/bills/{cited}").text_at("error") == "cited"
     }
 
-    renamed = `{"serial":"E-9","utility":"electricity","unit":"kWh","first_day":"2026-01-01"}`
+    renamed = meter_json("E-9", first_day: "2026-01-01")
     expect ann.delete("/bills/{next_year}").status() == 204
     expect ann.put("/bills/{crossing}/preferred-over/{disputed}", `{"reason":"x"}`).status() == 200
     expect office.put("/sites/{site}", `{"name":"Sold"}`).status() == 200
