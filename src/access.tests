@@ -4,7 +4,7 @@ import server/scenarios { Reply, anonymous }
 import server/two_worlds
 import ./scenes {
   add_meter, add_site, close_year, created_id, Depot, log_in, mark_bill, meter_json, new_person,
-  restate, send_bill, send_meter, void_bill, with_server,
+  prefer_bill, restate, send_bill, send_meter, void_bill, with_server,
 }
 
 with scenarios
@@ -73,12 +73,7 @@ test "a manager can't tell that a restatement took in another site's late bill" 
 
 test "a manager can't tell that another site has resolved an overlap" {
   set_time_limit(5m)
-  is_hidden_from_bo(
-    (depot, one, other) => depot.ann.put(
-      "/bills/{one}/preferred-over/{other}",
-      `{"reason":"reissued"}`,
-    )
-  )
+  is_hidden_from_bo((depot, one, other) => prefer_bill(depot.ann, one, other))
 }
 
 test "a manager can't tell that another site has a new meter" {

@@ -1,7 +1,6 @@
 // A row of the store has a limit, and a report doesn't. So no row may grow with a report.
-import json
 import server/scenarios { kill, start, stored_rows }
-import ./scenes { add_meter, close_year, Depot, restate, void_bill, with_depot }
+import ./scenes { add_meter, close_year, Depot, prefer_bill, restate, void_bill, with_depot }
 
 with scenarios
 
@@ -22,8 +21,7 @@ fn grow(depot: Depot, growth: Growth) {
       ids = List.filled_by(20, _ => depot.add_bill(day, day, 1))
       for at, id in ids {
         for other in ids[..at] {
-          why = json.object().put("reason", longest).finish()
-          expect depot.ann.put("/bills/{id}/preferred-over/{other}", why).status() == 200
+          expect prefer_bill(depot.ann, id, other, longest).status() == 200
         }
       }
     }

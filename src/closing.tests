@@ -1,7 +1,8 @@
 import tasks
 import server/scenarios { power_loss, start }
 import ./scenes {
-  add_meter, add_site, close_as_read, Depot, is_conflict, new_person, void_bill, with_depot,
+  add_meter, add_site, close_as_read, Depot, is_conflict, new_person, prefer_bill, void_bill,
+  with_depot,
 }
 
 with scenarios
@@ -49,7 +50,7 @@ test "any change to what was read holds up closing, even if the total is the sam
     stale = office.get("/years/2026/manifest")
     match each(Change.all) {
       :upload => _ = depot.add_bill("2026-01-01", "2026-01-01", 0, "estimated")
-      :prefer => _ = office.put("/bills/{ids[0]}/preferred-over/{ids[1]}", `{"reason":"x"}`)
+      :prefer => _ = prefer_bill(office, ids[0], ids[1])
       :void => _ = void_bill(office, ids[0])
       :rename => _ = office.put("/sites/{site}", `{"name":"Dépôt <\"2\">"}`)
       :retire => _ = depot.set_service("2020-01-01", "2026-12-30")

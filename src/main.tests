@@ -6,7 +6,7 @@ import server/request_search
 import server/scenarios { Reply, TestClient, power_loss, start, wait }
 import ./scenes {
   add_meter, add_person, add_site, close_year, created_id, Depot, is_conflict, log_in, mark_bill,
-  new_person, restate, scan, send_bill, void_bill, with_depot, with_server,
+  new_person, prefer_bill, restate, scan, send_bill, void_bill, with_depot, with_server,
 }
 
 with scenarios
@@ -42,7 +42,7 @@ test "when two people each prefer the other's bill at once, just one is counted"
     ids = [10, 200].map(quantity => depot.add_bill("2026-01-01", "2026-01-10", quantity))
     statuses = simulate(only: [], () => tasks.map_index(2, i => {
       client = if i == 0 { depot.ann } else { depot.office }
-      client.put("/bills/{ids[i]}/preferred-over/{ids[1 - i]}", `{"reason":"x"}`).status()
+      prefer_bill(client, ids[i], ids[1 - i]).status()
     }))
 
     expect statuses == [200, 200]
@@ -205,7 +205,7 @@ fn set_up_site(name: Str) -> Customer {
   ids = [1, 2].map(
     quantity => created_id(send_bill(manager, meter, "2026-12-22", "2027-01-10", quantity))
   )
-  expect manager.put("/bills/{ids[0]}/preferred-over/{ids[1]}", `{"reason":"x"}`).status() == 200
+  expect prefer_bill(manager, ids[0], ids[1]).status() == 200
   expect mark_bill(manager, ids[1]).status() == 200
 
   // The sites share their years, so each closes a different one. It then has a bill voided that

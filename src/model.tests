@@ -5,8 +5,8 @@ import json
 import time { Date }
 import server/scenarios { Reply, TestClient, kill, start }
 import ./scenes {
-  add_site, created_id, log_in, mark_bill, meter_json, restate, scan, send_bill, send_meter,
-  void_bill, with_server,
+  add_site, created_id, figures, log_in, mark_bill, meter_json, prefer_bill, restate, scan,
+  send_bill, send_meter, void_bill, with_server, withdraw_preference,
 }
 
 with scenarios
@@ -171,7 +171,7 @@ fn Model.act(edit self, action: Action) {
       is_clash = bill != other
         and (bill.meter, bill.reading) == (other.meter, other.reading)
         and max(bill.first, other.first) <= min(bill.last, other.last)
-      reply = @office.put("/bills/{bill.id}/preferred-over/{other.id}", `{"reason":"x"}`)
+      reply = prefer_bill(@office, bill.id, other.id)
       if @books.voided.has(bill) or @books.voided.has(other) {
         expect reply.status() == 409 and reply.text_at("error") == "voided"
         return
@@ -185,7 +185,7 @@ fn Model.act(edit self, action: Action) {
     :withdraw(place) => {
       if @books.preferences.is_empty() { return }
       (chosen, rejected) = @books.preferences.remove(place % @books.preferences.size)
-      expect @office.delete("/bills/{chosen}/preferred-over/{rejected}").status() == 204
+      expect withdraw_preference(@office, chosen, rejected).status() == 204
     }
     :void(place) => {
       bill = @pick(place) else return
@@ -339,9 +339,8 @@ fn check_changes(draft: Reply, before: Books, after: Books, year: Year) {
   expect draft.int_at("changes.size") == if is_same { 0 } else { 1 }
   if is_same { return }
 
-  names = ["total", "estimated", "gap_days", "overlap_days"]
-  expect names.map(it => draft.int_at("changes.0.before.{it}")) == before.figures(year)
-  expect names.map(it => draft.int_at("changes.0.after.{it}")) == after.figures(year)
+  expect figures(draft, "changes.0.before") == before.figures(year)
+  expect figures(draft, "changes.0.after") == after.figures(year)
   sent = items_at(draft, "changes.0.bills")
     .map(it => (draft.text_at("{it}.id"), draft.int_at("{it}.before"), draft.int_at("{it}.after")))
 

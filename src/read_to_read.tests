@@ -1,8 +1,8 @@
 // Bills that run from reading to reading, whether they're uploaded marked or marked later.
 import server/scenarios { Reply, anonymous, power_loss, start }
 import ./scenes {
-  add_site, close_year, created_id, Depot, is_conflict, mark_bill, new_person, restate, scan,
-  send_bill, void_bill, with_meter_from_2025,
+  add_site, close_year, created_id, Depot, figures, is_conflict, mark_bill, new_person, prefer_bill,
+  restate, scan, send_bill, void_bill, with_meter_from_2025, withdraw_preference,
 }
 
 with scenarios
@@ -21,20 +21,15 @@ fn first_of_month(months_on: Int) -> Text {
   "{2025 + months_on / 12}-{(months_on % 12 + 1).zero_pad(2)}-01"
 }
 
-fn figures(depot: Depot, year: Int = 2025) -> List<Int> {
-  manifest = depot.office.get("/years/{year}/manifest")
-  ["total", "estimated", "gap_days", "overlap_days"].map(it => manifest.int_at("totals.0.{it}"))
-}
-
 fn has_no_bills_in_2026(depot: Depot) -> Bool {
   depot.office.get("/years/2026/manifest").json_at("sites.0.meters.0.bills") == "[]"
-    and figures(depot, 2026) == [0, 0, 365, 0]
+    and depot.figures(2026) == [0, 0, 365, 0]
 }
 
 test "a year of bills that are uploaded marked adds up, with no overlaps" {
   with_meter_from_2025(depot => {
     for (from, to, quantity) in twelve() { _ = created_id(send_marked(depot, from, to, quantity)) }
-    expect figures(depot) == [36_500, 0, 0, 0]
+    expect depot.figures(2025) == [36_500, 0, 0, 0]
 
     manifest = depot.office.get("/years/2025/manifest")
     (december, stretch) = ("sites.0.meters.0.bills.11", "sites.0.meters.0.timeline.11")
@@ -51,7 +46,7 @@ test "marked bills that share a day of use still overlap" {
   with_meter_from_2025(depot => {
     _ = created_id(send_marked(depot, "2025-01-01", "2025-02-01", 3_100))
     _ = created_id(send_marked(depot, "2025-01-31", "2025-02-10", 1_000))
-    expect figures(depot) == [3_900, 0, 325, 1]
+    expect depot.figures(2025) == [3_900, 0, 325, 1]
 
     report = depot.ann.get("/years/2025/sites/{depot.site}")
     expect report.int_at("overlaps.size") == 1
@@ -68,7 +63,7 @@ test "a closing reading can be on the day after a meter's service ends" {
     expect is_conflict(unmarked, "out_of_service")
     expect is_conflict(send_marked(depot, "2025-06-01", "2025-07-02", 3_000), "out_of_service")
     expect send_marked(depot, "2025-06-01", "2025-07-01", 3_000).status() == 201
-    expect figures(depot) == [3_000, 0, 151, 0]
+    expect depot.figures(2025) == [3_000, 0, 151, 0]
     expect is_conflict(depot.set_service("2025-01-01", "2025-06-29"), "has_bills")
   })
 }
@@ -113,7 +108,7 @@ test "a year of bills adds up once each is marked, and each keeps its id, its da
   with_meter_from_2025(depot => {
     Depot { office, ann, .. } = depot
     ids = twelve().map(((from, to, quantity)) => depot.add_bill(from, to, quantity))
-    expect figures(depot) == [34_269, 0, 0, 11] and figures(depot, 2026)[0] == 97
+    expect depot.figures(2025) == [34_269, 0, 0, 11] and depot.figures(2026)[0] == 97
 
     replies = ids.map(id => mark_bill(ann, id))
     expect replies.all(reply => reply.status() == 200)
@@ -123,7 +118,7 @@ test "a year of bills adds up once each is marked, and each keeps its id, its da
       start([])
     }
 
-    expect figures(depot) == [36_500, 0, 0, 0] and has_no_bills_in_2026(depot)
+    expect depot.figures(2025) == [36_500, 0, 0, 0] and has_no_bills_in_2026(depot)
     for at, (from, to, quantity) in twelve() {
       bill = ann.get("/bills/{ids[at]}")
       expect bill.body == replies[at].body and bill.text_at("id") == ids[at]
@@ -158,17 +153,16 @@ test "marking leaves a preference in place, even once its bills share no day" {
     ann = depot.ann
     january = depot.add_bill("2025-01-01", "2025-02-01", 3_100)
     february = depot.add_bill("2025-02-01", "2025-03-01", 2_800)
-    preference = "/bills/{february}/preferred-over/{january}"
-    expect ann.put(preference, `{"reason":"x"}`).status() == 200
-    expect figures(depot) == [5_803, 0, 305, 0]
+    expect prefer_bill(ann, february, january).status() == 200
+    expect depot.figures(2025) == [5_803, 0, 305, 0]
 
     for id in [january, february] { expect mark_bill(ann, id).status() == 200 }
-    expect figures(depot) == [5_900, 0, 306, 0]
+    expect depot.figures(2025) == [5_900, 0, 306, 0]
     report = ann.get("/years/2025/sites/{depot.site}")
     for at in [0, 1] { expect report.int_at("meters.0.bills.{at}.superseded") == 0 }
     expect report.text_at("meters.0.bills.1.preferred_over.0.over") == january
-    expect ann.delete(preference).status() == 204
-    expect is_conflict(ann.put(preference, `{"reason":"x"}`), "no_overlap")
+    expect withdraw_preference(ann, february, january).status() == 204
+    expect is_conflict(prefer_bill(ann, february, january), "no_overlap")
   })
 }
 
@@ -176,9 +170,9 @@ test "an estimate is counted on the day of a marked bill's closing reading" {
   with_meter_from_2025(depot => {
     january = depot.add_bill("2025-01-01", "2025-02-01", 3_100)
     _ = depot.add_bill("2025-02-01", "2025-02-28", 2_800, "estimated")
-    expect figures(depot) == [5_800, 2_700, 306, 0]
+    expect depot.figures(2025) == [5_800, 2_700, 306, 0]
     expect mark_bill(depot.ann, january).status() == 200
-    expect figures(depot) == [5_900, 2_800, 306, 0]
+    expect depot.figures(2025) == [5_900, 2_800, 306, 0]
   })
 }
 
@@ -252,7 +246,7 @@ test "a cited bill is put right by voiding it, uploading it marked and restating
     right = send_marked(depot, "2025-12-15", "2026-01-14", 1_000)
     expect restate(office, 2025, accept_incomplete: true).status() == 201
     restated = office.get("/years/2025/restatements/1")
-    expect restated.int_at("totals.0.total") == 567 and figures(depot, 2026)[0] == 433
+    expect restated.int_at("totals.0.total") == 567 and depot.figures(2026)[0] == 433
 
     // It's already marked, so marking it changes nothing, though it's cited or even voided.
     expect mark_bill(ann, created_id(right)).body == right.body

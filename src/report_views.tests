@@ -1,22 +1,9 @@
-import server/attachments
 import ./dates { date, period }
 import ./reports
 import ./restating
+import ./samples { bill_for, preference_over }
 import ./state { Bill, Meter, Restating, Site, Voiding }
-import ./usage { Usage }
 import ./closing
-
-fn bill_for(first_day: Str, last_day: Str, quantity: usage.Quantity) -> Bill {
-  Bill {
-    meter: "m",
-    usage: Usage { period: period(first_day, last_day), quantity },
-    reading: :actual,
-    file: attachments.fake_file("scan"),
-    file_name: "bill.pdf",
-    uploaded_by: "ann",
-    uploaded_at: Moment.epoch(),
-  }
-}
 
 fn with_closed_year() -> State {
   var state = State {}
@@ -33,8 +20,7 @@ fn with_closed_year() -> State {
   state.bills.put("a", bill_for("2025-12-29", "2026-01-01", 40))
   state.bills.put("b", bill_for("2025-12-30", "2025-12-30", 7))
   state.bills.put("c", bill_for("2025-12-31", "2025-12-31", 9))
-  preference = Preference { over: "a", reason: "x", decided_by: "ann", decided_at: Moment.epoch() }
-  state.preferences.put(("b", "a"), preference)
+  state.preferences.put(("b", "a"), preference_over("a"))
   closing.close_year(edit state, 2025, true, none, Closing {
     closed_by: "admin",
     closed_at: Moment.from_seconds(1_800_000_000),

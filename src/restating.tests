@@ -1,7 +1,7 @@
 import server/scenarios { Reply, TestClient, power_loss, start }
 import ./scenes {
-  add_meter, add_site, close_year, created_id, Depot, is_conflict, meter_json, new_person, restate,
-  scan, send_bill, send_meter, void_bill, with_depot,
+  add_meter, add_site, close_year, created_id, Depot, figures, is_conflict, meter_json, new_person,
+  prefer_bill, restate, scan, send_bill, send_meter, void_bill, with_depot,
 }
 
 with scenarios
@@ -30,10 +30,6 @@ fn add_late_bill(depot: Depot) -> Text { depot.add_bill("2025-12-01", "2026-01-1
 
 const draft_path = "/years/2025/restatements/draft"
 
-fn figures_at(reply: Reply, path: Str) -> List<Int> {
-  ["total", "estimated", "gap_days", "overlap_days"].map(it => reply.int_at("{path}.{it}"))
-}
-
 // Each bill of the manifest's only change, with its `before` and `after`.
 fn changed_bills(manifest: Reply) -> List<(Text, Int, Int)> {
   expect manifest.int_at("changes.size") == 1
@@ -60,8 +56,8 @@ test "a closed year's draft counts a late bill, shows what that changes, and sto
     expect draft.json_at("closed") == original.json_at("closed")
     expect draft.int_at("totals.0.total") == 36_500
     expect changed_bills(draft) == [(books.estimate, 2_800, 0), (late, 0, 3_100)]
-    expect figures_at(draft, "changes.0.before") == [36_200, 2_800, 0, 0]
-    expect figures_at(draft, "changes.0.after") == [36_500, 0, 0, 0]
+    expect figures(draft, "changes.0.before") == [36_200, 2_800, 0, 0]
+    expect figures(draft, "changes.0.after") == [36_500, 0, 0, 0]
     expect ["utility", "unit", "bills.1.site", "bills.1.meter"].map(
       it => draft.text_at("changes.0.{it}")
     ) == ["electricity", "kWh", site, meter]
@@ -164,7 +160,7 @@ test "a manager resolves a late overlap, which moves units between bills and not
     Depot { office, ann, site, .. } = books.depot
     clash = books.depot.add_bill("2025-11-21", "2025-11-30", 1_000)
     report = ann.get("{draft_path}/sites/{site}")
-    expect figures_at(report, "totals.0") == [35_200, 2_800, 0, 10]
+    expect figures(report) == [35_200, 2_800, 0, 10]
     expect report.int_at("overlaps.size") == 1
     expect report.json_at("overlaps.0.bills") == json.encode([books.reading, clash])
     expect ann.get("/years/2025/sites/{site}").json_at("overlaps") == "[]"
@@ -172,14 +168,13 @@ test "a manager resolves a late overlap, which moves units between bills and not
     expect ann.get("/years/2025/late-bills").text_at("bills.0.id") == clash
 
     stale = office.get(draft_path)
-    expect ann.put("/bills/{clash}/preferred-over/{books.reading}", `{"reason":"x"}`).status()
-      == 200
+    expect prefer_bill(ann, clash, books.reading).status() == 200
     expect is_conflict(restate(office, 2025, draft: stale), "changed")
     expect restate(office, 2025).status() == 201
 
     restated = office.get("/years/2025/restatements/1")
-    expect figures_at(restated, "changes.0.before") == [36_200, 2_800, 0, 0]
-    expect figures_at(restated, "changes.0.after") == [36_200, 2_800, 0, 0]
+    expect figures(restated, "changes.0.before") == [36_200, 2_800, 0, 0]
+    expect figures(restated, "changes.0.after") == [36_200, 2_800, 0, 0]
     expect changed_bills(restated) == [(books.reading, 33_400, 32_400), (clash, 0, 1_000)]
   })
 }
@@ -212,8 +207,8 @@ test "a site that was added after closing is in the restatement, and not in the 
     restated = office.get("/years/2025/restatements/1")
     expect changed_bills(restated) == [(gas, 0, 920)]
     expect restated.text_at("changes.0.utility") == "gas"
-    expect figures_at(restated, "changes.0.before") == [0, 0, 0, 0]
-    expect figures_at(restated, "changes.0.after") == [920, 0, 92, 0]
+    expect figures(restated, "changes.0.before") == [0, 0, 0, 0]
+    expect figures(restated, "changes.0.after") == [920, 0, 92, 0]
 
     ida = new_person(office, "ida", "auditor")
     expect ida.get("/years/2025/restatements/1/sites/{lab}").body == restated.json_at("sites.1")
@@ -239,8 +234,8 @@ test "a total that's gone is listed as a change, with no bills" {
     expect restated.int_at("totals.size") == 1
     expect restated.text_at("totals.0.utility") == "electricity"
     expect changed_bills(restated).is_empty() and restated.text_at("changes.0.utility") == "gas"
-    expect figures_at(restated, "changes.0.before") == [0, 0, 365, 0]
-    expect figures_at(restated, "changes.0.after") == [0, 0, 0, 0]
+    expect figures(restated, "changes.0.before") == [0, 0, 365, 0]
+    expect figures(restated, "changes.0.after") == [0, 0, 0, 0]
   })
 }
 

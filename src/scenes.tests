@@ -139,12 +139,29 @@ pub fn restate(
   client.post("/years/{year}/restatements", body.finish())
 }
 
+pub fn prefer_bill(client: TestClient, id: Str, over: Str, reason: Str = "reissued") -> Reply {
+  client.put("/bills/{id}/preferred-over/{over}", json.object().put("reason", reason).finish())
+}
+
+pub fn withdraw_preference(client: TestClient, id: Str, over: Str) -> Reply {
+  client.delete("/bills/{id}/preferred-over/{over}")
+}
+
 pub fn mark_bill(client: TestClient, id: Str) -> Reply {
   client.post("/bills/{id}/read-to-read", "")
 }
 
 pub fn void_bill(client: TestClient, id: Str, reason: Str = "mistyped") -> Reply {
   client.post("/bills/{id}/void", json.object().put("reason", reason).finish())
+}
+
+// The `total`, `estimated`, `gap_days` and `overlap_days` of a report's first total, or at `path`.
+pub fn figures(reply: Reply, path: Str = "totals.0") -> List<Int> {
+  ["total", "estimated", "gap_days", "overlap_days"].map(it => reply.int_at("{path}.{it}"))
+}
+
+pub fn Depot.figures(self, year: Int) -> List<Int> {
+  figures(@office.get("/years/{year}/manifest"))
 }
 
 // Has the office change the meter's days of service.

@@ -3,18 +3,7 @@
 import ./dates { date, period }
 import ./reports
 import ./archive { Tampering }
-
-fn bill_for(first_day: Str, last_day: Str) -> Bill {
-  Bill {
-    meter: "meter",
-    usage: Usage { period: period(first_day, last_day), quantity: 1 },
-    reading: :actual,
-    file: attachments.fake_file("scan"),
-    file_name: "bill.pdf",
-    uploaded_by: "ann",
-    uploaded_at: Moment.epoch(),
-  }
-}
+import ./samples { bill_for, preference_over }
 
 const gas_meter = Meter {
   site: "depot",
@@ -26,10 +15,6 @@ const gas_meter = Meter {
 }
 
 const closing = Closing { closed_by: "office", closed_at: Moment.epoch() }
-
-fn preference_over(bill: Str) -> Preference {
-  Preference { over: bill, reason: "x", decided_by: "ann", decided_at: Moment.epoch() }
-}
 
 fn State.close(edit self, year: time.Year) {
   @archive.add_version(year, 0, reports.drafts(self, year))
@@ -43,7 +28,7 @@ fn sample() -> State {
   state.grants.put("bo", :manager(["lab"]))
   state.grants.put("ida", :auditor)
   state.sites.put("depot", Site { name: "Depot" })
-  state.meters.put("meter", gas_meter)
+  state.meters.put("m", gas_meter)
   state.bills.put("cited", bill_for("2025-12-01", "2025-12-31"))
   state.bills.put("open", bill_for("2026-01-01", "2026-01-31"))
   state.close(2025)
@@ -68,7 +53,7 @@ test "only the office changes roles, sites and meters, and closes years" {
   is_office = user == "office"
   expect is_allowed(user, state => state.grants.put("bo", :auditor)) == is_office
   expect is_allowed(user, state => state.sites.put("depot", Site { name: "Yard" })) == is_office
-  expect is_allowed(user, state => state.meters.put("meter", Meter { ..gas_meter, serial: "E-2" }))
+  expect is_allowed(user, state => state.meters.put("m", Meter { ..gas_meter, serial: "E-2" }))
     == is_office
   expect is_allowed(user, state => state.close(2026)) == is_office
 }
@@ -88,13 +73,13 @@ test "a bill keeps its meter, its unit and its days of service" {
     "office",
     state => state.bills.put("new", bill_for("2024-12-31", "2025-01-01")),
   )
-  expect not is_allowed("office", state => state.meters.remove("meter"))
+  expect not is_allowed("office", state => state.meters.remove("m"))
   for changed in [
     Meter { ..gas_meter, unit: "MWh" },
     Meter { ..gas_meter, site: "lab" },
     Meter { ..gas_meter, last_day: date("2026-01-30") },
   ] {
-    expect not is_allowed("office", state => state.meters.put("meter", changed))
+    expect not is_allowed("office", state => state.meters.put("m", changed))
   }
 }
 
@@ -109,7 +94,7 @@ test "a bill is refused just if one of its days has 20 already" (piles: Piles) {
   var state = sample(), counts = Map<(Text, Int), Int>()
   state.meters.put("spare", Meter { ..gas_meter, serial: "E-2" })
   for Pile { is_spare, one_end, other_end, copies, reading } in piles {
-    meter: Text = if is_spare { "spare" } else { "meter" }
+    meter: Text = if is_spare { "spare" } else { "m" }
     (first, last) = (origin + min(one_end, other_end), origin + max(one_end, other_end))
     days = List.filled_by(last - first + 1, i => (meter, first + i))
     usage = Usage { period: Period { first, last }, quantity: 1 }
@@ -130,7 +115,7 @@ test "no meter is given a serial that matches another's, but those that match al
   twin = Meter { ..gas_meter, serial: "e1" }
   expect not is_allowed("office", state => state.meters.put("twin", twin))
   expect is_allowed("office", state => state.meters.put("twin", Meter { ..twin, utility: :heat }))
-  expect is_allowed("office", state => state.meters.put("meter", twin))
+  expect is_allowed("office", state => state.meters.put("m", twin))
 
   var before = sample()
   before.meters.put("twin", twin)
@@ -255,9 +240,9 @@ test "voiding is final" {
 test "a voided bill keeps its meter and its unit, but not its days of service" {
   (later, in_mwh) =
     (Meter { ..gas_meter, first_day: date("2026-01-01") }, Meter { ..gas_meter, unit: "MWh" })
-  expect is_allowed_once_voided(state => state.meters.put("meter", later))
-  expect not is_allowed_once_voided(state => state.meters.put("meter", in_mwh))
-  expect not is_allowed_once_voided(state => state.meters.remove("meter"))
+  expect is_allowed_once_voided(state => state.meters.put("m", later))
+  expect not is_allowed_once_voided(state => state.meters.put("m", in_mwh))
+  expect not is_allowed_once_voided(state => state.meters.remove("m"))
 }
 
 fn State.tamper(edit self, tampering: Tampering, key: archive.ReportKey) {

@@ -1,7 +1,7 @@
 import server/scenarios { Reply, TestClient, power_loss, start }
 import ./scenes {
-  add_meter, close_year, created_id, Depot, is_conflict, meter_json, new_person, scan, send_bill,
-  void_bill, with_depot,
+  add_meter, close_year, created_id, Depot, figures, is_conflict, meter_json, new_person,
+  prefer_bill, scan, send_bill, void_bill, with_depot,
 }
 
 with scenarios
@@ -17,16 +17,12 @@ fn with_mistyped_bill(scene: fn(Depot, Str)) {
   })
 }
 
-fn prefer(client: TestClient, id: Str, other: Str) -> Reply {
-  client.put("/bills/{id}/preferred-over/{other}", `{"reason":"x"}`)
-}
-
 test "voiding a mistyped bill puts the open year right, and leaves the closed one as it was" {
   with_mistyped_bill((depot, wrong) => {
     office = depot.office
     closed = office.get("/years/2025/manifest")
     right = depot.add_bill("2025-12-15", "2026-01-14", 1000)
-    expect prefer(office, right, wrong).status() == 200
+    expect prefer_bill(office, right, wrong).status() == 200
     expect office.get("/years/2026/manifest").int_at("totals.0.total") == 1359
 
     voided = void_bill(office, wrong)
@@ -71,7 +67,8 @@ test "voiding a mistyped bill puts the open year right, and leaves the closed on
 test "a meter is retired after its last good bill, and the year closes with the voided one listed" {
   with_mistyped_bill((depot, wrong) => {
     office = depot.office
-    expect prefer(office, depot.add_bill("2025-12-15", "2026-01-14", 1000), wrong).status() == 200
+    expect prefer_bill(office, depot.add_bill("2025-12-15", "2026-01-14", 1000), wrong).status()
+      == 200
     _ = void_bill(office, wrong)
     expect depot.set_service("2025-12-01", "2026-01-13").text_at("error") == "has_bills"
     expect depot.set_service("2025-12-01", "2026-01-14").status() == 200
@@ -88,14 +85,13 @@ test "a meter is retired after its last good bill, and the year closes with the 
 test "an estimate is counted once the reading that superseded it is voided" {
   with_mistyped_bill((depot, wrong) => {
     _ = depot.add_bill("2026-02-01", "2026-02-28", 280, "estimated")
-    figures = ["total", "estimated", "gap_days"]
     before = depot.ann.get("/years/2026/sites/{depot.site}")
-    expect figures.map(it => before.int_at("totals.0.{it}")) == [949, 0, 47]
+    expect figures(before) == [949, 0, 47, 0]
     expect not before.contains("void")
 
     expect void_bill(depot.office, wrong).status() == 200
     after = depot.ann.get("/years/2026/sites/{depot.site}")
-    expect figures.map(it => after.int_at("totals.0.{it}")) == [280, 280, 337]
+    expect figures(after) == [280, 280, 337, 0]
   })
 }
 
@@ -132,8 +128,8 @@ test "only the office voids a bill, once, with a reason, and only if it's cited"
     expect void_bill(new_person(office, "oz", "office"), wrong, reason).status() == 200
     expect is_conflict(void_bill(office, wrong, "another"), "voided")
     expect office.get("/bills/{wrong}").text_at("void.reason") == reason
-    expect is_conflict(prefer(office, right, wrong), "voided")
-    expect is_conflict(prefer(office, wrong, right), "voided")
+    expect is_conflict(prefer_bill(office, right, wrong), "voided")
+    expect is_conflict(prefer_bill(office, wrong, right), "voided")
   })
 }
 

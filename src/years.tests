@@ -2,8 +2,8 @@ import json
 import time { Date }
 import server/scenarios { Reply, day, power_loss, start, wait }
 import ./scenes {
-  add_meter, add_site, close_year, created_id, Depot, meter_json, new_person, scan, send_bill,
-  send_meter, with_depot,
+  add_meter, add_site, close_year, created_id, Depot, figures, meter_json, new_person, prefer_bill,
+  scan, send_bill, send_meter, with_depot,
 }
 
 with scenarios
@@ -27,9 +27,7 @@ test "a site's report shows its gaps and overlaps, and what each day is counted 
     expect days_in(report, "gaps") == ["2026-01-31 to 2026-02-28", "2026-04-10 to 2026-12-31"]
     expect days_in(report, "overlaps") == ["2026-03-31 to 2026-03-31"]
     expect report.json_at("overlaps.0.bills") == json.encode([spring, clash])
-    expect report.int_at("totals.0.total") == 100 + 100 + 600 + 45
-    expect report.int_at("totals.0.estimated") == 100
-    expect report.int_at("totals.0.gap_days") == 29 + 266
+    expect figures(report) == [100 + 100 + 600 + 45, 100, 29 + 266, 1]
 
     statuses = List.filled_by(7, i => report.text_at("meters.0.timeline.{i}.status"))
     expect statuses == ["estimated", "actual", "gap", "actual", "overlap", "actual", "gap"]
@@ -82,10 +80,9 @@ test "the manifest adds up each figure across sites, and keeps utilities with on
     }
 
     manifest = office.get("/years/2026/manifest")
-    figures = ["total", "estimated", "gap_days", "overlap_days"]
     expect manifest.int_at("totals.size") == 2 and manifest.text_at("totals.1.utility") == "gas"
-    expect figures.map(it => manifest.int_at("totals.0.{it}")) == [505, 303, 2 * 359, 2]
-    expect figures.map(it => manifest.int_at("totals.1.{it}")) == [50, 30, 359, 1]
+    expect figures(manifest) == [505, 303, 2 * 359, 2]
+    expect figures(manifest, "totals.1") == [50, 30, 359, 1]
     expect manifest.json_at("totals.0.meters") == json.encode([depot.meter, lab_meter])
   })
 }
@@ -169,7 +166,7 @@ test "a closed year keeps its manifest and every file that it cites, whatever ha
 
     renamed = meter_json("E-9", first_day: "2026-01-01")
     expect ann.delete("/bills/{next_year}").status() == 204
-    expect ann.put("/bills/{crossing}/preferred-over/{disputed}", `{"reason":"x"}`).status() == 200
+    expect prefer_bill(ann, crossing, disputed).status() == 200
     expect office.put("/sites/{site}", `{"name":"Sold"}`).status() == 200
     expect office.put("/meters/{meter}", renamed).status() == 200
     expect office.delete("/meters/{spare}").status() == 204
@@ -217,7 +214,7 @@ test "a closed year doesn't name a bill that can still be removed" {
     Depot { office, ann, .. } = depot
     crossing = depot.add_bill("2025-12-15", "2026-01-14", 1000)
     next = depot.add_bill("2026-01-14", "2026-02-13", 900)
-    expect ann.put("/bills/{crossing}/preferred-over/{next}", `{"reason":"x"}`).status() == 200
+    expect prefer_bill(ann, crossing, next).status() == 200
     expect close_year(office, 2025).status() == 200
 
     // The decision is about a day of 2026, so it's in that year's manifest alone.
