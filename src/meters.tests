@@ -90,6 +90,17 @@ test "serials are compared by their letters, digits and dots, and shown as they 
   })
 }
 
+test "serials with no symbols all match, and letters of any script count" {
+  with_depot(depot => {
+    for (serial, twin) in [("---", "//"), ("Ж-1", "ж1")] {
+      expect register(depot, depot.site, serial).status() == 201
+      expect is_conflict(register(depot, depot.site, twin), "serial_taken")
+    }
+
+    expect register(depot, depot.site, "Д-1").status() == 201
+  })
+}
+
 // What counts in a serial, each in two ways that it might be typed.
 table Symbol | usual: Str | other: Str {
   e          | "E"        | "e"

@@ -1,7 +1,7 @@
-import server/scenarios { Reply, TestClient }
+import server/scenarios { Reply }
 import ./scenes {
-  add_meter, created_id, Depot, figures, new_person, prefer_bill, send_bill, with_depot,
-  withdraw_preference,
+  add_meter, created_id, Depot, figures, is_conflict, new_person, prefer_bill, send_bill,
+  with_depot, with_meter_from_2025, withdraw_preference,
 }
 
 with scenarios
@@ -57,5 +57,24 @@ test "only bills that clash can be chosen between, and not by an auditor" {
 
     twin = depot.add_bill("2026-01-01", "2026-01-10", 1)
     expect prefer_bill(new_person(depot.office, "ida", "auditor"), twin, bill).status() == 403
+  })
+}
+
+test "preferences don't chain, so a bill that's corrected twice needs a third" {
+  with_meter_from_2025(depot => {
+    Depot { office, ann, .. } = depot
+    ids = [1_000, 2_000, 3_000].map(it => depot.add_bill("2025-01-01", "2025-12-31", it))
+    expect prefer_bill(ann, ids[1], ids[0]).status() == 200
+    expect prefer_bill(ann, ids[2], ids[1]).status() == 200
+    expect depot.figures(2025) == [0, 0, 0, 365]
+    expect is_conflict(office.post("/years/2025/close", `{}`), "incomplete")
+
+    expect prefer_bill(ann, ids[2], ids[0]).status() == 200
+    expect depot.figures(2025) == [3_000, 0, 0, 0]
+    manifest = office.get("/years/2025/manifest")
+    expect [0, 1].map(at => manifest.int_at("sites.0.meters.0.bills.{at}.superseded"))
+      == [1_000, 2_000]
+    expect office.post("/years/2025/close", `{}`).status() == 200
+    for id in ids { expect is_conflict(ann.delete("/bills/{id}"), "cited") }
   })
 }

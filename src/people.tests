@@ -41,6 +41,18 @@ test "a change of role applies to a session that's already open" {
   })
 }
 
+test "leaving out `disabled` doesn't let someone back in" {
+  with_server(() => {
+    office = log_in("admin")
+    id = add_person(office, "ida", "auditor")
+    expect office.put("/people/{id}", `{"role":"auditor","disabled":true}`).status() == 200
+
+    refused = office.put("/people/{id}", `{"role":"auditor"}`)
+    expect refused.status() == 400 and refused.text_at("field") == "disabled"
+    expect try_login("ida", "ida password").status() == 403
+  })
+}
+
 test "the office can't take over the first account, or give a role that makes no sense" {
   with_server(() => {
     admin = log_in("admin")

@@ -1,9 +1,9 @@
-// A write is refused if any of what it sends would be ignored.
+// What a write does with input that it doesn't take.
 import codec
 import sha256
 import server/scenarios { Reply, anonymous, fill_in_path, served_routes, stored_rows }
 import ./scenes {
-  add_person, close_as_read, close_year, Depot, is_conflict, mark_bill, restate, with_depot,
+  add_person, close_as_read, close_year, Depot, is_conflict, log_in, mark_bill, restate, with_depot,
 }
 
 with scenarios
@@ -139,5 +139,22 @@ test "marking refuses any body but an empty one" {
 
     expect stored_rows() == rows
     expect depot.ann.post(path, "\{ }\n").status() == 200
+  })
+}
+
+test "removing a bill and logging out ignore a body, and logging in ignores names in its own" {
+  with_depot(depot => {
+    (first, second) = (depot.office, log_in("admin"))
+    id = depot.add_bill("2025-01-01", "2025-01-31", 310)
+    expect first.call("DELETE", "/bills/{id}", `{"x": 1}`).status() == 204
+    expect first.get("/bills/{id}").status() == 404
+
+    expect is_unknown(first.post("/logout?all=true", ""), "all")
+    expect first.get("/sites").status() == 200
+    expect first.post("/logout", `{"all": true}`).status() == 204
+    expect first.get("/sites").status() == 401 and second.get("/sites").status() == 200
+
+    login = `{"name":"admin","password":"admin password","x":1}`
+    expect anonymous().post("/login", login).status() == 200
   })
 }

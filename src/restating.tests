@@ -1,4 +1,4 @@
-import server/scenarios { Reply, TestClient, power_loss, start }
+import server/scenarios { Reply, power_loss, start }
 import ./scenes {
   add_meter, add_site, close_year, created_id, Depot, figures, is_conflict, meter_json, new_person,
   prefer_bill, restate, scan, send_bill, send_meter, void_bill, with_depot,
@@ -321,5 +321,31 @@ test "a bill that was voided for an open year drops out of the closed one when t
     restated = office.get("/years/2025/restatements/1")
     expect restated.json_at("totals") == "[]" and restated.int_at("sites.0.voided.size") == 3
     expect changed_bills(restated) == [(books.reading, 33_400, 0), (late, 3_100, 0)]
+  })
+}
+
+test "years close in any order, and restating one leaves the others that share its bill alone" {
+  with_depot(depot => {
+    office = depot.office
+    expect depot.set_service("2023-01-01").status() == 200
+    id = depot.add_bill("2023-01-01", "2025-12-31", 1_000)
+    for year in [2025, 2023, 2024] {
+      expect office.post("/years/{year}/close", `{}`).status() == 200
+    }
+
+    years = [2023, 2024, 2025]
+    expect [0, 1, 2].map(at => office.get("/years").int_at("years.{at}.year")) == years
+    originals = years.map(year => office.get("/years/{year}/manifest"))
+    expect originals.map(it => it.int_at("totals.0.total")) == [333, 334, 333]
+
+    expect void_bill(office, id).status() == 200
+    expect restate(office, 2024, accept_incomplete: true).status() == 201
+    restated = office.get("/years/2024/restatements/1")
+    expect figures(restated) == [0, 0, 366, 0] and changed_bills(restated) == [(id, 334, 0)]
+    for at, year in years {
+      expect office.get("/years/{year}/manifest").body == originals[at].body
+    }
+
+    expect [0, 1, 2].map(at => office.get("/years").int_at("years.{at}.restatements")) == [0, 1, 0]
   })
 }

@@ -1,4 +1,4 @@
-import server/scenarios { Reply, TestClient, power_loss, start }
+import server/scenarios { power_loss, start }
 import ./scenes {
   add_meter, close_year, created_id, Depot, figures, is_conflict, meter_json, new_person,
   prefer_bill, scan, send_bill, void_bill, with_depot,

@@ -3,7 +3,7 @@ import time { Date }
 import server/scenarios { Reply, day, power_loss, start, wait }
 import ./scenes {
   add_meter, add_site, close_year, created_id, Depot, figures, meter_json, new_person, prefer_bill,
-  scan, send_bill, send_meter, with_depot,
+  scan, send_bill, send_meter, with_depot, with_meter_from_2025,
 }
 
 with scenarios
@@ -84,6 +84,24 @@ test "the manifest adds up each figure across sites, and keeps utilities with on
     expect figures(manifest) == [505, 303, 2 * 359, 2]
     expect figures(manifest, "totals.1") == [50, 30, 359, 1]
     expect manifest.json_at("totals.0.meters") == json.encode([depot.meter, lab_meter])
+  })
+}
+
+test "units that are spelled differently have separate totals, and a reading of 0 is evidence" {
+  with_meter_from_2025(depot => {
+    Depot { office, ann, site, .. } = depot
+    other =
+      created_id(send_meter(office, site, meter_json("E-2", "electricity", "kwh", "2025-01-01")))
+    _ = depot.add_bill("2025-01-01", "2025-12-31", 36_500)
+    _ = created_id(send_bill(ann, other, "2025-01-01", "2025-12-31", 3_650, "estimated"))
+    _ = created_id(send_bill(ann, other, "2025-08-01", "2025-08-31", 0))
+
+    manifest = office.get("/years/2025/manifest")
+    expect manifest.int_at("totals.size") == 2
+    expect [0, 1].map(at => manifest.text_at("totals.{at}.unit")) == ["kWh", "kwh"]
+    expect figures(manifest) == [36_500, 0, 0, 0]
+    expect figures(manifest, "totals.1") == [3_340, 3_340, 0, 0]
+    expect office.post("/years/2025/close", `{}`).status() == 200
   })
 }
 
