@@ -2,7 +2,7 @@
 // marks and removes a later bill on each, and prints how long that took. Run it in an empty folder,
 // with PROGRAM, PORT and URL set as for the scripts in test/.
 import tasks
-import ../test/driver { changed_bills, check, day_of_2025, figure, is_refused }
+import ../test/driver { changed_bills, check, day_of_2025, figure }
 
 const meter_count = 10_000
 
@@ -105,7 +105,10 @@ fn main() {
   timed("removing them all", () => each_within_a_minute(i => office.remove_bill(februaries[i])))
 
   cited = meters[meter_count / 2].1
-  check(is_refused("cited", () => office.mark_bill(cited)), "a cited bill isn't marked")
+  check(
+    office.answer("POST", "/bills/{cited}/read-to-read") == "409 cited",
+    "a cited bill isn't marked",
+  )
   check(office.answer("DELETE", "/bills/{cited}") == "409 cited", "a cited bill isn't removed")
   driver.stop(server)
 }

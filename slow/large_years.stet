@@ -4,8 +4,6 @@
 //
 // Run it once for each, in an empty folder, with PROGRAM, PORT and URL set as for the scripts in
 // test/. `daily` takes about half an hour. `sites` takes four minutes, and needs 12 GB of memory.
-import codec
-import sha256
 import tasks
 import ../test/driver { check, day_of_2025, Office }
 
@@ -37,7 +35,7 @@ fn add_piled_sites(office: Office) -> Text {
   sites[39]
 }
 
-fn checksum_at(office: Office, path: Url) -> Text { codec.hex(sha256.sha256(office.read(path))) }
+fn checksum_at(office: Office, path: Url) -> Text { driver.checksum(office.read(path)) }
 
 fn main() {
   var server = driver.start()

@@ -13,7 +13,9 @@ data Login is Json { name: Text, password: Text }
 data Session is Json { token: Text }
 data Row is Json { id: Text }
 
-// Gives the server the data folder that an earlier release wrote.
+const longest_reason = "x".repeat(2_000)
+
+// Gives the server one of the data folders in old_data/.
 pub fn restore(files: [(Str, [u8])]) {
   io.make_folders("data/blobs")
   folder: Path = "data"
@@ -55,38 +57,36 @@ pub fn log_in(name: Str = "admin") -> Office {
   Office { api }
 }
 
-pub data Refused { status: u16, code: Text }
-
 pub fn check(holds: Bool, what: Literal) {
   if not holds { panic("it's not true that {what}") }
 }
 
-pub fn is_refused<T: Owned, E>(code: Str, create: fn() -> T fails Refused | E) -> Bool fails E {
-  _ = create() catch Refused(refused) { return refused == Refused { status: 409, code } }
-  false
+// Returns the reply's status, and its code if it's an error, as in "409 cited".
+pub fn Office.answer(self, method: Literal, path: Url, body: Str = "") -> Text {
+  outcome(@send(method, path, body))
 }
 
-fn Office.create(self, path: Url, body: web.Body) -> Text {
-  json.decode<Row>(@post_for(201, path, body)).id
+fn outcome(reply: web.Response) -> Text {
+  if reply.status < 400 { return "{reply.status}" }
+  "{reply.status} {json.parse(reply.body).at("error").text()}"
 }
 
-// Returns the reply's body if it has this status.
-fn Office.post_for(self, status: u16, path: Url, body: web.Body) -> List<u8> {
-  :response(reply) =
-    @api.send(path, web.Request { method: "POST", body }) else panic("no reply came")
-  if reply.status != status {
-    fail Refused { status: reply.status, code: json.parse(reply.body).at("error").text() }
-  }
+// An upload takes a body of any type.
+fn Office.send(self, method: Literal, path: Url, body: [u8]) -> web.Response {
+  request = web.Request { method, body: :bytes("application/json", body) }
+  :response(reply) = @api.send(path, request) else panic("no reply came")
+  reply
+}
 
+// For a write that has to be accepted, with this status. Returns the reply's body.
+fn Office.write(self, method: Literal, path: Url, body: [u8], status: u16) -> List<u8> {
+  reply = @send(method, path, body)
+  if reply.status != status { panic("a write got {outcome(reply)}, and not {status}") }
   reply.body
 }
 
-// Returns the reply's status, and its code if it's an error, as in "409 cited".
-pub fn Office.answer(self, method: Literal, path: Url, body: Str = "") -> Text {
-  request = web.Request { method, body: :bytes("application/json", body) }
-  :response(reply) = @api.send(path, request) else panic("no reply came")
-  if reply.status < 400 { return "{reply.status}" }
-  "{reply.status} {json.parse(reply.body).at("error").text()}"
+fn Office.create(self, path: Url, body: [u8]) -> Text {
+  json.decode<Row>(@write("POST", path, body, 201)).id
 }
 
 // The id of the account that was added in this place, from 0.
@@ -96,15 +96,28 @@ pub fn Office.person(self, at: Int) -> Text {
 }
 
 pub fn Office.add_site(self, number: Int) -> Text {
-  @create("/sites", :bytes("application/json", json.object().put("name", "Site {number}").finish()))
+  @create("/sites", json.object().put("name", "Site {number}").finish())
+}
+
+// The body that registers or changes an electricity meter.
+pub fn meter_json(serial: Str, first_day: Str = "2020-01-01", last_day: Text? = none) -> Text {
+  meter = json.object().put("serial", serial).put("utility", "electricity").put("unit", "kWh")
+  meter.put("first_day", first_day).put("last_day", last_day).finish()
 }
 
 pub fn Office.add_meter(self, site: Str, number: Int) -> Text {
-  meter = json.object().put("serial", "E-{number}").put("utility", "electricity").put("unit", "kWh")
-  @create(
-    "/sites/{site}/meters",
-    :bytes("application/json", meter.put("first_day", "2020-01-01").finish()),
-  )
+  @create("/sites/{site}/meters", meter_json("E-{number}"))
+}
+
+pub fn upload_path(
+  meter: Str,
+  first_day: time.Date,
+  last_day: time.Date,
+  quantity: Int,
+  read_to_read: Bool = false,
+  reading: Str = "actual",
+) -> Url {
+  "/meters/{meter}/bills?first_day={first_day}&last_day={last_day}&quantity={quantity}&reading={reading}&file_name=bill.pdf&read_to_read={read_to_read}"
 }
 
 pub fn Office.add_bill(
@@ -117,10 +130,7 @@ pub fn Office.add_bill(
   read_to_read: Bool = false,
   reading: Str = "actual",
 ) -> Text {
-  @create(
-    "/meters/{meter}/bills?first_day={first_day}&last_day={last_day}&quantity={quantity}&reading={reading}&file_name=bill.pdf&read_to_read={read_to_read}",
-    :bytes("application/pdf", scan),
-  )
+  @create(upload_path(meter, first_day, last_day, quantity, read_to_read, reading), scan)
 }
 
 // Gives the meter 1,000 six-day bills, each preferred to the 15 before it with the longest reason.
@@ -130,33 +140,28 @@ pub fn Office.pile(self, meter: Str) {
     @add_bill(meter, day_of_2025(i / 3), day_of_2025(i / 3 + 5), 600, "scan {i}")
   })
 
-  longest = json.object().put("reason", "x".repeat(2_000)).finish()
+  why = json.object().put("reason", longest_reason).finish()
   _ = tasks.map_index(1_000, max_tasks: 64, i => {
     for other in ids[max(i - 15, 0)..i] {
-      check(
-        @answer("PUT", "/bills/{ids[i]}/preferred-over/{other}", longest) == "200",
-        "it's piled",
-      )
+      _ = @write("PUT", "/bills/{ids[i]}/preferred-over/{other}", why, 200)
     }
   })
 }
 
-pub fn Office.remove_bill(self, id: Str) {
-  _ = @api.request("/bills/{id}", web.Request { method: "DELETE" })
-}
+pub fn Office.remove_bill(self, id: Str) { _ = @write("DELETE", "/bills/{id}", "", 204) }
 
-pub fn Office.mark_bill(self, id: Str) { _ = @post_for(200, "/bills/{id}/read-to-read", :empty) }
+pub fn Office.mark_bill(self, id: Str) { _ = @write("POST", "/bills/{id}/read-to-read", "", 200) }
 
 pub fn Office.void_bill(self, id: Str) {
-  longest = json.object().put("reason", "x".repeat(2_000))
-  _ = @api.post("/bills/{id}/void", :bytes("application/json", longest.finish()))
+  _ = @write("POST", "/bills/{id}/void", json.object().put("reason", longest_reason).finish(), 200)
 }
+
+pub fn checksum(sent: [u8]) -> Text { codec.hex(sha256.sha256(sent)) }
 
 // `draft` is the year's manifest, as it was just read.
 pub fn Office.close(self, year: Int, draft: [u8]) {
-  checksum = codec.hex(sha256.sha256(draft))
-  body = json.object().put("accept_incomplete", true).put("manifest_sha256", checksum)
-  _ = @api.post("/years/{year}/close", :bytes("application/json", body.finish()))
+  body = json.object().put("accept_incomplete", true).put("manifest_sha256", checksum(draft))
+  _ = @write("POST", "/years/{year}/close", body.finish(), 200)
 }
 
 pub fn Office.read(self, path: Url) -> List<u8> {
@@ -165,12 +170,14 @@ pub fn Office.read(self, path: Url) -> List<u8> {
 
 pub fn Office.manifest(self, year: Int) -> List<u8> { @read("/years/{year}/manifest") }
 
-// `draft` is the year's draft, as it was just read.
+// The body that restates a year. `draft` is the year's draft, as it was just read.
+pub fn restating_json(draft: [u8]) -> Text {
+  body = json.object().put("accept_incomplete", true).put("manifest_sha256", checksum(draft))
+  body.put("reason", longest_reason).finish()
+}
+
 pub fn Office.restate(self, year: Int, draft: [u8]) {
-  checksum = codec.hex(sha256.sha256(draft))
-  body = json.object().put("accept_incomplete", true).put("manifest_sha256", checksum)
-  longest = body.put("reason", "x".repeat(2_000))
-  _ = @post_for(201, "/years/{year}/restatements", :bytes("application/json", longest.finish()))
+  _ = @write("POST", "/years/{year}/restatements", restating_json(draft), 201)
 }
 
 // `version` is a restatement's number, or "draft".
@@ -180,7 +187,7 @@ pub fn Office.restatement(self, year: Int, version: Str) -> List<u8> {
 
 // How many restatements the first closed year has.
 pub fn Office.restatement_count(self) -> Int {
-  years = json.parse(@api.request("/years", web.Request {}).body)
+  years = json.parse(@read("/years"))
   years.at("years").item(0).at("restatements").int()
 }
 

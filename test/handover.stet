@@ -1,8 +1,8 @@
 // Takes over from the first accounts `admin` and `second`, which were added by a release that gave
-// them one rank. That release wrote later_release/data/, so it may not be edited.
+// them one rank. old_data/README.md describes its data.
 import ./driver { check }
 
-const stored = embed "later_release/data/"
+const stored = embed "old_data/before_report_pieces/data/"
 const demotion = `{"role":"auditor","disabled":false}`
 const lockout = `{"role":"office","disabled":true}`
 

@@ -2,7 +2,7 @@
 // one meter. slow/full_year.stet gives every meter a year of bills.
 import exec
 import tasks
-import ./driver { changed_bills, check, day_of_2025, figure, is_refused }
+import ./driver { changed_bills, check, day_of_2025, figure, meter_json, upload_path }
 
 fn main() {
   var server = driver.start()
@@ -10,7 +10,7 @@ fn main() {
   site = office.add_site(0)
   meters = tasks.map_index(10_000, max_tasks: 32, i => office.add_meter(site, i))
   check(
-    is_refused("too_many_meters", () => office.add_meter(site, 10_000)),
+    office.answer("POST", "/sites/{site}/meters", meter_json("E-10000")) == "409 too_many_meters",
     "one more meter is refused",
   )
 
@@ -25,13 +25,8 @@ fn main() {
     office.add_bill(meters[1], day_of_2025(first), day_of_2025(last), 1, "scan {i}")
   })
 
-  check(
-    is_refused(
-      "too_many_bills",
-      () => office.add_bill(meters[1], day_of_2025(0), day_of_2025(0), 1, "scan"),
-    ),
-    "one more bill is refused",
-  )
+  one_more = upload_path(meters[1], day_of_2025(0), day_of_2025(0), 1)
+  check(office.answer("POST", one_more, "scan") == "409 too_many_bills", "one more bill is refused")
 
   // This one is accepted, since all that it has in the full year is its closing reading.
   _ = office.add_bill(meters[1], day_of_2025(-31), day_of_2025(0), 1, "scan", read_to_read: true)

@@ -1,18 +1,13 @@
-// Opens data in which one meter was registered twice. A release that allowed that wrote
-// later_release/data/, and sent the two manifests beside it, so none of those may be edited. It has
-// the meters E-1 and E1, each with 36,500 for 2025. That year was closed, and then restated with a
-// late estimate.
+// Opens data in which one meter was registered twice, by a release that allowed that.
+// old_data/README.md describes it.
 import json
 import ./driver { check, figure }
 
-const stored = embed "later_release/data/"
-const original: [u8] = embed "later_release/manifest.json"
-const restated: [u8] = embed "later_release/restatement.json"
+const stored = embed "old_data/before_report_pieces/data/"
+const original: [u8] = embed "old_data/before_report_pieces/manifest.json"
+const restated: [u8] = embed "old_data/before_report_pieces/restatement.json"
 
-fn ending_in_2025(serial: Str) -> Text {
-  meter = json.object().put("serial", serial).put("utility", "electricity").put("unit", "kWh")
-  meter.put("first_day", "2025-01-01").put("last_day", "2025-12-31").finish()
-}
+fn ending_in_2025(serial: Str) -> Text { driver.meter_json(serial, "2025-01-01", "2025-12-31") }
 
 fn main() {
   driver.restore(stored)

@@ -1,12 +1,11 @@
-// Restates a year that was closed by the release before restatements. That release wrote
-// earlier_release/data/, and sent earlier_release/manifest.json, so neither may be edited. It has
-// one meter, with a reading of 33,400 and an estimate of 2,800 for December.
+// Restates a year that was closed by the release before restatements. old_data/README.md describes
+// its data.
 import json
 import time { Date }
-import ./driver { changed_bills, check, day_of_2025, figure, is_refused }
+import ./driver { changed_bills, check, day_of_2025, figure, restating_json }
 
-const stored = embed "earlier_release/data/"
-const original: [u8] = embed "earlier_release/manifest.json"
+const stored = embed "old_data/before_restatements/data/"
+const original: [u8] = embed "old_data/before_restatements/manifest.json"
 
 fn main() {
   driver.restore(stored)
@@ -14,14 +13,18 @@ fn main() {
   office = driver.log_in()
   check(office.manifest(2025) == original, "the manifest has the bytes that it had")
   check(office.restatement_count() == 0, "the year has no restatements")
+  as_it_stands = restating_json(office.restatement(2025, "draft"))
   check(
-    is_refused("unchanged", () => office.restate(2025, office.restatement(2025, "draft"))),
+    office.answer("POST", "/years/2025/restatements", as_it_stands) == "409 unchanged",
     "there's nothing to restate",
   )
 
   parsed = json.parse(original)
   cited = parsed.at("sites").item(0).at("meters").item(0).at("bills").item(0).at("id").text()
-  check(is_refused("cited", () => office.mark_bill(cited)), "a bill that it cites isn't marked")
+  check(
+    office.answer("POST", "/bills/{cited}/read-to-read") == "409 cited",
+    "a bill that it cites isn't marked",
+  )
 
   meter = parsed.at("totals").item(0).at("meters").item(0).text()
   last_day = Date { year: 2026, month: 1, day: 14 }
