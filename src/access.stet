@@ -4,7 +4,8 @@ import error
 import server/http
 import server/saved_state { Tx }
 import ./roles { Action, office_rank, Role }
-import ./state { Bill, Meter, Site, State }
+import ./rows { Bill, Meter, Site }
+import ./state { State }
 
 // Who is asking. Each read or change makes its own, so a change of role applies at once.
 pub check Viewer { role: Role }

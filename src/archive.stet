@@ -4,7 +4,7 @@
 // kept as its bytes, cut into pieces.
 import bytes
 import server/store
-import ./state { SiteReport }
+import ./site_reports { SiteReport }
 
 // A year, one of its versions, and a site. The original is version 0.
 pub type ReportKey = (Int, Int, Text)

@@ -9,7 +9,8 @@ import server/verbs { Verbs }
 import ./access
 import ./names { Name }
 import ./periods { Period }
-import ./state { author_name, Bill, database, max_bills_per_day, Meter, State, Voiding }
+import ./rows { Bill, Meter, Voiding }
+import ./state { author_name, database, max_bills_per_day, State }
 import ./usage { Quantity, Reading, Share, Usage }
 
 const max_scan_bytes = 100 << 20

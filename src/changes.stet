@@ -3,7 +3,8 @@ part proofs/changes
 
 import json { Json }
 import ./report_views { Manifest, MeterView, shows_meter, shows_year }
-import ./state { MeterReport, SiteReport, Utility }
+import ./rows { Utility }
+import ./site_reports { MeterReport, SiteReport }
 import ./statements { Figures, Line }
 
 // `before` and `after` are the bill's units that each version counts.

@@ -1,5 +1,5 @@
 import ./dates { date, period }
-import ./state { Meter }
+import ./rows { Meter }
 import ./statements { Statement }
 import ./timeline { Entry }
 import ./usage { Quantity, Reading, Usage }

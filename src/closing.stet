@@ -7,7 +7,9 @@ import time { Year }
 import ./archive { ReportKey }
 import ./report_views
 import ./reports { has_every_day, is_site_report }
-import ./state { Closing, SiteReport, State }
+import ./rows { Closing }
+import ./site_reports { SiteReport }
+import ./state { State }
 
 pub type Checksum = Text
   where it.size == 64 and it.bytes.all(digit => digit is '0'..='9' | 'a'..='f'),

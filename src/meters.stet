@@ -7,7 +7,8 @@ import server/verbs { Verbs }
 import ./access
 import ./names { Name }
 import ./periods { Period }
-import ./state { database, Meter, State, Utility }
+import ./rows { Meter, Utility }
+import ./state { database, State }
 
 // A year is closed in one change, which has to hold a statement for every meter.
 const max_meters = 10_000

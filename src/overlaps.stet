@@ -7,7 +7,8 @@ import server/http { Request, Response, SignedIn }
 import server/verbs { Verbs }
 import ./access { Viewer }
 import ./names { Reason }
-import ./state { author_name, Bill, database, State }
+import ./rows { Bill }
+import ./state { author_name, database, State }
 import ./timeline { Preference }
 
 pub fn add_routes(edit router: http.Router<Text>) {

@@ -6,7 +6,8 @@ import server/http { Body, Later, Request, Response, SignedIn }
 import server/verbs { Verbs }
 import ./access
 import ./bills { BillView }
-import ./state { Bill, database, State }
+import ./rows { Bill }
+import ./state { database, State }
 import ./usage { Usage }
 
 pub fn add_routes(edit router: http.Router<Text>) {

@@ -6,7 +6,9 @@ import json { Json }
 import time { Date, Year }
 import ./bills { BillView }
 import ./periods { Period }
-import ./state { Closing, MeterReport, SiteReport, State, Utility, VoidedBill }
+import ./rows { Closing, Utility }
+import ./site_reports { MeterReport, SiteReport, VoidedBill }
+import ./state { State }
 import ./statements { Figures, Line, Statement }
 import ./timeline { has_no_bill, is_unresolved, Preference, Stretch }
 import ./totals { adds_up, Total }

@@ -1,9 +1,9 @@
-import ./dates { date, period }
+import ./closing
+import ./dates { date }
 import ./reports
 import ./restating
+import ./rows { Meter, Restating, Site, Voiding }
 import ./samples { bill_for, preference_over }
-import ./state { Bill, Meter, Restating, Site, Voiding }
-import ./closing
 
 fn with_closed_year() -> State {
   var state = State {}

@@ -3,7 +3,9 @@ part proofs/reports
 
 import time { Year }
 import ./periods { Period }
-import ./state { Bill, Meter, MeterReport, Site, SiteReport, State, VoidedBill }
+import ./rows { Bill, Meter, Site }
+import ./site_reports { MeterReport, SiteReport, VoidedBill }
+import ./state { State }
 import ./statements { Statement }
 import ./timeline { Entry, is_chosen_over, is_settled }
 

@@ -11,7 +11,8 @@ import ./names { Reason }
 import ./report_views { SiteView }
 import ./reports
 import ./restating { RestatedManifest }
-import ./state { author_name, database, Restating, State }
+import ./rows { Restating }
+import ./state { author_name, database, State }
 import ./years { whole_year }
 
 pub fn add_routes(edit router: http.Router<Text>) {

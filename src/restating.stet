@@ -10,7 +10,9 @@ import ./changes { Change }
 import ./closing { Checksum, is_complete }
 import ./report_views { Manifest }
 import ./reports { is_site_report }
-import ./state { max_restatements, Restating, SiteReport, State }
+import ./rows { Restating }
+import ./site_reports { SiteReport }
+import ./state { max_restatements, State }
 
 // `restated` is none in a draft.
 pub data RestatedManifest {
@@ -27,22 +29,18 @@ pub fn manifest(
   state: State,
   year: Year,
   number: Int,
-  site_reports: [(Text, SiteReport)],
+  shown: [(Text, SiteReport)],
 ) -> RestatedManifest {
   claim result.number == number and result.restated == state.restatements.row((year, number))
   claim result.manifest.value.year == year
   claim result.manifest.value.closed == state.closed_years.row(year)
-  claim report_views.shows_year(result.manifest.value, site_reports)
-  claim changes.are_between(
-    result.changes,
-    reports.for_version(state, year, number - 1),
-    site_reports,
-  )
+  claim report_views.shows_year(result.manifest.value, shown)
+  claim changes.are_between(result.changes, reports.for_version(state, year, number - 1), shown)
 
   // The previous version's reports are dropped before the manifest is built.
-  changed = changes.between(reports.for_version(state, year, number - 1), site_reports)
+  changed = changes.between(reports.for_version(state, year, number - 1), shown)
   RestatedManifest {
-    manifest: Flat(report_views.manifest(state, year, site_reports)),
+    manifest: Flat(report_views.manifest(state, year, shown)),
     number,
     restated: state.restatements.get((year, number)),
     changes: changed,

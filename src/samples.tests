@@ -1,7 +1,7 @@
 // Rows for the tests that build a State without a server.
 import server/attachments
 import ./dates { period }
-import ./state { Bill }
+import ./rows { Bill }
 import ./timeline { Preference }
 import ./usage { Quantity, Usage }
 

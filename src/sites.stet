@@ -5,7 +5,8 @@ import server/http { Created, Reply, Request, Response, SignedIn, Staff }
 import server/verbs { Verbs }
 import ./access
 import ./names { Name }
-import ./state { database, Site, State }
+import ./rows { Site }
+import ./state { database, State }
 
 pub fn add_routes(edit router: http.Router<Text>) {
   router.read("GET /sites", list)

@@ -1,9 +1,11 @@
 // These tests break each rule in `State.rules` on purpose. The routes never do, so nothing else
 // would notice if a rule were weakened or removed.
+import server/attachments
+import ./archive { Tampering }
 import ./dates { date, period }
 import ./reports
-import ./archive { Tampering }
 import ./samples { bill_for, preference_over }
+import ./usage { Reading, Usage }
 
 const gas_meter = Meter {
   site: "depot",

@@ -2,7 +2,7 @@
 import format { Flat }
 import json { Json }
 import ./report_views { MeterView, SiteView }
-import ./state { Utility }
+import ./rows { Utility }
 import ./statements { Figures }
 
 // Units aren't converted, so there's a total for each utility and unit.

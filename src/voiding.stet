@@ -5,7 +5,8 @@ import server/http { Request, Response, Staff }
 import server/verbs { Verbs }
 import ./bills
 import ./names { Reason }
-import ./state { author_name, Bill, database, State, Voiding }
+import ./rows { Bill, Voiding }
+import ./state { author_name, database, State }
 
 pub fn add_routes(edit router: http.Router<Text>) { router.write("POST /bills/:id/void", void) }
 

@@ -12,7 +12,8 @@ import ./closing { Checksum }
 import ./periods { Period }
 import ./report_views { Manifest, SiteView }
 import ./reports
-import ./state { author_name, Closing, database, State }
+import ./rows { Closing }
+import ./state { author_name, database, State }
 
 // These routes may go through every bill of a year.
 pub const whole_year = http.Options { cpu: 30s, time_limit: 120s, memory: 2 << 30 }
