@@ -3,6 +3,9 @@ A closed year's *versions* are its original manifest and each of its restatement
 are its days of use, so they leave out the `last_day` of one that's marked as read to read.
 
 ## Rules that must always hold
+src/rules.stet has a function for each subject here, apart from the first and the last. Counting is
+in src/timeline.stet, src/usage.stet and src/statements.stet, and requests are in src/queries.stet.
+
 ### Counting
 - No day of a meter's use is counted from two bills.
 - An estimate is never counted on a day that has an actual reading.
@@ -15,7 +18,7 @@ are its days of use, so they leave out the `last_day` of one that's marked as re
 
 ### Access
 - A site manager sees and changes only their own sites, and an auditor changes nothing.
-- Only the office restates a year or voids a bill.
+- Only the office restates a year. Only the office voids a bill, and only one that a version cites.
 - Only a first account creates an office account or raises someone to the office. Only a later first
   account can disable, demote or reset a first account.
 
@@ -25,13 +28,10 @@ are its days of use, so they leave out the `last_day` of one that's marked as re
 ### Bills
 - Marking a bill never changes its quantity, its scan or the dates that it shows. It's never undone,
   and a bill isn't edited in any other way.
-- A bill is voided only if a version cites it, and voiding is final.
+- Voiding is final.
 
 ### Versions
-- Every version stays the same byte for byte, whichever release made it. A scan that it cites is
-  never removed or altered, and can be downloaded.
-- A version cites every bill that had a day in its year when it was made, even a superseded or a
-  voided one, and names no other.
+- Every version stays the same byte for byte, whichever release made it.
 - A year is restated only once it's closed, and at most 10 times. Restating changes no other year.
 - A version that has a gap or an unresolved overlap is made only with `accept_incomplete`, even if
   an earlier version had the same one.
@@ -39,6 +39,11 @@ are its days of use, so they leave out the `last_day` of one that's marked as re
 - Each of a restatement's totals differs from the previous version's by exactly the sum of the
   differences that its `changes` lists for its bills.
 - Only the machine's memory or disk stops a year from being closed or restated for its size.
+
+### Citations
+- A version cites every bill that had a day in its year when it was made, even a superseded or a
+  voided one, and names no other.
+- A scan that any version cites is never removed or altered, and can be downloaded.
 
 ### Requests
 - A write with an unknown name in its query changes nothing.

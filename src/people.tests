@@ -53,7 +53,7 @@ test "leaving out `disabled` doesn't let someone back in" {
   })
 }
 
-test "the office can't take over the first account, or give a role that makes no sense" {
+test "the office can't take over a first account, or give a role that makes no sense" {
   with_server(() => {
     admin = log_in("admin")
     (depot, first) = (add_site(admin, "Depot"), admin.get("/people").text_at("people.0.id"))
@@ -69,7 +69,7 @@ test "the office can't take over the first account, or give a role that makes no
   })
 }
 
-test "only the first account creates an office account, or raises someone to the office" {
+test "only a first account creates an office account, or raises someone to the office" {
   with_server(() => {
     admin = log_in("admin")
     oz = new_person(admin, "oz", "office")
