@@ -45,8 +45,8 @@ test "however a report grows, each version of it is kept whole, and in small row
   with_depot(depot => {
     Depot { office, site, .. } = depot
     grow(depot, each(Growth.all))
-    original = office.get("/years/2026/sites/{site}").body
-    expect original.size > megabyte and close_year(office, 2026).status() == 200
+    closed = office.get("/years/2026/sites/{site}").body
+    expect closed.size > megabyte and close_year(office, 2026).status() == 200
 
     _ = depot.add_bill("2026-12-31", "2026-12-31", 1)
     restated = office.get("/years/2026/restatements/draft/sites/{site}").body
@@ -55,7 +55,7 @@ test "however a report grows, each version of it is kept whole, and in small row
 
     kill()
     start([])
-    expect office.get("/years/2026/sites/{site}").body == original
+    expect office.get("/years/2026/sites/{site}").body == closed
     expect office.get("/years/2026/restatements/1/sites/{site}").body == restated
     expect office.get("/years/2026/restatements/0/sites/{site}").status() == 404
   })
@@ -75,7 +75,7 @@ test "a year that the disk has no room for gets 507, and stays open until there 
 }
 
 // For state.tests, these are the ways to add, alter or remove a report's rows.
-pub type Tampering = count | piece | next_piece | whole | no_count | no_piece
+pub type Tampering = count | piece | next_piece | legacy | no_count | no_piece
 
 pub fn tamper(edit archive: Archive, tampering: Tampering, key: ReportKey) {
   (year, version, site) = key
@@ -83,24 +83,26 @@ pub fn tamper(edit archive: Archive, tampering: Tampering, key: ReportKey) {
     :count => archive.piece_counts.put(key, 2)
     :piece => archive.pieces.put((year, version, site, 0), [])
     :next_piece => archive.pieces.put((year, version, site, 1), [])
-    :whole => put_whole(edit archive, key, SiteReport { name: "Depot", meters: [] })
+    :legacy => put_legacy(edit archive, key, SiteReport { name: "Depot", meters: [] })
     :no_count => archive.piece_counts.remove(key)
     :no_piece => archive.pieces.remove((year, version, site, 0))
   }
 }
 
-// Keeps a report as an earlier release did.
-pub fn put_whole(edit archive: Archive, key: ReportKey, report: SiteReport) {
-  if key.1 == 0 {
-    archive.closed_reports.put((key.0, key.2), report)
+// Keeps a report whole, as was done before there were pieces.
+pub fn put_legacy(edit archive: Archive, key: ReportKey, report: SiteReport) {
+  (year, version, site) = key
+  if version == original {
+    archive.legacy_originals.put((year, site), report)
   } else {
-    archive.restated_reports.put(key, report)
+    archive.legacy_restatements.put(key, report)
   }
 }
 
-pub fn remove_whole(edit archive: Archive, key: ReportKey) {
-  archive.closed_reports.remove((key.0, key.2))
-  archive.restated_reports.remove(key)
+pub fn remove_legacy(edit archive: Archive, key: ReportKey) {
+  (year, _, site) = key
+  archive.legacy_originals.remove((year, site))
+  archive.legacy_restatements.remove(key)
 }
 
 pub fn remove_citation(edit archive: Archive, bill: Str) { archive.citations.remove(bill) }

@@ -4,7 +4,7 @@ import error
 import json
 import sha256
 import time { Year }
-import ./archive { ReportKey }
+import ./archive { original, ReportKey }
 import ./report_views
 import ./reports { has_every_day, is_site_report }
 import ./rows { Closing }
@@ -46,7 +46,7 @@ pub fn close_year(
   claim if succeeds {
     state.closed_years.row(year) == closing and every site: Text {
       if (old state).sites.has(site) {
-        state.archive.report((year, 0, site)) is some(report)
+        state.archive.report((year, original, site)) is some(report)
           and is_site_report(report, old state, site, year)
       }
     }
@@ -55,19 +55,19 @@ pub fn close_year(
   // They're the very reports that the checksum is of, and no other is stored.
   claim if succeeds {
     every (site, report) in reports.for_year(old state, year) {
-      state.archive.report((year, 0, site)) == report
+      state.archive.report((year, original, site)) == report
     }
   }
 
   claim every key: ReportKey {
-    (key.0 == year and key.1 == 0 and (old state).sites.has(key.2))
+    (key.0 == year and key.1 == original and (old state).sites.has(key.2))
       or state.archive.report(key) == (old state).archive.report(key)
   }
 
   claim state.closed_years.differs_only_at(old state.closed_years, year)
 
   // Those reports cite all of the year's bills, and none that isn't stored.
-  claim if succeeds and (old state).has_no_strays() { state.cites_every_bill_of(year, 0) }
+  claim if succeeds and (old state).has_no_strays() { state.cites_every_bill_of(year, original) }
   claim if succeeds and (old state).has_what_is_cited() { state.has_what_is_cited() }
 
   if state.closed_years.has(year) {
@@ -91,6 +91,6 @@ pub fn close_year(
     )
   }
 
-  state.archive.add_version(year, 0, drafts)
+  state.archive.add_version(year, original, drafts)
   state.closed_years.insert(year, closing)
 }

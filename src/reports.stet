@@ -2,6 +2,7 @@
 part proofs/reports
 
 import time { Year }
+import ./archive { original, Version }
 import ./periods { Period }
 import ./rows { Bill, Meter, Site }
 import ./site_reports { MeterReport, SiteReport, VoidedBill }
@@ -146,7 +147,7 @@ pub spec fn are_stored(
   reports: [(Text, SiteReport)],
   state: State,
   year: Year,
-  version: Int,
+  version: Version,
 ) -> Bool {
   reports.all_distinct(it => it.0)
     and (every (site, report) in reports { state.archive.report((year, version, site)) == report })
@@ -160,30 +161,34 @@ pub spec fn are_stored(
 // Returns none if there's no such site, or it was added after the year was closed.
 pub fn for_site(state: State, year: Year, id: Str) -> SiteReport? {
   claim if state.closed_years.has(year) {
-    result == state.archive.report((year, 0, id))
+    result == state.archive.report((year, original, id))
   } else if result is some(report) {
     is_site_report(report, state, id, year)
   } else {
     not state.sites.has(id)
   }
 
-  if state.closed_years.has(year) { return state.archive.get((year, 0, id)) }
+  if state.closed_years.has(year) { return state.archive.get((year, original, id)) }
   draft(state, year, id, try state.sites.get(id))
 }
 
 // Every site's report, with the site's id.
 pub fn for_year(state: State, year: Year) -> List<(Text, SiteReport)> {
   claim if state.closed_years.has(year) {
-    are_stored(result, state, year, 0)
+    are_stored(result, state, year, original)
   } else {
     are_drafts(result, state, year)
   }
 
-  if state.closed_years.has(year) { for_version(state, year, 0) } else { drafts(state, year) }
+  if state.closed_years.has(year) {
+    for_version(state, year, original)
+  } else {
+    drafts(state, year)
+  }
 }
 
 // Every site's report in one version of a closed year.
-pub fn for_version(state: State, year: Year, version: Int) -> List<(Text, SiteReport)> {
+pub fn for_version(state: State, year: Year, version: Version) -> List<(Text, SiteReport)> {
   claim are_stored(result, state, year, version)
 
   state.archive.sites_in(year, version).map(site => {

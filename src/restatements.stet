@@ -163,7 +163,7 @@ fn site_for(state: State, caller: SignedIn<Text>, year: Year, number: Int, id: S
   claim succeeds
     == (state.sites.has(id)
       and access.sees(state, caller, id)
-      and number != 0
+      and state.restatements.has((year, number))
       and state.archive.report((year, number, id)) is not none)
   claim if fails refusal { access.tells_nothing(refusal) }
   claim if succeeds {
@@ -172,6 +172,6 @@ fn site_for(state: State, caller: SignedIn<Text>, year: Year, number: Int, id: S
   }
 
   _ = access.site(state, access.viewer_for(state, caller), id)
-  if number == 0 { fail error.not_found() }  // That version is the original.
+  if not state.restatements.has((year, number)) { fail error.not_found() }
   report_views.site_view(state, id, error.found(state.archive.get((year, number, id))))
 }

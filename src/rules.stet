@@ -210,7 +210,7 @@ inline fn version_rules(before: State, after: State, edit tx: Tx) {
   kept_final = tx.keeps_rule("closing and restating are final", is_final)
   proved require kept_final
 
-  Archive { piece_counts, pieces, citations, closed_reports, restated_reports } = archive
+  Archive { piece_counts, pieces, citations, legacy_originals, legacy_restatements } = archive
   are_reports_final = piece_counts.all_changes(
     before.archive.piece_counts,
     ((year, version, _), was, _) => was is none and is_new_version(before, after, year, version),
@@ -219,20 +219,21 @@ inline fn version_rules(before: State, after: State, edit tx: Tx) {
       was is none and is_new_version(before, after, year, version)
     })
     and citations.all_old_rows(before.archive.citations, _ => false)
-    and closed_reports.all_changes(before.archive.closed_reports, (_, _, _) => false)
-    and restated_reports.all_changes(before.archive.restated_reports, (_, _, _) => false)
+    and legacy_originals.all_changes(before.archive.legacy_originals, (_, _, _) => false)
+    and legacy_restatements.all_changes(before.archive.legacy_restatements, (_, _, _) => false)
 
   kept_reports = tx.keeps_rule("a version's reports never change", are_reports_final)
   proved require kept_reports
 
   if not tx.skips_proof {
     proved require every key: ReportKey {
-      if before.has_version(key.0, key.1) { archive.report(key) == before.archive.report(key) }
+      (year, version, _) = key
+      if before.has_version(year, version) { archive.report(key) == before.archive.report(key) }
     }
   }
 }
 
-fn is_new_version(before: State, after: State, year: Int, version: Int) -> Bool {
+fn is_new_version(before: State, after: State, year: Int, version: Version) -> Bool {
   after.has_version(year, version) and not before.has_version(year, version)
 }
 
@@ -252,7 +253,7 @@ inline fn citation_rules(before: State, after: State, edit tx: Tx) {
   if not tx.skips_proof {
     proved require if before.has_what_is_cited() { after.has_what_is_cited() }
     proved require every year: Year {
-      every version: Int {
+      every version: Version {
         if before.has_no_strays() and is_new_version(before, after, year, version) {
           after.cites_every_bill_of(year, version)
         }
@@ -262,7 +263,7 @@ inline fn citation_rules(before: State, after: State, edit tx: Tx) {
 }
 
 // Every bill that has a day in the year is listed in one of this version's stored reports.
-pub spec fn State.cites_every_bill_of(self, year: Year, version: Int) -> Bool {
+pub spec fn State.cites_every_bill_of(self, year: Year, version: Version) -> Bool {
   every id: Text {
     if @bills.row(id) is some(bill) and bill.usage.period.overlaps(Period.of_year(year)) {
       any site: Text {

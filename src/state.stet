@@ -4,7 +4,7 @@ part rules
 import time { Year }
 import server/saved_state { Tx }
 import server/store
-import ./archive { Archive, ReportKey }
+import ./archive { Archive, original, ReportKey, Version }
 import ./periods { Period }
 import ./roles { first_account_rank, office_rank, Role }
 import ./rows {
@@ -55,11 +55,10 @@ pub fn State.role_of(self, account: Str, rank: Int) -> Role {
   }
 }
 
-// A closed year's original is its version 0, and its restatements are numbered from 1.
-pub fn State.latest_version(self, year: Int) -> Int { @restatements.count_under(year) }
+pub fn State.latest_version(self, year: Int) -> Version { @restatements.count_under(year) }
 
-fn State.has_version(self, year: Int, version: Int) -> Bool {
-  if version == 0 { @closed_years.has(year) } else { @restatements.has((year, version)) }
+fn State.has_version(self, year: Int, version: Version) -> Bool {
+  if version == original { @closed_years.has(year) } else { @restatements.has((year, version)) }
 }
 
 // The name of the person who is making a change, to keep with what they did.

@@ -19,7 +19,7 @@ const gas_meter = Meter {
 const closing = Closing { closed_by: "office", closed_at: Moment.epoch() }
 
 fn State.close(edit self, year: time.Year) {
-  @archive.add_version(year, 0, reports.drafts(self, year))
+  @archive.add_version(year, original, reports.drafts(self, year))
   @closed_years.put(year, closing)
 }
 
@@ -255,17 +255,17 @@ test "a closed year's reports never change" {
   expect not is_allowed("office", state => state.closed_years.remove(2025))
   expect not is_allowed("office", state => archive.remove_citation(edit state.archive, "cited"))
   tampering = each(Tampering.all)
-  expect not is_allowed("office", state => state.tamper(tampering, (2025, 0, "depot")))
+  expect not is_allowed("office", state => state.tamper(tampering, (2025, original, "depot")))
   if tampering is :no_count | :no_piece { return }
-  expect not is_allowed("office", state => state.tamper(tampering, (2025, 0, "lab")))
-  expect not is_allowed("office", state => state.tamper(tampering, (2026, 0, "depot")))
+  expect not is_allowed("office", state => state.tamper(tampering, (2025, original, "lab")))
+  expect not is_allowed("office", state => state.tamper(tampering, (2026, original, "depot")))
 }
 
 const restating = Restating { reason: "x", restated_by: "office", restated_at: Moment.epoch() }
 
 fn State.restate(edit self, year: time.Year, number: Int) {
-  // Version 0 is the original, whose reports are there already.
-  if number != 0 {
+  // The original's reports are there already.
+  if number != original {
     @archive.add_version(year, number, reports.drafts(self, year))
   }
 
@@ -308,19 +308,19 @@ test "a restatement never changes" {
   expect not is_allowed_once_restated(1, state => state.tamper(tampering, (2025, 2, "depot")))
 }
 
-test "a report that an earlier release kept whole never changes, and its bills are kept" {
+test "a legacy report never changes, and its bills are kept" {
   var before = sample()
-  key: archive.ReportKey = (2026, each(0, 1), "depot")
+  key: archive.ReportKey = (2026, each(original, 1), "depot")
   before.closed_years.put(2026, closing)
   before.restatements.put((2026, 1), restating)
-  archive.put_whole(edit before.archive, key, reports.drafts(before, 2026)[0].1)
+  archive.put_legacy(edit before.archive, key, reports.drafts(before, 2026)[0].1)
 
   var after = copy before
   match each(0..4) {
     0 => after.bills.remove("open")
-    1 => after.tamper(:whole, key)
+    1 => after.tamper(:legacy, key)
     2 => after.tamper(:count, key)
-    else => archive.remove_whole(edit after.archive, key)
+    else => archive.remove_legacy(edit after.archive, key)
   }
 
   expect not follows_rules("office", before, after)
