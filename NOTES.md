@@ -4,7 +4,7 @@ are its days of use, so they leave out the `last_day` of one that's marked as re
 
 ## Rules that must always hold
 src/rules.stet has a function for each subject here, apart from the first and the last. Counting is
-in src/timeline.stet, src/usage.stet and src/statements.stet, and requests are in src/queries.stet.
+in src/timeline.stet, src/usage.stet and src/statements.stet, and requests are in src/routes/queries.stet.
 
 ### Counting
 - No day of a meter's use is counted from two bills.

@@ -257,7 +257,7 @@ matches another's.
 **Only tested:**
 - Reading a request and writing the JSON, and so that a bill is stored as it was sent and that a
   version is the same byte for byte. src/model.tests compares the server with a plain model.
-- That a write with an unknown name in its query changes nothing. src/queries.tests tries every
+- That a write with an unknown name in its query changes nothing. src/routes/queries.tests tries every
   route that the server has.
 - That the checksum which closing or restating compares is the SHA-256 of what reading sends.
 - That the right person's name is recorded with an upload, a preference, a voiding or a version.

@@ -10,19 +10,19 @@ import server/config
 import server/http
 import server/members
 import server/saved_state
-import ./accounts
-import ./bills
-import ./meters
-import ./overlaps
-import ./people
-import ./queries
-import ./read_to_read
-import ./restatements
 import ./roles { office_rank }
-import ./sites
+import ./routes/accounts
+import ./routes/bills
+import ./routes/meters
+import ./routes/overlaps
+import ./routes/people
+import ./routes/queries
+import ./routes/read_to_read
+import ./routes/restatements
+import ./routes/sites
+import ./routes/voiding
+import ./routes/years
 import ./state { database }
-import ./voiding
-import ./years
 
 const store_options = saved_state.Options {
   // The quota for uploads is each site's.

@@ -4,7 +4,7 @@ part proofs/report_views
 import format { Flat }
 import json { Json }
 import time { Date, Year }
-import ./bills { BillView }
+import ./bill_views { BillView }
 import ./periods { Period }
 import ./rows { Closing, Utility }
 import ./site_reports { MeterReport, SiteReport, VoidedBill }
@@ -183,11 +183,11 @@ pub fn site_view(state: State, id: Str, report: SiteReport) -> SiteView {
 fn voided_view(state: State, voided: VoidedBill) -> VoidedView {
   claim shows_voided(result, voided)
   claim state.bills.row(voided.id) is some(stored)
-    and identical(result.bill.value, bills.view_of(voided.id, stored, voided.void))
+    and identical(result.bill.value, bill_views.view_of(voided.id, stored, voided.void))
 
   VoidedBill { id, void, share } = voided
   bill = state.bills.get(id) else panic("a report only cites bills that are stored")
-  VoidedView { bill: Flat(bills.view_of(id, bill, void)), share }
+  VoidedView { bill: Flat(bill_views.view_of(id, bill, void)), share }
 }
 
 fn findings_in(meters: [MeterView], status: Evidence) -> List<Finding> {
@@ -237,12 +237,12 @@ fn meter_view(state: State, report: MeterReport) -> MeterView {
 fn line_view(state: State, line: Line) -> LineView {
   claim shows_line(result, line)
   claim state.bills.row(line.entry.id) is some(stored)
-    and identical(result.bill.value, bills.view_of(line.entry.id, stored, none))
+    and identical(result.bill.value, bill_views.view_of(line.entry.id, stored, none))
 
   Line { entry, share, counted, superseded, disputed } = line
   bill = state.bills.get(entry.id) else panic("a report only cites bills that are stored")
   LineView {
-    bill: Flat(bills.view_of(entry.id, bill, none)),
+    bill: Flat(bill_views.view_of(entry.id, bill, none)),
     share,
     counted,
     superseded,

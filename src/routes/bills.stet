@@ -6,12 +6,13 @@ import server/attachments
 import server/http { Created, Reply, Request, Response, SignedIn }
 import server/rules
 import server/verbs { Verbs }
-import ./access
-import ./names { Name }
-import ./periods { Period }
-import ./rows { Bill, Meter, Voiding }
-import ./state { author_name, database, max_bills_per_day, State }
-import ./usage { Quantity, Reading, Share, Usage }
+import ../access
+import ../bill_views { BillView, view_of }
+import ../names { Name }
+import ../periods { Period }
+import ../rows { Bill, Meter }
+import ../state { author_name, database, max_bills_per_day, State }
+import ../usage { Quantity, Reading, Usage }
 
 const max_scan_bytes = 100 << 20
 
@@ -27,55 +28,6 @@ pub fn add_routes(edit router: http.Router<Text>) {
   router.read("GET /bills/:id", show)
   router.stream("GET /bills/:id/file", download)
   router.write("DELETE /bills/:id", delete)
-}
-
-pub data FileView is Json { url: Text, name: Text, bytes: Int, sha256: Text }
-
-pub data BillView is Json {
-  id: Text,
-  meter: Text,
-  first_day: Date,
-  last_day: Date,
-  read_to_read: Bool?,  // It's left out unless it's true, so older versions keep their bytes.
-  quantity: Int,
-  reading: Reading,
-  shares: List<Share>,
-  file: FileView,
-  uploaded_by: Text,
-  uploaded_at: Moment,
-  void: Voiding?,
-}
-
-pub fn view_of(id: Str, bill: Bill, void: Voiding?) -> BillView {
-  claim result.id == id and result.meter == bill.meter and result.void == void
-  claim result.quantity == bill.usage.quantity and result.reading == bill.reading
-  claim time.epoch_day(result.first_day) == bill.usage.period.first
-  claim time.epoch_day(result.last_day)
-    == bill.usage.period.last + if bill.read_to_read { 1 } else { 0 }
-  claim if bill.read_to_read { result.read_to_read == true } else { result.read_to_read is none }
-  claim result.shares.sum(share => share.quantity) == result.quantity
-  claim result.shares == bill.usage.shares()
-  claim result.file.sha256 == bill.file.sha256
-
-  BillView {
-    id,
-    meter: bill.meter,
-    first_day: bill.typed_period().first_day(),
-    last_day: bill.typed_period().last_day(),
-    read_to_read: if bill.read_to_read { true } else { none },
-    quantity: bill.usage.quantity,
-    reading: bill.reading,
-    shares: bill.usage.shares(),
-    file: FileView {
-      url: "/bills/{id}/file",
-      name: bill.file_name,
-      bytes: bill.file.blob.size,
-      sha256: bill.file.sha256,
-    },
-    uploaded_by: bill.uploaded_by,
-    uploaded_at: bill.uploaded_at,
-    void,
-  }
 }
 
 // A query's Bool would take other spellings too.

@@ -4,11 +4,11 @@ import json { Json }
 import time
 import server/http { Body, Later, Request, Response, SignedIn }
 import server/verbs { Verbs }
-import ./access
-import ./bills { BillView }
-import ./rows { Bill }
-import ./state { database, State }
-import ./usage { Usage }
+import ../access
+import ../bill_views { BillView }
+import ../rows { Bill }
+import ../state { database, State }
+import ../usage { Usage }
 
 pub fn add_routes(edit router: http.Router<Text>) {
   router.write("POST /bills/:id/read-to-read", mark)
@@ -27,7 +27,7 @@ fn mark(
   database.write(request, caller, (state, tx) => {
     _ = access.bill_to_change(state, access.author_of(state, tx), id)
     bill = mark_stored(edit state, id)
-    http.json_of(200, bills.view_of(id, bill, state.voids.get(id)))
+    http.json_of(200, bill_views.view_of(id, bill, state.voids.get(id)))
   })
 }
 
@@ -71,8 +71,8 @@ fn mark_stored(edit state: State, id: Str) -> Bill {
 pub proof fn marking_keeps_what_is_shown(id: Str, unmarked: Bill, marked: Bill) {
   require marked.is_marking_of(unmarked)
 
-  spec was = bills.view_of(id, unmarked, none)
-  spec now = bills.view_of(id, marked, none)
+  spec was = bill_views.view_of(id, unmarked, none)
+  spec now = bill_views.view_of(id, marked, none)
   claim was.read_to_read is none and now.read_to_read == true
   claim BillView { ..now, read_to_read: none, shares: was.shares } == was
   claim marked.file == unmarked.file
@@ -80,8 +80,8 @@ pub proof fn marking_keeps_what_is_shown(id: Str, unmarked: Bill, marked: Bill) 
 
 // Reports, shares and limits take a bill's days and quantity from its `usage` alone.
 pub proof fn a_marked_bill_counts_as_one_that_ends_a_day_earlier(id: Str, one: Bill, other: Bill) {
-  spec marked = bills.view_of(id, one, none)
-  spec unmarked = bills.view_of(id, other, none)
+  spec marked = bill_views.view_of(id, one, none)
+  spec unmarked = bill_views.view_of(id, other, none)
   claim if marked.read_to_read == true
       and unmarked.read_to_read is none
       and marked.quantity == unmarked.quantity

@@ -4,11 +4,11 @@ import json { Json }
 import time { Date }
 import server/http { Created, Reply, Request, Response, SignedIn, Staff }
 import server/verbs { Verbs }
-import ./access
-import ./names { Name }
-import ./periods { Period }
-import ./rows { Meter, Utility }
-import ./state { database, State }
+import ../access
+import ../names { Name }
+import ../periods { Period }
+import ../rows { Meter, Utility }
+import ../state { database, State }
 
 // A year is closed in one change, which has to hold a statement for every meter.
 const max_meters = 10_000

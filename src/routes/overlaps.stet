@@ -5,11 +5,11 @@ import error
 import json { Json }
 import server/http { Request, Response, SignedIn }
 import server/verbs { Verbs }
-import ./access { Viewer }
-import ./names { Reason }
-import ./rows { Bill }
-import ./state { author_name, database, State }
-import ./timeline { Preference }
+import ../access { Viewer }
+import ../names { Reason }
+import ../rows { Bill }
+import ../state { author_name, database, State }
+import ../timeline { Preference }
 
 pub fn add_routes(edit router: http.Router<Text>) {
   router.write("PUT /bills/:id/preferred-over/:other", prefer)

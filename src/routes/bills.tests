@@ -2,7 +2,7 @@ import codec
 import sha256
 import tasks
 import server/scenarios { anonymous, power_loss, start }
-import ./scenes { add_site, Depot, new_person, scan, send_bill, with_depot }
+import ../scenes { add_site, Depot, new_person, scan, send_bill, with_depot }
 
 with scenarios
 

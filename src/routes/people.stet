@@ -5,8 +5,8 @@ import server/http { Created, Reply, Request, Response, Staff }
 import server/members
 import server/saved_state { Tx }
 import server/verbs { Verbs }
-import ./roles { first_account_rank, office_rank }
-import ./state { database, State }
+import ../roles { first_account_rank, office_rank }
+import ../state { database, State }
 
 pub fn add_routes(edit router: http.Router<Text>) {
   router.read("GET /people", list)

@@ -4,26 +4,26 @@ import json { Json }
 import time { Year }
 import server/http { Created, Reply, Request, Response, SignedIn, Staff }
 import server/verbs { Verbs }
-import ./access
-import ./changes { are_between }
-import ./closing { Checksum }
-import ./names { Reason }
-import ./report_views { SiteView }
-import ./reports
-import ./restating { RestatedManifest }
-import ./rows { Restating }
-import ./state { author_name, database, State }
-import ./years { whole_year }
+import ../access
+import ../changes { are_between }
+import ../closing { Checksum }
+import ../names { Reason }
+import ../report_views { SiteView }
+import ../reports
+import ../restating { RestatedManifest }
+import ../rows { Restating }
+import ../state { author_name, database, State }
+import ./year_limits
 
 pub fn add_routes(edit router: http.Router<Text>) {
-  router.with(whole_year, group => {
+  router.with(year_limits.reading, group => {
     group.read("GET /years/:year/restatements/draft", show_draft)
     group.read("GET /years/:year/restatements/draft/sites/:id", show_draft_site)
     group.read("GET /years/:year/restatements/:number", show)
     group.read("GET /years/:year/restatements/:number/sites/:id", show_site)
   })
 
-  years.without_limits(edit router, group => group.write("POST /years/:year/restatements", restate))
+  year_limits.lifted(edit router, group => group.write("POST /years/:year/restatements", restate))
   router.read("GET /years/:year/restatements", list)
 }
 

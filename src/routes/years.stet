@@ -2,36 +2,27 @@
 import error
 import format { Flat }
 import json { Json }
-import system
 import time { Year }
 import server/http { Request, Response, SignedIn, Staff }
 import server/verbs { Verbs }
-import ./access
-import ./bills { BillView }
-import ./closing { Checksum }
-import ./periods { Period }
-import ./report_views { Manifest, SiteView }
-import ./reports
-import ./rows { Closing }
-import ./state { author_name, database, State }
-
-// These routes may go through every bill of a year.
-pub const whole_year = http.Options { cpu: 30s, time_limit: 120s, memory: 2 << 30 }
-
-// Adds routes that make a version, which only the machine's memory or disk may stop for its size.
-pub fn without_limits(edit router: http.Router<Text>, add: readonly fn(edit http.Router<Text>)) {
-  options = http.Options { time_limit: forever, memory: system.no_limit }
-  router.any_cpu(unlimited => unlimited.with(options, add))
-}
+import ../access
+import ../bill_views { BillView }
+import ../closing { Checksum }
+import ../periods { Period }
+import ../report_views { Manifest, SiteView }
+import ../reports
+import ../rows { Closing }
+import ../state { author_name, database, State }
+import ./year_limits
 
 pub fn add_routes(edit router: http.Router<Text>) {
-  router.with(whole_year, group => {
+  router.with(year_limits.reading, group => {
     group.read("GET /years/:year/sites/:id", show_site)
     group.read("GET /years/:year/manifest", show_manifest)
     group.read("GET /years/:year/late-bills", list_late)
   })
 
-  without_limits(edit router, group => group.write("POST /years/:year/close", close))
+  year_limits.lifted(edit router, group => group.write("POST /years/:year/close", close))
   router.read("GET /years", list_closed)
 }
 
@@ -130,7 +121,7 @@ fn late_at(state: State, year: Year, site: Str) -> List<LateBill> {
   }
 
   reports.late_bills(state, year, site).map(((id, bill)) => LateBill {
-    bill: Flat(bills.view_of(id, bill, none)),
+    bill: Flat(bill_views.view_of(id, bill, none)),
     site,
     share: bill.usage.during(Period.of_year(year)),
   })

@@ -1,5 +1,5 @@
 import server/scenarios { Reply }
-import ./scenes {
+import ../scenes {
   add_meter, created_id, Depot, figures, is_conflict, new_person, prefer_bill, send_bill,
   with_depot, with_meter_from_2025, withdraw_preference,
 }

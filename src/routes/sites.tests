@@ -1,5 +1,5 @@
 import server/scenarios { anonymous, kill, start }
-import ./scenes { add_site, log_in, with_server }
+import ../scenes { add_site, log_in, with_server }
 
 with scenarios
 

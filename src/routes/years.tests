@@ -1,7 +1,7 @@
 import json
 import time { Date }
 import server/scenarios { Reply, day, power_loss, start, wait }
-import ./scenes {
+import ../scenes {
   add_meter, add_site, close_year, created_id, Depot, figures, meter_json, new_person, prefer_bill,
   scan, send_bill, send_meter, with_depot, with_meter_from_2025,
 }

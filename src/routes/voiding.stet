@@ -3,10 +3,10 @@ import error
 import json { Json }
 import server/http { Request, Response, Staff }
 import server/verbs { Verbs }
-import ./bills
-import ./names { Reason }
-import ./rows { Bill, Voiding }
-import ./state { author_name, database, State }
+import ../bill_views
+import ../names { Reason }
+import ../rows { Bill, Voiding }
+import ../state { author_name, database, State }
 
 pub fn add_routes(edit router: http.Router<Text>) { router.write("POST /bills/:id/void", void) }
 
@@ -16,7 +16,7 @@ fn void(caller: Staff<Text>, request: Request, id: Str, why: Explanation) -> Res
   database.write(request, caller, (state, tx) => {
     voiding = Voiding { reason: why.reason, voided_by: author_name(tx), voided_at: tx.now }
     bill = set_aside(edit state, id, voiding)
-    http.json_of(200, bills.view_of(id, bill, voiding))
+    http.json_of(200, bill_views.view_of(id, bill, voiding))
   })
 }
 

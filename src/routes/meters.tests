@@ -1,6 +1,6 @@
 import tasks
 import server/scenarios
-import ./scenes {
+import ../scenes {
   add_meter, add_site, created_id, Depot, is_conflict, log_in, meter_json, new_person, send_meter,
   with_depot, with_server,
 }

@@ -1,5 +1,5 @@
 import server/scenarios { TestClient, start }
-import ./scenes { add_person, add_site, log_in, new_person, try_login, with_server }
+import ../scenes { add_person, add_site, log_in, new_person, try_login, with_server }
 
 with scenarios
 

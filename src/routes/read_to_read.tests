@@ -1,6 +1,6 @@
 // Bills that run from reading to reading, whether they're uploaded marked or marked later.
 import server/scenarios { Reply, anonymous, power_loss, start }
-import ./scenes {
+import ../scenes {
   add_site, close_year, created_id, Depot, figures, is_conflict, mark_bill, new_person, prefer_bill,
   restate, scan, send_bill, void_bill, with_meter_from_2025, withdraw_preference,
 }

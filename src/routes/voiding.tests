@@ -1,5 +1,5 @@
 import server/scenarios { power_loss, start }
-import ./scenes {
+import ../scenes {
   add_meter, close_year, created_id, Depot, figures, is_conflict, meter_json, new_person,
   prefer_bill, scan, send_bill, void_bill, with_depot,
 }

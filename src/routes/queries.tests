@@ -2,7 +2,7 @@
 import codec
 import sha256
 import server/scenarios { Reply, anonymous, fill_in_path, served_routes, stored_rows }
-import ./scenes {
+import ../scenes {
   add_person, close_as_read, close_year, Depot, is_conflict, log_in, mark_bill, restate, with_depot,
 }
 

@@ -3,10 +3,10 @@ import error
 import json { Json }
 import server/http { Created, Reply, Request, Response, SignedIn, Staff }
 import server/verbs { Verbs }
-import ./access
-import ./names { Name }
-import ./rows { Site }
-import ./state { database, State }
+import ../access
+import ../names { Name }
+import ../rows { Site }
+import ../state { database, State }
 
 pub fn add_routes(edit router: http.Router<Text>) {
   router.read("GET /sites", list)
