@@ -5,8 +5,9 @@ import json
 import sha256
 import time { Year }
 import ./archive { original, ReportKey }
+import ./drafting { has_every_day, is_site_report }
 import ./report_views
-import ./reports { has_every_day, is_site_report }
+import ./reports
 import ./rows { Closing }
 import ./site_reports { SiteReport }
 import ./state { State }
@@ -83,8 +84,8 @@ pub fn close_year(
     fail error.conflict("that year's manifest isn't the one that was read", code: "changed")
   }
 
-  proof reports.drafts_are_fit_to_store(drafts, state, year)
-  if not accept_incomplete and not reports.are_complete(drafts) {
+  proof drafting.drafts_are_fit_to_store(drafts, state, year)
+  if not accept_incomplete and not drafting.are_complete(drafts) {
     fail error.conflict(
       "that year has gaps or overlaps, so closing it needs accept_incomplete",
       code: "incomplete",

@@ -13,6 +13,7 @@ import server/saved_state
 import ./roles { office_rank }
 import ./routes/accounts
 import ./routes/bills
+import ./routes/late_bills
 import ./routes/meters
 import ./routes/overlaps
 import ./routes/people
@@ -42,6 +43,7 @@ fn add_routes(edit router: http.Router<Text>) {
   overlaps.add_routes(edit router)
   voiding.add_routes(edit router)
   years.add_routes(edit router)
+  late_bills.add_routes(edit router)
   restatements.add_routes(edit router)
   router.health("/healthz", () => true)
 }

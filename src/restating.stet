@@ -8,8 +8,9 @@ import time { Year }
 import ./archive { ReportKey }
 import ./changes { Change }
 import ./closing { Checksum, is_complete }
+import ./drafting { is_site_report }
 import ./report_views { Manifest }
-import ./reports { is_site_report }
+import ./reports
 import ./rows { Restating }
 import ./site_reports { SiteReport }
 import ./state { max_restatements, State }
@@ -105,13 +106,13 @@ pub fn restate_year(
     == (not (old state).closed_years.has(year)
       or latest >= 10
       or (manifest_sha256 is some(expected)
-        and expected != checksum_of(old state, year, latest + 1, reports.drafts(old state, year)))
+        and expected != checksum_of(old state, year, latest + 1, drafting.drafts(old state, year)))
       or have_same_sites(
         old state,
-        reports.drafts(old state, year),
+        drafting.drafts(old state, year),
         reports.for_version(old state, year, latest),
       )
-      or (not accept_incomplete and not is_complete(reports.drafts(old state, year), year)))
+      or (not accept_incomplete and not is_complete(drafting.drafts(old state, year), year)))
 
   // Each site's report is stored as it stood, in what's now the latest version.
   claim if succeeds {
@@ -129,7 +130,7 @@ pub fn restate_year(
 
   // They're the very reports that the checksum is of, and nothing else is stored.
   claim if succeeds {
-    every (site, report) in reports.drafts(old state, year) {
+    every (site, report) in drafting.drafts(old state, year) {
       state.archive.report((year, result, site)) == report
     }
   }
@@ -157,7 +158,7 @@ pub fn restate_year(
     fail error.conflict("a year can have at most 10 restatements", code: "too_many_restatements")
   }
 
-  drafts = reports.drafts(state, year)
+  drafts = drafting.drafts(state, year)
   if manifest_sha256 is some(expected) and expected != checksum_of(state, year, number, drafts) {
     fail error.conflict("that year's draft isn't the one that was read", code: "changed")
   }
@@ -166,8 +167,8 @@ pub fn restate_year(
     fail error.conflict("that year's draft is the same as its latest version", code: "unchanged")
   }
 
-  proof reports.drafts_are_fit_to_store(drafts, state, year)
-  if not accept_incomplete and not reports.are_complete(drafts) {
+  proof drafting.drafts_are_fit_to_store(drafts, state, year)
+  if not accept_incomplete and not drafting.are_complete(drafts) {
     fail error.conflict(
       "that year's draft has gaps or overlaps, so restating it needs accept_incomplete",
       code: "incomplete",

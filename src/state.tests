@@ -3,7 +3,7 @@
 import server/attachments
 import ./archive { Tampering }
 import ./dates { date, period }
-import ./reports
+import ./drafting
 import ./samples { bill_for, preference_over }
 import ./usage { Reading, Usage }
 
@@ -19,7 +19,7 @@ const gas_meter = Meter {
 const closing = Closing { closed_by: "office", closed_at: Moment.epoch() }
 
 fn State.close(edit self, year: time.Year) {
-  @archive.add_version(year, original, reports.drafts(self, year))
+  @archive.add_version(year, original, drafting.drafts(self, year))
   @closed_years.put(year, closing)
 }
 
@@ -266,7 +266,7 @@ const restating = Restating { reason: "x", restated_by: "office", restated_at: M
 fn State.restate(edit self, year: time.Year, number: Int) {
   // The original's reports are there already.
   if number != original {
-    @archive.add_version(year, number, reports.drafts(self, year))
+    @archive.add_version(year, number, drafting.drafts(self, year))
   }
 
   @restatements.put((year, number), restating)
@@ -313,7 +313,7 @@ test "a legacy report never changes, and its bills are kept" {
   key: archive.ReportKey = (2026, each(original, 1), "depot")
   before.closed_years.put(2026, closing)
   before.restatements.put((2026, 1), restating)
-  archive.put_legacy(edit before.archive, key, reports.drafts(before, 2026)[0].1)
+  archive.put_legacy(edit before.archive, key, drafting.drafts(before, 2026)[0].1)
 
   var after = copy before
   match each(0..4) {

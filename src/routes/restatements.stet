@@ -7,6 +7,7 @@ import server/verbs { Verbs }
 import ../access
 import ../changes { are_between }
 import ../closing { Checksum }
+import ../drafting
 import ../names { Reason }
 import ../report_views { SiteView }
 import ../reports
@@ -43,17 +44,17 @@ fn draft_for(state: State, caller: SignedIn<Text>, year: Year) -> RestatedManife
 
   claim if succeeds {
     result.number == state.latest_version(year) + 1
-      and report_views.shows_year(result.manifest.value, reports.drafts(state, year))
+      and report_views.shows_year(result.manifest.value, drafting.drafts(state, year))
       and are_between(
         result.changes,
         reports.for_version(state, year, result.number - 1),
-        reports.drafts(state, year),
+        drafting.drafts(state, year),
       )
   }
 
   if not access.viewer_for(state, caller).may(:see_manifest) { fail error.forbidden() }
   number = restating.next_number(state, year)
-  restating.manifest(state, year, number, reports.drafts(state, year))
+  restating.manifest(state, year, number, drafting.drafts(state, year))
 }
 
 fn show_draft_site(caller: SignedIn<Text>, request: Request, year: Year, id: Str) -> Response {
@@ -77,12 +78,12 @@ fn draft_site_for(state: State, caller: SignedIn<Text>, year: Year, id: Str) -> 
 
   claim if succeeds {
     state.sites.row(id) is some(site)
-      and report_views.shows_site(result, reports.draft(state, year, id, site))
+      and report_views.shows_site(result, drafting.draft(state, year, id, site))
   }
 
   site = access.site(state, access.viewer_for(state, caller), id)
   _ = restating.next_number(state, year)
-  report_views.site_view(state, id, reports.draft(state, year, id, site))
+  report_views.site_view(state, id, drafting.draft(state, year, id, site))
 }
 
 data RestateRequest { reason: Reason, accept_incomplete: Bool = false, manifest_sha256: Checksum? }

@@ -1,14 +1,11 @@
 // The routes for reporting years.
 import error
-import format { Flat }
 import json { Json }
 import time { Year }
 import server/http { Request, Response, SignedIn, Staff }
 import server/verbs { Verbs }
 import ../access
-import ../bill_views { BillView }
 import ../closing { Checksum }
-import ../periods { Period }
 import ../report_views { Manifest, SiteView }
 import ../reports
 import ../rows { Closing }
@@ -19,7 +16,6 @@ pub fn add_routes(edit router: http.Router<Text>) {
   router.with(year_limits.reading, group => {
     group.read("GET /years/:year/sites/:id", show_site)
     group.read("GET /years/:year/manifest", show_manifest)
-    group.read("GET /years/:year/late-bills", list_late)
   })
 
   year_limits.lifted(edit router, group => group.write("POST /years/:year/close", close))
@@ -67,64 +63,6 @@ fn manifest_for(state: State, caller: SignedIn<Text>, year: Year) -> Manifest {
 
   if not access.viewer_for(state, caller).may(:see_manifest) { fail error.forbidden() }
   report_views.manifest(state, year, reports.for_year(state, year))
-}
-
-// `share` is the part of the bill that falls in the closed year, and so is in no total.
-data LateBill is Json { bill: Flat<BillView>, site: Text, share: Int }
-data LateBills is Json { bills: List<LateBill> }
-
-fn list_late(caller: SignedIn<Text>, request: Request, year: Year) -> Response {
-  database.read(request, state => {
-    claim before http.json_of<LateBills>(_, sent) {
-      every late in sent.bills { access.sees_bill(state, caller, late.bill.value.id) }
-    }
-
-    http.json_of(200, LateBills { bills: late_for(state, caller, year) })
-  })
-}
-
-fn late_for(state: State, caller: SignedIn<Text>, year: Year) -> List<LateBill> {
-  claim every site: Text {
-    every id: Text {
-      if state.sites.has(site)
-          and access.sees(state, caller, site)
-          and reports.is_late(state, id, site, year) {
-        any late in result { late.bill.value.id == id }
-      }
-    }
-  }
-
-  claim every late in result {
-    access.sees_bill(state, caller, late.bill.value.id)
-      and reports.is_late(state, late.bill.value.id, late.site, year)
-  }
-
-  viewer = access.viewer_for(state, caller)
-  sites = state.sites.all().keys().filter(site => viewer.may(:see_site(site)))
-  sites.flat_map(site => late_at(state, year, site))
-}
-
-fn late_at(state: State, year: Year, site: Str) -> List<LateBill> {
-  claim every id: Text {
-    if reports.is_late(state, id, site, year) {
-      any late in result { late.bill.value.id == id }
-    }
-  }
-
-  claim every late in result {
-    late.site == site and reports.is_late(state, late.bill.value.id, site, year)
-  }
-
-  claim every late in result {
-    state.bills.row(late.bill.value.id) is some(bill)
-      and late.share == bill.usage.during(Period.of_year(year))
-  }
-
-  reports.late_bills(state, year, site).map(((id, bill)) => LateBill {
-    bill: Flat(bill_views.view_of(id, bill, none)),
-    site,
-    share: bill.usage.during(Period.of_year(year)),
-  })
 }
 
 data CloseRequest { accept_incomplete: Bool = false, manifest_sha256: Checksum? }

@@ -1,5 +1,5 @@
-// What follows from the claims in reports.stet.
-part of reports
+// What follows from the claims in drafting.stet.
+part of drafting
 
 pub proof fn complete_means_it_has_every_day(report: MeterReport, state: State, year: Year) {
   require is_meter_report(report, state, year)
