@@ -1,9 +1,9 @@
-import ./closing
 import ./dates { date }
 import ./reports
-import ./restating
+import ./restatement_views
 import ./rows { Meter, Restating, Site, Voiding }
 import ./samples { bill_for, preference_over }
+import ./versions
 
 fn with_closed_year() -> State {
   var state = State {}
@@ -21,7 +21,7 @@ fn with_closed_year() -> State {
   state.bills.put("b", bill_for("2025-12-30", "2025-12-30", 7))
   state.bills.put("c", bill_for("2025-12-31", "2025-12-31", 9))
   state.preferences.put(("b", "a"), preference_over("a"))
-  closing.close_year(edit state, 2025, true, none, Closing {
+  versions.close_year(edit state, 2025, true, none, Closing {
     closed_by: "admin",
     closed_at: Moment.from_seconds(1_800_000_000),
   })
@@ -52,10 +52,10 @@ test "a restatement has the bytes that earlier releases sent" {
   at = Moment.from_seconds(1_800_000_000)
   state.voids.put("c", Voiding { reason: "x", voided_by: "admin", voided_at: at })
   restated = Restating { reason: "x", restated_by: "admin", restated_at: at }
-  expect restating.restate_year(edit state, 2025, true, none, restated) == 1
+  expect versions.restate_year(edit state, 2025, true, none, restated) == 1
 
   site_reports = reports.for_version(state, 2025, 1)
   beginning = json.encode(manifest(state, 2025, site_reports))
-  expect json.encode(restating.manifest(state, 2025, 1, site_reports))
+  expect json.encode(restatement_views.manifest(state, 2025, 1, site_reports))
     == "{beginning.trim_suffix("}")},{first_sent_ending}"
 }

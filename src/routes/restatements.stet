@@ -6,14 +6,14 @@ import server/http { Created, Reply, Request, Response, SignedIn, Staff }
 import server/verbs { Verbs }
 import ../access
 import ../changes { are_between }
-import ../closing { Checksum }
 import ../drafting
 import ../names { Reason }
 import ../report_views { SiteView }
 import ../reports
-import ../restating { RestatedManifest }
+import ../restatement_views { RestatedManifest }
 import ../rows { Restating }
 import ../state { author_name, database, State }
+import ../versions { Checksum }
 import ./year_limits
 
 pub fn add_routes(edit router: http.Router<Text>) {
@@ -53,8 +53,8 @@ fn draft_for(state: State, caller: SignedIn<Text>, year: Year) -> RestatedManife
   }
 
   if not access.viewer_for(state, caller).may(:see_manifest) { fail error.forbidden() }
-  number = restating.next_number(state, year)
-  restating.manifest(state, year, number, drafting.drafts(state, year))
+  number = versions.next_number(state, year)
+  restatement_views.manifest(state, year, number, drafting.drafts(state, year))
 }
 
 fn show_draft_site(caller: SignedIn<Text>, request: Request, year: Year, id: Str) -> Response {
@@ -82,7 +82,7 @@ fn draft_site_for(state: State, caller: SignedIn<Text>, year: Year, id: Str) -> 
   }
 
   site = access.site(state, access.viewer_for(state, caller), id)
-  _ = restating.next_number(state, year)
+  _ = versions.next_number(state, year)
   report_views.site_view(state, id, drafting.draft(state, year, id, site))
 }
 
@@ -97,7 +97,7 @@ fn restate(caller: Staff<Text>, request: Request, year: Year, wanted: RestateReq
   database.write(request, caller, (state, tx) => {
     RestateRequest { reason, accept_incomplete, manifest_sha256 } = wanted
     restated = Restating { reason, restated_by: author_name(tx), restated_at: tx.now }
-    number = restating.restate_year(edit state, year, accept_incomplete, manifest_sha256, restated)
+    number = versions.restate_year(edit state, year, accept_incomplete, manifest_sha256, restated)
     Created(Restatement { number, restated }).respond()
   })
 }
@@ -142,7 +142,7 @@ fn manifest_for(state: State, caller: SignedIn<Text>, year: Year, number: Int) -
 
   if not access.viewer_for(state, caller).may(:see_manifest) { fail error.forbidden() }
   if not state.restatements.has((year, number)) { fail error.not_found() }
-  restating.manifest(state, year, number, reports.for_version(state, year, number))
+  restatement_views.manifest(state, year, number, reports.for_version(state, year, number))
 }
 
 fn show_site(

@@ -5,11 +5,11 @@ import time { Year }
 import server/http { Request, Response, SignedIn, Staff }
 import server/verbs { Verbs }
 import ../access
-import ../closing { Checksum }
 import ../report_views { Manifest, SiteView }
 import ../reports
 import ../rows { Closing }
 import ../state { author_name, database, State }
+import ../versions { Checksum }
 import ./year_limits
 
 pub fn add_routes(edit router: http.Router<Text>) {
@@ -75,7 +75,7 @@ data ClosedYear is Json { year: Int, closed: Closing }
 fn close(caller: Staff<Text>, request: Request, year: Year, wanted: CloseRequest) -> Response {
   database.write(request, caller, (state, tx) => {
     closed = Closing { closed_by: author_name(tx), closed_at: tx.now }
-    closing.close_year(edit state, year, wanted.accept_incomplete, wanted.manifest_sha256, closed)
+    versions.close_year(edit state, year, wanted.accept_incomplete, wanted.manifest_sha256, closed)
     http.json_of(200, ClosedYear { year, closed })
   })
 }

@@ -1,5 +1,6 @@
+import json
 import server/scenarios { Reply, power_loss, start }
-import ./scenes {
+import ../scenes {
   add_meter, add_site, close_year, created_id, Depot, figures, is_conflict, meter_json, new_person,
   prefer_bill, restate, scan, send_bill, send_meter, void_bill, with_depot,
 }

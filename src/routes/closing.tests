@@ -1,6 +1,7 @@
+import json
 import tasks
 import server/scenarios { power_loss, start }
-import ./scenes {
+import ../scenes {
   add_meter, add_site, close_as_read, Depot, is_conflict, new_person, prefer_bill, void_bill,
   with_depot,
 }
@@ -89,5 +90,23 @@ test "when a bill is removed just as its year is closed as read, one of the two 
       expect is_conflict(closed, "changed") and removed.status() == 204
       expect manifest.json_at("closed") == "null"
     }
+  })
+}
+
+test "closing and restating each say which of them was refused" {
+  with_depot(depot => {
+    office = depot.office
+    other = office.get("/years/2024/manifest")
+    expect close_as_read(office, 2025, other).text_at("message")
+      == "that year's manifest isn't the one that was read"
+    expect office.post("/years/2025/close", `{}`).text_at("message")
+      == "that year has gaps or overlaps, so closing it needs accept_incomplete"
+
+    expect scenes.close_year(office, 2025).status() == 200
+    _ = depot.add_bill("2025-01-01", "2025-01-31", 310)
+    expect scenes.restate(office, 2025, draft: other).text_at("message")
+      == "that year's draft isn't the one that was read"
+    expect scenes.restate(office, 2025).text_at("message")
+      == "that year's draft has gaps or overlaps, so restating it needs accept_incomplete"
   })
 }
