@@ -1,4 +1,5 @@
 // The short texts that people type: what something is called, or why they did it.
+import json { Json }
 import unicode
 
 pub type Name = Text
@@ -7,6 +8,9 @@ pub type Name = Text
 pub type Reason = Text
   where not unicode.trim(it).is_empty() and it.size <= 2_000,
     "must be 1 to 2,000 bytes, and not blank"
+
+// The body of a request that takes only a reason.
+pub data Explanation is Json { reason: Reason }
 
 // What a meter's serial is compared by: its letters, digits and dots, ignoring case.
 pub fn serial_key(serial: Str) -> Text {

@@ -1,5 +1,6 @@
 // The routes for bills and their scans.
 import error
+import format
 import json { Json }
 import time { Date }
 import server/attachments
@@ -19,9 +20,11 @@ const max_scan_bytes = 100 << 20
 // This is room for a daily estimate and a daily reading.
 const max_bills_per_meter_and_year = 1_000
 
+pub const upload_route = "POST /meters/:id/bills"
+
 pub fn add_routes(edit router: http.Router<Text>) {
   router.with(http.Options { max_body: max_scan_bytes, stream_body: true }, group => {
-    group.write_stream("POST /meters/:id/bills", upload)
+    group.write_stream(upload_route, upload)
   })
 
   router.read("GET /meters/:id/bills", list)
@@ -43,10 +46,8 @@ data NewBill is http.Query {
   read_to_read: TrueOrFalse = "false",
 }
 
-// NewBill's fields. An upload with any other name is refused (queries.stet).
-pub const upload_names: List<Text> = [
-  "first_day", "last_day", "quantity", "reading", "file_name", "read_to_read",
-]
+// An upload with any other name in its query is refused (queries.stet).
+pub const upload_names = format.names_of<NewBill, http.InQuery>()
 
 fn NewBill.is_marked(self) -> Bool { @read_to_read == "true" }
 
@@ -81,7 +82,8 @@ fn upload(caller: SignedIn<Text>, edit out: http.Stream, request: Request, id: S
     (state, tx) => {
       meter = access.meter_to_bill(state, access.author_of(state, tx), id)
       check_last_day(new.last_day, tx.now)
-      check_period(state, id, meter, period)
+      check_service(meter, period)
+      check_room(state, id, period)
       meter.site
     },
     (state, tx, file) => {
@@ -113,8 +115,14 @@ fn check_last_day(last_day: Date, now: Moment) {
   }
 }
 
-fn check_period(state: State, meter_id: Str, meter: Meter, period: Period) {
-  check_service(meter, period)
+fn check_service(meter: Meter, period: Period) {
+  if not meter.service().contains(period) {
+    fail error.conflict("the meter wasn't in service on all of those days", code: "out_of_service")
+  }
+}
+
+// The limits on how many bills a meter has in a year, and for a day.
+fn check_room(state: State, meter_id: Str, period: Period) {
   (first_year, last_year) = period.year_range()
   for year in first_year..=last_year {
     if state.bills.count_by(it => it.meter_and_year, (meter_id, year))
@@ -125,12 +133,6 @@ fn check_period(state: State, meter_id: Str, meter: Meter, period: Period) {
 
   if state.most_bills_on_a_day(meter_id, period) >= max_bills_per_day {
     fail error.conflict("a meter can have at most 20 bills for one day", code: "too_many_overlaps")
-  }
-}
-
-fn check_service(meter: Meter, period: Period) {
-  if not meter.service().contains(period) {
-    fail error.conflict("the meter wasn't in service on all of those days", code: "out_of_service")
   }
 }
 
@@ -194,13 +196,18 @@ fn readable(state: State, caller: SignedIn<Text>, id: Str) -> Bill {
   access.bill(state, access.viewer_for(state, caller), id)
 }
 
+// A cited bill is neither removed nor marked, since a version shows its bills from their rows, and
+// has already taken its share of each.
+pub fn check_not_cited(state: State, id: Str) {
+  if state.archive.is_cited(id) {
+    fail error.conflict("a closed year cites this bill", code: "cited")
+  }
+}
+
 fn delete(caller: SignedIn<Text>, request: Request, id: Str) -> Response {
   database.write(request, caller, (state, tx) => {
     _ = access.bill_to_change(state, access.author_of(state, tx), id)
-    if state.archive.is_cited(id) {
-      fail error.conflict("a closed year cites this bill", code: "cited")
-    }
-
+    check_not_cited(state, id)
     state.bills.remove(id)
     _ = state.preferences.remove_range(:under(id))
     for ids in state.preferences.all_with_key(it => it.over, id).keys() {

@@ -10,7 +10,8 @@ import ../periods { Period }
 import ../rows { Meter, Utility }
 import ../state { database, State }
 
-// A year is closed in one change, which has to hold a statement for every meter.
+// A manifest has a statement for every meter, so this keeps an ordinary year's small enough to read
+// whole. slow/full_year.stet measures one with this many.
 const max_meters = 10_000
 
 pub fn add_routes(edit router: http.Router<Text>) {

@@ -2,11 +2,10 @@
 //
 // A preference is about just those two bills, so a third one for the same days is a new overlap.
 import error
-import json { Json }
 import server/http { Request, Response, SignedIn }
 import server/verbs { Verbs }
 import ../access { Viewer }
-import ../names { Reason }
+import ../names { Explanation }
 import ../rows { Bill }
 import ../state { author_name, database, State }
 import ../timeline { Preference }
@@ -15,8 +14,6 @@ pub fn add_routes(edit router: http.Router<Text>) {
   router.write("PUT /bills/:id/preferred-over/:other", prefer)
   router.write("DELETE /bills/:id/preferred-over/:other", withdraw)
 }
-
-data Explanation is Json { reason: Reason }
 
 fn prefer(
   caller: SignedIn<Text>,

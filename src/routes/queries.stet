@@ -12,8 +12,7 @@ pub KnownNamesOnly is http.Order<Text> {
   fn answer(self, edit arrived: http.Arrived<Text>, steps: http.OrderSteps<Text>) -> http.Response {
     arrived.require_path()
     route = arrived.require_route()
-    if route.writes
-        and unknown_name(arrived.request().target(), arrived.pattern(route)) is some(name) {
+    if route.writes and unknown_name(arrived, route) is some(name) {
       // As with a body, the caller is judged first.
       if route.needs_caller { arrived.require_caller() }
       fail error.with_field(error.bad_request("isn't a known field", code: "unknown_name"), name)
@@ -23,12 +22,12 @@ pub KnownNamesOnly is http.Order<Text> {
   }
 }
 
-fn unknown_name(target: Str, pattern: Str) -> Text? {
-  query = try target.cut('?').1
-  known = names_for(pattern)
+fn unknown_name(arrived: http.Arrived<Text>, route: http.Match) -> Text? {
+  query = try arrived.request().target().cut('?').1
+  known = names_for("{route.method} {arrived.pattern(route)}")
   url.parse_query(query).first_where(param => not known.has(param.name))?.name
 }
 
-fn names_for(pattern: Str) -> [Text] {
-  if pattern == "/meters/:id/bills" { bills.upload_names } else { [] }
+fn names_for(route: Str) -> [Str] {
+  if route == bills.upload_route { bills.upload_names } else { [] }
 }

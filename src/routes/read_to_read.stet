@@ -9,6 +9,7 @@ import ../bill_views { BillView }
 import ../rows { Bill }
 import ../state { database, State }
 import ../usage { Usage }
+import ./bills
 
 pub fn add_routes(edit router: http.Router<Text>) {
   router.write("POST /bills/:id/read-to-read", mark)
@@ -52,11 +53,7 @@ fn mark_stored(edit state: State, id: Str) -> Bill {
   period = bill.usage.period.without_last_day()
     else fail error.conflict("a read-to-read bill can't end on its first day", code: "bad_period")
 
-  // A version shows its bills from their rows, and has already taken its share of each.
-  if state.archive.is_cited(id) {
-    fail error.conflict("a closed year cites this bill", code: "cited")
-  }
-
+  bills.check_not_cited(state, id)
   if not state.is_in_service(bill) {
     panic("only a voided bill, which is cited, is out of service")
   }

@@ -1,16 +1,13 @@
 // The route by which the office sets aside a wrong bill that can no longer be removed.
 import error
-import json { Json }
 import server/http { Request, Response, Staff }
 import server/verbs { Verbs }
 import ../bill_views
-import ../names { Reason }
+import ../names { Explanation }
 import ../rows { Bill, Voiding }
 import ../state { author_name, database, State }
 
 pub fn add_routes(edit router: http.Router<Text>) { router.write("POST /bills/:id/void", void) }
-
-data Explanation is Json { reason: Reason }
 
 fn void(caller: Staff<Text>, request: Request, id: Str, why: Explanation) -> Response {
   database.write(request, caller, (state, tx) => {
