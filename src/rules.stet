@@ -29,6 +29,14 @@ pub State is saved_state.Stored {
     preference_rules(before, after, edit tx)
     version_rules(before, after, edit tx)
     citation_rules(before, after, edit tx)
+
+    // What's true of a new state stays true. These lines have to be here, since the functions above
+    // are proved for each route only if this one has a `proved require` of its own.
+    if not tx.skips_proof {
+      proved require if before.has_no_strays() { after.has_no_strays() }
+      proved require if before.has_sound_preferences() { after.has_sound_preferences() }
+      proved require if before.has_what_is_cited() { after.has_what_is_cited() }
+    }
   }
 }
 
@@ -37,7 +45,7 @@ pub proof fn new_state_is_valid() {
 }
 
 // Who may change what. access.stet has who may read what.
-inline fn access_rules(before: State, after: State, edit tx: Tx) {
+fn access_rules(before: State, after: State, edit tx: Tx) {
   State { grants, sites, meters, bills, preferences, voids, closed_years, restatements, .. } = after
   role = before.role_of(tx.user_id, tx.role)
 
@@ -84,7 +92,7 @@ fn State.lets_change(self, role: Role, changed: Bill?) -> Bool {
 }
 
 // A meter's serial, its site, and what its bills need of it.
-inline fn meter_rules(before: State, after: State, edit tx: Tx) {
+fn meter_rules(before: State, after: State, edit tx: Tx) {
   State { sites, meters, bills, .. } = after
 
   // A meter that was registered twice could have each of its days counted twice.
@@ -117,10 +125,6 @@ inline fn meter_rules(before: State, after: State, edit tx: Tx) {
     fits_meter,
   )
   proved require kept_meter
-
-  if not tx.skips_proof {
-    proved require if before.has_no_strays() { after.has_no_strays() }
-  }
 }
 
 // Reports go from sites to meters to bills, and over each meter's days of service. So this is what
@@ -138,7 +142,7 @@ pub spec fn State.has_no_strays(self) -> Bool {
 }
 
 // Adding, marking and voiding a bill.
-inline fn bill_rules(before: State, after: State, edit tx: Tx) {
+fn bill_rules(before: State, after: State, edit tx: Tx) {
   State { bills, voids, .. } = after
 
   // Marking adds no day, so it needs no room, even among bills that are older than the limit.
@@ -161,7 +165,7 @@ inline fn bill_rules(before: State, after: State, edit tx: Tx) {
   proved require kept_voided
 }
 
-inline fn preference_rules(before: State, after: State, edit tx: Tx) {
+fn preference_rules(before: State, after: State, edit tx: Tx) {
   State { preferences, .. } = after
 
   is_filed = preferences.all_changes(before.preferences, ((id, other), _, new_preference) => {
@@ -172,10 +176,6 @@ inline fn preference_rules(before: State, after: State, edit tx: Tx) {
   kept_filed =
     tx.keeps_rule("a preference is kept under its two bills, and has no opposite", is_filed)
   proved require kept_filed
-
-  if not tx.skips_proof {
-    proved require if before.has_sound_preferences() { after.has_sound_preferences() }
-  }
 }
 
 // Each preference is between two stored bills of one meter. The timeline goes by its `over`, and
@@ -192,7 +192,7 @@ pub spec fn State.has_sound_preferences(self) -> Bool {
 }
 
 // When a version may be made, and that it never changes.
-inline fn version_rules(before: State, after: State, edit tx: Tx) {
+fn version_rules(before: State, after: State, edit tx: Tx) {
   State { closed_years, restatements, archive, .. } = after
 
   is_next_version = restatements.all_changes(before.restatements, ((year, number), _, _) => {
@@ -239,7 +239,7 @@ fn is_new_version(before: State, after: State, year: Int, version: Version) -> B
 
 // A new version cites every bill of its year, and a cited bill is kept. So no scan that a year had
 // when it was closed or restated is ever lost.
-inline fn citation_rules(before: State, after: State, edit tx: Tx) {
+fn citation_rules(before: State, after: State, edit tx: Tx) {
   State { bills, archive, .. } = after
 
   is_evidence_kept = bills.all_changes(
@@ -251,7 +251,6 @@ inline fn citation_rules(before: State, after: State, edit tx: Tx) {
   proved require kept_evidence
 
   if not tx.skips_proof {
-    proved require if before.has_what_is_cited() { after.has_what_is_cited() }
     proved require every year: Year {
       every version: Version {
         if before.has_no_strays() and is_new_version(before, after, year, version) {

@@ -132,7 +132,10 @@ pub fn restate_year(
       and (old state).restatements.row((year, result)) is none
       and state.latest_version(year) == result
       and state.restatements.row((year, result)) == restating
-      and has_stored(state, old state, year, result, drafting.drafts(old state, year))
+  }
+
+  claim if succeeds {
+    has_stored(state, old state, year, result, drafting.drafts(old state, year))
   }
 
   claim keeps_other_reports(state, old state, year, latest + 1)
