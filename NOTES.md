@@ -63,16 +63,13 @@ in src/timeline.stet, src/usage.stet and src/statements.stet, and requests are i
 - Only a first account can change, disable or reset the accounts of the rest of the office. The
   office sets other people's first and forgotten passwords, so it could log in as them.
 - A first account stays one when its password is reset. Any `PUT /people/:id` that's accepted for
-  it ends that, even with the role `office`. First accounts that an earlier release added are equal,
-  so none of them can lock out another.
+  it ends that, even with the role `office`.
 
 ### Sites and meters
 - Sites' names are unique, ignoring case. A site can be renamed but not removed.
 - A serial's letters and digits may be of any script, and `É` isn't `E`. Serials that have no
   letter, digit or dot all match each other. Changing a meter's utility is checked as a new serial
   is.
-- A stored meter that already matches another keeps its serial just as it's typed, or gets one that
-  matches none. Both meters are counted until the office puts that right.
 - A meter doesn't move to another site, even for days after it was retired.
 - A meter that has bills, even voided ones, can't be removed or change its utility or unit. Its
   service has to keep the days of those that aren't voided.
@@ -85,8 +82,6 @@ in src/timeline.stet, src/usage.stet and src/statements.stet, and requests are i
 - Superseded, disputed and voided bills count toward a day's 20, and toward the other limits.
 - A bill that's already marked gets 200 for marking even if it's cited or voided, and a late bill
   can be marked until a version cites it.
-- If a cited bill is wrong about an open year, upload the right one, and prefer it or have the
-  office void the wrong one.
 - A site's `voided` is in order of upload, across all of its meters, even those that were out of
   service that year. It's left out if it's empty.
 
@@ -102,15 +97,9 @@ in src/timeline.stet, src/usage.stet and src/statements.stet, and requests are i
 ### Versions
 - A year can be closed once it has ended in UTC, and years can be closed in any order. Closing or
   restating stops other writes while it runs.
-- A closed year isn't reopened. A bill that arrives for it is accepted, since it may run on into an
-  open year. Its share of the closed one is listed apart, as late, until a restatement cites it. A
-  voided bill is never late.
 - A year is `unchanged` if its `sites` would be sent as they were. So a new name or an empty new
   site is a change, and a change to a meter's service in another year isn't.
 - A site has no report in a version that was made before it was added.
-- A manifest of over about 700 MB, or about a million bills, gets 507 even once its year is closed,
-  and is read a site at a time. So does one site's report of that size, which then can't be read,
-  though its scans are kept. Sites have no quota that would prevent either.
 
 ### Requests
 - A read ignores names that it doesn't know in its query. The three `DELETE` routes and

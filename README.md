@@ -1,36 +1,159 @@
 # Utility Bill Evidence Room
 
-An HTTP service that keeps the bills behind a sustainability report. Site managers upload scanned
-bills. The service lays them along each meter's timeline, lets actual readings supersede estimates,
-and apportions bills that cross the year's end. Auditors get a manifest that links each total to
-the originals, with the gaps and unresolved overlaps. Closing a year fixes its manifest for good.
-The office can then restate it, which adds a version and shows what changed.
+A sustainability office has to show auditors the documents behind its yearly energy figures. This
+HTTP service keeps those documents. Site managers upload scanned bills. The service lays them along
+each meter's timeline, lets actual readings supersede estimates, and apportions bills that cross the
+year's end. Auditors get a *manifest* that links each total to the scans, and shows the days that
+have no bill or are covered twice. Closing a year fixes its manifest for good.
 
-## Running it
+There are three roles. The *office* sets up sites, meters and people, and closes years. A *manager*
+reads their own sites and changes their bills. An *auditor* reads every site and changes nothing.
+
+SPEC.md is the owner's brief. NOTES.md lists the rules that must always hold, and the finer ones
+that this page leaves out.
+
+## From bills to a closed year
+The commands on this page follow on from each other, and need `curl`, `python3` and `sha256sum`.
+First build the server and start it:
 
     stet build
     ADMIN_NAME=admin ADMIN_PASSWORD='a long password' tmp/main
 
 It listens on `HOST` and `PORT` (127.0.0.1:8080), and keeps everything in the folder `DATA` (data/).
-The two `ADMIN_` settings make the office's first account. In another shell, with a scan in bill.pdf:
+The two `ADMIN_` settings make a *first account*, which is the only kind that can add people to the
+office. In another shell, define three helpers:
 
-    field() { python3 -c "import json, sys; print(json.load(sys.stdin)['$1'])"; }
-    api() { path=$1; shift; curl -s "127.0.0.1:8080$path" -H "Authorization: Bearer $token" "$@"; }
+    cd "$(mktemp -d)"
+    url=http://127.0.0.1:8080
+    field() { python3 -c "import json, sys; print(json.load(sys.stdin)$1)"; }
+    log_in() { curl -s $url/login --json '{"name":"'$1'","password":"a long password"}' | field "['token']"; }
+    api() { token=$1 route=$2; shift 2; curl -s "$url$route" -H "Authorization: Bearer $token" "$@"; }
 
-    token=$(curl -s 127.0.0.1:8080/login --json '{"name":"admin","password":"a long password"}' | field token)
-    site=$(api /sites --json '{"name":"Depot"}' | field id)
-    meter=$(api /sites/$site/meters --json '{"serial":"E-1","utility":"electricity","unit":"kWh","first_day":"2025-01-01"}' | field id)
-    bill=$(api "/meters/$meter/bills?first_day=2025-12-15&last_day=2026-01-14&quantity=1000&reading=actual&file_name=bill.pdf" --data-binary @bill.pdf | field id)
+### 1. Set up a site, a meter and a manager
+The office adds a site and its meter, and accounts for the manager Ann and the auditor Ida. Every
+day from the meter's `first_day` on needs a bill.
 
-    api /years/2025/manifest      # 548 kWh, and a gap until 14 December
-    api /years/2025/close --json '{"accept_incomplete":true}'
-    api /bills/$bill -X DELETE    # refused, since a closed year cites it
-    api /bills/$bill/file -o copy.pdf
+    office=$(log_in admin)
+    site=$(api $office /sites --json '{"name":"Depot"}' | field "['id']")
+    meter=$(api $office /sites/$site/meters --json '{"serial":"E-1","utility":"electricity","unit":"kWh","first_day":"2025-01-01"}' | field "['id']")
+    api $office /people --json '{"name":"ann","password":"a long password","role":"manager","sites":["'$site'"]}'
+    api $office /people --json '{"name":"ida","password":"a long password","role":"auditor"}'
+
+### 2. Upload bills
+An upload's body is the scan, and its query has what the bill says. A bill covers both its first and
+its last day. Here `upload` makes a small file to stand in for each scan, and prints the bill's id.
+
+    ann=$(log_in ann)
+    upload() {
+      echo "A bill for $3 units, from $1 to $2" > scan.txt
+      api $ann "/meters/$meter/bills?first_day=$1&last_day=$2&quantity=$3&reading=$4&file_name=scan.txt" --data-binary @scan.txt | field "['id']"
+    }
+
+    upload 2025-01-01 2025-06-30 18100 actual
+    wrong=$(upload 2025-07-01 2025-11-30 51300 actual)
+    reissued=$(upload 2025-07-01 2025-11-30 15300 actual)
+
+### 3. Mend gaps and overlaps
+The site's report shows December as a *gap*, since it has no bill. July to November is an *overlap*,
+since it has two readings. **A day with an unresolved overlap is counted from neither bill,** so the
+total is only 18,100 kWh.
+
+    api $ann /years/2025/sites/$site | field "['totals']"
+    api $ann /years/2025/sites/$site | field "['gaps']"
+    api $ann /years/2025/sites/$site | field "['overlaps']"
+
+Ann mends the gap by uploading an estimate, and the overlap by preferring one bill to the other. She
+could also have removed the wrong one. The total is then 36,200 kWh.
+
+    upload 2025-12-01 2025-12-31 2800 estimated
+    api $ann /bills/$reissued/preferred-over/$wrong -X PUT --json '{"reason":"The supplier reissued it"}'
+
+### 4. Close the year
+The office reads the manifest, and closes the year with its checksum, so that closing is refused if
+anything has changed since. A year that still has gaps or overlaps also needs
+`"accept_incomplete": true`. The closed year *cites* all of its bills, so removing one gets 409
+`cited`.
+
+    api $office /years/2025/manifest -o draft.json
+    sum=$(sha256sum draft.json | cut -d' ' -f1)
+    api $office /years/2025/close --json '{"manifest_sha256":"'$sum'"}'
+    api $ann /bills/$wrong -X DELETE
+
+### 5. Check a scan as an auditor
+The manifest leads from each total to its meters, their bills and those bills' files. Ida downloads
+a scan and compares it with the checksum in the manifest, which prints `copy.txt: OK`.
+
+    ida=$(log_in ida)
+    api $ida /years/2025/manifest -o manifest.json
+    file="['sites'][0]['meters'][0]['bills'][0]['file']"
+    api $ida $(field "$file['url']" < manifest.json) -o copy.txt
+    echo "$(field "$file['sha256']" < manifest.json)  copy.txt" | sha256sum -c
+
+## Restating a closed year
+A closed year is never reopened, but the office can *restate* it, which adds a version and shows
+what changed. A year's *versions* are its original manifest and each restatement. Say that the real
+bill for December now comes, with 3,100 of its 4,500 kWh in 2025. It's listed as late until the year
+is restated, at 36,500 kWh. The original still shows 36,200.
+
+    upload 2025-12-01 2026-01-14 4500 actual
+    api $office /years/2025/late-bills
+
+    api $office /years/2025/restatements/draft -o draft.json
+    sum=$(sha256sum draft.json | cut -d' ' -f1)
+    api $office /years/2025/restatements --json '{"reason":"The December bill came","manifest_sha256":"'$sum'"}'
+    api $ida /years/2025/restatements/1 | field "['changes']"
+    api $ida /years/2025/manifest | field "['totals']"
+
+The draft and the restatement both end with what changed since the version before:
+
+```json
+"changes": [{"utility": "electricity", "unit": "kWh",
+  "before": {"total": 36200, "estimated": 2800, "gap_days": 0, "overlap_days": 0},
+  "after": {"total": 36500, "estimated": 0, "gap_days": 0, "overlap_days": 0},
+  "bills": [{"id": "…", "site": "…", "meter": "…", "before": 2800, "after": 0},
+            {"id": "…", "site": "…", "meter": "…", "before": 0, "after": 3100}]}]
+```
+
+There's an entry for each utility and unit whose figures differ, or that has a bill whose `counted`
+does, in the order of the new `totals` and then the old. It lists just those bills, in order of
+upload. A total or a bill that a version lacks counts 0 there, and so does a voided bill.
+
+A cited bill that's wrong can't be removed. Upload the right one, and either prefer it or have the
+office *void* the wrong one, which then counts for nothing in open years or later restatements.
+
+## Marking bills that run from reading to reading
+Many suppliers date a bill from one reading to the next: 1 January to 1 February, then 1 February to
+1 March. Typed as printed, each pair shares a day. Mark such a bill as *read to read*, and its
+`last_day` is the day of its closing reading, so its use ends the day before. These two bills come
+to 5,806 m3 with one day's overlap, and to 6,000 m3 with none once they're marked:
+
+    meter=$(api $office /sites/$site/meters --json '{"serial":"G-1","utility":"gas","unit":"m3","first_day":"2024-01-01"}' | field "['id']")
+    january=$(upload 2024-01-01 2024-02-01 3100 actual)
+    february=$(upload 2024-02-01 2024-03-01 2900 actual)
+    api $ann /years/2024/sites/$site | field "['totals']"
+
+    api $ann /bills/$january/read-to-read -X POST
+    api $ann /bills/$february/read-to-read -X POST
+    api $ann /years/2024/sites/$site | field "['totals']"
+
+An upload with `read_to_read=true` in its query is marked from the start. A marked bill shows its
+dates as they were typed, with `"read_to_read": true`. Its shares, the timeline, the limits and its
+meter's service go by its days of use. There's no unmarking, so remove the bill and upload it again.
+
+**Mark bills before their year is closed.** Marking one that a closed year cites gets 409 `cited`.
+The office can void it instead, and restate the year once it's been uploaded again, marked.
+
+## Backing up
+Stop the server, copy its whole data folder, and start it again. A copy of a stopped server's folder
+is whole. To restore it, start the server with `DATA` naming the copy.
+
+**A plain copy of a running server's folder can lack a scan,** if a bill was uploaded during the
+copying. The server starts on such a copy with no warning.
 
 ## Handing over
-An account that's added by starting with a new `ADMIN_NAME` is a *first account*. It can disable,
-demote or reset any first account that was added before it, and never a later one. So when the owner
-of one leaves:
+Starting the server with a new `ADMIN_NAME` adds another first account. It can disable, demote or
+reset any first account that was added before it, and never a later one. So when the owner of one
+leaves, follow these steps:
 
 1. Start the server again with a new `ADMIN_PASSWORD`, and an `ADMIN_NAME` that no account has. A
    name that's in use adds nobody.
@@ -42,64 +165,8 @@ of one leaves:
 One that's disabled or given a role is no longer a first account. Enabling it or starting with its
 name doesn't make it one again.
 
-## Bills that run from reading to reading
-Many suppliers date a bill from one reading to the next: 1 January to 1 February, then 1 February to
-1 March. Typed as printed, each pair shares a day. Mark such a bill as *read to read*, and its
-`last_day` is the day of its closing reading, so its use ends the day before. Here's a year of them,
-at 100 kWh a day. Start with no data, and set `token`, `site` and `meter` as above:
-
-    ids= month=0 from=2025-01-01
-    for days in 31 28 31 30 31 30 31 31 30 31 30 31; do
-      month=$((month + 1))
-      to=$(printf %d-%02d-01 $((2025 + month / 12)) $((month % 12 + 1)))
-      ids="$ids $(api "/meters/$meter/bills?first_day=$from&last_day=$to&quantity=${days}00&reading=actual&file_name=bill.pdf" --data-binary @bill.pdf | field id)"
-      from=$to
-    done
-
-    api /years/2025/manifest    # 34,269 kWh, and 11 overlaps
-    for id in $ids; do api /bills/$id/read-to-read -X POST; done
-    api /years/2025/manifest    # 36,500 kWh, and none
-
-Uploading them with `read_to_read=true` in the query gives 36,500 at once. A marked bill shows its
-dates as they were typed, with `"read_to_read": true`. Its shares, the timeline, the limits and its
-meter's service go by its days of use. There's no unmarking, so remove the bill and upload it again.
-
-**Mark bills before their year is closed.** Marking one that a closed year cites gets 409 `cited`.
-The office can void it instead, and restate the year once it's been uploaded again, marked.
-
-## Restating a closed year
-A closed year's *versions* are its original manifest and each restatement. Say that 2025 was closed
-at 36,200 kWh, with December estimated at 2,800, and then the real bill comes. To try that, start
-with no data, and set `token`, `site` and `meter` as above:
-
-    upload() { api "/meters/$meter/bills?first_day=$1&last_day=$2&quantity=$3&reading=$4&file_name=bill.pdf" --data-binary @bill.pdf; }
-
-    upload 2025-01-01 2025-11-30 33400 actual
-    upload 2025-12-01 2025-12-31 2800 estimated
-    api /years/2025/close --json '{}'           # 36,200 kWh
-    upload 2025-12-01 2026-01-14 4500 actual    # late, with a share of 3,100
-
-    api /years/2025/restatements/draft -o draft.json
-    sum=$(sha256sum draft.json | cut -d' ' -f1)
-    api /years/2025/restatements --json '{"reason":"The December bill came","manifest_sha256":"'$sum'"}'
-    api /years/2025/restatements/1              # 36,500 kWh
-    api /years/2025/manifest                    # still the original
-
-The draft and the restatement both end with what changed since the version before:
-
-    "changes": [{"utility": "electricity", "unit": "kWh",
-      "before": {"total": 36200, "estimated": 2800, "gap_days": 0, "overlap_days": 0},
-      "after": {"total": 36500, "estimated": 0, "gap_days": 0, "overlap_days": 0},
-      "bills": [{"id": "…", "site": "…", "meter": "…", "before": 2800, "after": 0},
-                {"id": "…", "site": "…", "meter": "…", "before": 0, "after": 3100}]}]
-
-There's an entry for each utility and unit whose figures differ, or that has a bill whose `counted`
-does, in the order of the new `totals` and then the old. It lists just those bills, in order of
-upload. A total or a bill that a version lacks counts 0 there, and so does a voided bill.
-
 ## Routes
-The *office* may do everything, except that only a first account can add someone to it. An
-*auditor* reads every site. A *manager* reads their own sites and changes their bills. An error is
+The office may use every route. Send the token from `POST /login` as a bearer token. An error is
 `{"error": code, "message": text}`. A write that repeats an `idempotency-key` header isn't done
 twice. A write whose query has a name that its route doesn't take gets 400 `unknown_name`, with that
 `field`, and changes nothing. Only an upload takes any.
@@ -109,7 +176,7 @@ twice. A write whose query has a name that its route doesn't take gets 400 `unkn
 | `POST /login`, `/logout` | anyone | `name`, `password`. Gives a bearer `token` |
 | `POST /password` | anyone logged in | `password`, `new_password` |
 | `GET`, `POST /people` | office | `name`, `password`, `role` (`office`, `auditor` or `manager`), a manager's `sites` |
-| `PUT /people/:id` | office | `role`, `sites`, `disabled` |
+| `PUT /people/:id` | office | `role`, a manager's `sites`, and `disabled` (`true` or `false`), which is needed every time |
 | `PUT /people/:id/password` | office | `password` |
 | `GET /sites`, `/sites/:id`, `/sites/:id/meters`, `/meters/:id` | the site's readers | |
 | `POST /sites`, `PUT /sites/:id` | office | `name` |
@@ -137,33 +204,58 @@ twice. A write whose query has a name that its route doesn't take gets 400 `unkn
 A utility is `electricity`, `gas`, `heat`, `cooling`, `fuel`, `water` or `other`. There's a total
 for each utility and unit, which lists its meters. A meter has a `timeline` of stretches (`actual`,
 `estimated`, `gap` or `overlap`) and its `bills`. Each bill has its file's `url` and `sha256`, and
-its `share` of the year, split into `counted`, `superseded` and `disputed`. **A day with an
-unresolved overlap is counted from neither bill.** NOTES.md has the other decisions.
+its `share` of the year. That's split into what's `counted`, what's `superseded` by another bill,
+and what's `disputed` in an unresolved overlap.
 
 One utility's serials are compared by their letters, digits and dots alone, ignoring case, and are
 shown as they were typed. So once there's an `E-1`, registering `E1` or `e 1`, or changing another
 meter's serial to that, gets 409 `serial_taken`. **Other respellings, such as `E-01`, still make two
-meters,** and both are counted. So are any that an earlier release stored with matching serials.
+meters,** and both are counted.
 
-The limits are 100 MiB a scan, 1 TiB of scans a site, 10¹² units a bill, 1,000 bills for a meter in
-one year and 20 for one day, 10 restatements of a year, and 10,000 meters. With that many meters and
-monthly bills, the manifest is 92 MB, it and closing each take about a second (slow/full_year.stet),
-and the server needs about 400 MB. A manifest of over about 700 MB gets 507, so such a year is read
-a site at a time, and closed or restated without `manifest_sha256`.
+## Limits
+A scan can be up to 100 MiB, and a site can hold 1 TiB of scans. A bill can be for up to 10¹² units.
+A meter can have 1,000 bills in one year, and 20 for one day. A year can have 10 restatements, and
+there can be 10,000 meters.
+
+A manifest of over about 700 MB, or about a million bills, gets 507 even once its year is closed.
+Such a year is read a site at a time, and closed or restated without `manifest_sha256`. One site's
+report of that size gets 507 too, and then can't be read, though its scans are kept. Sites have no
+quota that would prevent either.
 
 **Only the machine's memory or disk stops a year from being closed or restated for its size.** If
 either runs out, the answer is 507, or 503 if most of the memory was in use already. Nothing is then
 saved, so try again once there's more room. The server uses up to three quarters of the machine's
-memory, or of `STET_MEMORY`. Closing a year of 1.3 GB (40 sites, each with 15,000 of the longest
-reasons) took 10 s, and restating it took 11 s, with a peak of 8 GB (slow/large_years.stet). Once
-this release has closed or restated a year, an earlier one won't start on its data.
+memory, or of `STET_MEMORY`.
 
-At 10,000 meters, reading a draft takes about 0.8 s, and restating with its checksum about 1 s. The
-server then peaks at about 450 MB, and each further restatement adds about 15 MB. A tenth
-restatement in which all 130,000 bills changed also took 1 s, with a peak of 700 MB. Removing,
-marking or voiding a bill takes about 1 ms, however many versions there are.
+### Timings
+The scripts in slow/ measured these. Removing, marking or voiding a bill takes about 1 ms, however
+many versions there are.
 
-## What's proved, and what isn't
+| The year | Reading it | Closing or restating it | The server's peak memory |
+|-|-|-|-|
+| 10,000 meters with monthly bills (92 MB) | about 1 s | 1 to 2 s | 450 MB, and about 15 MB more for each restatement, or 700 MB if every bill changes in the tenth |
+| 40 sites, each with 15,000 of the longest reasons (1.3 GB) | a site at a time | about 11 s | 8 GB |
+
+## Older data
+A data folder that an older build of this program wrote still opens, and each of its versions keeps
+its bytes. Its closed years can be restated. Three things differ for data from before commit
+1d248ae, of 7 January 2027:
+- It may have meters whose serials match, and both are counted until the office puts that right.
+  Such a meter keeps its serial just as it's typed, or gets one that matches none.
+- Its first accounts may be equal in rank, so that none of them can lock out another. A new first
+  account can lock out any of them.
+- Once a later build has closed or restated a year in it, a build from before that commit won't
+  start on it. So back it up first.
+
+## What's proved, and what's only tested
+SPEC.md makes three promises, and each is proved, with the caveats that are given here and below.
+1. **No day of a meter's use is counted from two bills.** A meter that's registered under two
+   serials counts as two meters.
+2. **A bill's whole-unit shares across reporting years add up exactly to its quantity.** A closed
+   year's manifest lacks the share of a bill that came late, until the year is restated.
+3. **A file cited by a closed year can never be removed or altered** by any route. The program can't
+   stop someone who can edit the data folder, so compare the `sha256`.
+
 The proofs trust Stet's libraries, such as the store and its indexes. They say nothing of a request
 that panics, or runs out of time or memory. `stet prove --list-claims` lists the claims. Below, a
 bill's days are its days of use.
@@ -181,16 +273,14 @@ values that are sent:
   a day in the year. It lists each once, and no others.
 - A voided bill adds to no total and hides no gap. It's listed apart, in its site's `voided`, with
   its `void` and its share of that year.
-- No day of a meter is counted from two bills. A meter that's registered under two serials counts as
-  two meters.
 - An estimate is never counted on a day that has an actual reading, and a day's only actual reading
   is always counted.
 - Of two actual readings for a day, or two estimates, one is counted only if it's preferred to the
   other. Preferring a bill stores just that decision and removes its opposite, and the timeline goes
   by what's stored. A report's preferences name only bills that it lists.
-- A bill's whole-unit shares of the years add up exactly to its quantity, and each is less than one
-  unit from its exact share by days. A year's share is split by day: `counted` where the bill is
-  counted, `superseded` where another is, and `disputed` where none is.
+- Each of a bill's shares is less than one unit from its exact share by days. A year's share is
+  split by day: `counted` where the bill is counted, `superseded` where another is, and `disputed`
+  where none is.
 - A meter's total is the sum of what's counted on each of its days. A site and the manifest have one
   total for each utility and unit, which is the sum of just those meters' figures.
 - The timeline has each day of service in the year once, with just the bills that cover it. `gaps`
@@ -229,8 +319,7 @@ refused.
 **Proved of every route that writes,** including any that's added later:
 - A new version cites every bill that has a day in its year, and every bill that it cites stays
   stored and unchanged. No bill is edited except to mark it, and none is unmarked. The store keeps
-  a file while its bill is there. It can't stop someone who can edit the data folder, so compare the
-  `sha256`.
+  a file while its bill is there.
 - No version's stored reports ever change, and nor does its `closed` or `restated`. A restatement is
   a closed year's next version, and there's no eleventh.
 - Every meter is at a site. A bill keeps its meter and its unit, and stays within its service unless
@@ -264,8 +353,9 @@ matches another's.
 - The rest of `changes`: `estimated`, `gap_days` and `overlap_days`, that a difference in those
   alone gets an entry, and each bill's `site` and `meter`.
 - What the list of restatements has, and each year's count of them.
-- That an earlier release's versions keep their bytes, and that its years can be restated
-  (test/upgrade.stet and test/twins.stet).
+- That older data opens, keeps its versions' bytes and can be restated, which is tried on two past
+  builds' data (test/old_data/).
+- That a copy of a stopped server's folder is a whole backup (test/backup.stet).
 - That a large year can be closed and restated, and that closed years don't slow down other writes.
 - That a valid upload, removal, preference or other change is accepted, and which error a refusal
   gets.
