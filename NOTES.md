@@ -4,7 +4,8 @@ are its days of use, so they leave out the `last_day` of one that's marked as re
 
 ## Rules that must always hold
 src/rules.stet has a function for each subject here, apart from the first and the last. Counting is
-in src/timeline.stet, src/usage.stet and src/statements.stet, and requests are in src/routes/queries.stet.
+in src/timeline.stet, src/usage.stet and src/statements.stet, and requests are in
+src/routes/queries.stet.
 
 ### Counting
 - No day of a meter's use is counted from two bills.
@@ -57,11 +58,14 @@ in src/timeline.stet, src/usage.stet and src/statements.stet, and requests are i
   31 December and 1 January goes to the earlier year.
 - When two actual readings clash, an estimate for those days isn't counted either. It's listed in
   the overlap with them.
+- A site that has no meter in service has no gaps. So neither it nor a past year with no meters
+  needs `accept_incomplete`.
 - Units are compared as they're spelled, so `kWh` and `kwh` get separate totals.
 
 ### Access
 - Only a first account can change, disable or reset the accounts of the rest of the office. The
-  office sets other people's first and forgotten passwords, so it could log in as them.
+  office sets other people's first and forgotten passwords, so it could log in as them. Someone who
+  has left the office still can, until those passwords are changed.
 - A first account stays one when its password is reset. Any `PUT /people/:id` that's accepted for
   it ends that, even with the role `office`.
 
@@ -72,14 +76,16 @@ in src/timeline.stet, src/usage.stet and src/statements.stet, and requests are i
   is.
 - A meter doesn't move to another site, even for days after it was retired.
 - A meter that has bills, even voided ones, can't be removed or change its utility or unit. Its
-  service has to keep the days of those that aren't voided.
+  service has to keep the days of those that aren't voided. So a wrong unit can't be corrected once
+  a version cites one of its bills.
 
 ### Bills
 - A bill's `last_day` can't be after today (at UTC+14), even if it's marked or an estimate, and its
   days have to lie within its meter's days of service.
 - No quantity is negative, as on a credit note. A corrected bill replaces the wrong one.
 - A scan may be any file that isn't empty, and is always sent back as a download.
-- Superseded, disputed and voided bills count toward a day's 20, and toward the other limits.
+- Superseded, disputed and voided bills count toward a day's 20, and toward the other limits. So 20
+  cited bills fill a day for good, even if they're all voided.
 - A bill that's already marked gets 200 for marking even if it's cited or voided, and a late bill
   can be marked until a version cites it.
 - A site's `voided` is in order of upload, across all of its meters, even those that were out of
@@ -89,6 +95,8 @@ in src/timeline.stet, src/usage.stet and src/statements.stet, and requests are i
 - Preferences don't chain. With B preferred to A, and C to B, a day that has all three is an
   unresolved overlap until C is preferred to A as well.
 - Preferring a bill reverses any opposite preference. A closed year shows it only once restated.
+- A manager can reverse the office's preference, and remove the bill that it chose unless that's
+  cited. No open year's report then shows that bill or either decision.
 - A year's report shows a preference only if both of its bills have a day in that year, and neither
   had been voided. No new preference may name a voided bill.
 - A preference outlasts the marking of its bills, even if they then share no day. Such a preference
@@ -100,6 +108,8 @@ in src/timeline.stet, src/usage.stet and src/statements.stet, and requests are i
 - A year is `unchanged` if its `sites` would be sent as they were. So a new name or an empty new
   site is a change, and a change to a meter's service in another year isn't.
 - A site has no report in a version that was made before it was added.
+- After a year's tenth restatement, that year can't cite a late bill, so a manager can still remove
+  it unless another year does.
 
 ### Requests
 - A read ignores names that it doesn't know in its query. The three `DELETE` routes and

@@ -141,14 +141,17 @@ dates as they were typed, with `"read_to_read": true`. Its shares, the timeline,
 meter's service go by its days of use. There's no unmarking, so remove the bill and upload it again.
 
 **Mark bills before their year is closed.** Marking one that a closed year cites gets 409 `cited`.
-The office can void it instead, and restate the year once it's been uploaded again, marked.
+The office can void it instead, and restate the year once it's been uploaded again, marked. Until
+then, any units that marking moves into the closed year are in neither year's total.
 
 ## Backing up
 Stop the server, copy its whole data folder, and start it again. A copy of a stopped server's folder
 is whole. To restore it, start the server with `DATA` naming the copy.
 
 **A plain copy of a running server's folder can lack a scan,** if a bill was uploaded during the
-copying. The server starts on such a copy with no warning.
+copying. The server starts on such a copy with no warning, and a year can close as complete while
+one of its scans is missing from the disk. A scan that's missing or altered can't be downloaded, and
+no route can put it back.
 
 ## Handing over
 Starting the server with a new `ADMIN_NAME` adds another first account. It can disable, demote or
@@ -218,9 +221,10 @@ A meter can have 1,000 bills in one year, and 20 for one day. A year can have 10
 there can be 10,000 meters.
 
 A manifest of over about 700 MB, or about a million bills, gets 507 even once its year is closed.
-Such a year is read a site at a time, and closed or restated without `manifest_sha256`. One site's
-report of that size gets 507 too, and then can't be read, though its scans are kept. Sites have no
-quota that would prevent either.
+With less memory that comes sooner, such as at 127 MB with `STET_MEMORY=512M`. Such a year is read a
+site at a time, so its overall `totals` and its `changes` can't be read, and it's closed or
+restated without `manifest_sha256`. One site's report of that size gets 507 too, and then can't be
+read, though its scans are kept. Sites have no quota that would prevent either.
 
 **Only the machine's memory or disk stops a year from being closed or restated for its size.** If
 either runs out, the answer is 507, or 503 if most of the memory was in use already. Nothing is then
@@ -228,8 +232,8 @@ saved, so try again once there's more room. The server uses up to three quarters
 memory, or of `STET_MEMORY`.
 
 ### Timings
-The scripts in slow/ measured these. Removing, marking or voiding a bill takes about 1 ms, however
-many versions there are.
+These were measured on the years that the scripts in slow/ build. Removing, marking or voiding a
+bill takes about 1 ms, however many versions there are.
 
 | The year | Reading it | Closing or restating it | The server's peak memory |
 |-|-|-|-|
@@ -346,8 +350,8 @@ matches another's.
 **Only tested:**
 - Reading a request and writing the JSON, and so that a bill is stored as it was sent and that a
   version is the same byte for byte. src/model.tests compares the server with a plain model.
-- That a write with an unknown name in its query changes nothing. src/routes/queries.tests tries every
-  route that the server has.
+- That a write with an unknown name in its query changes nothing. src/routes/queries.tests tries
+  every route that the server has.
 - That the checksum which closing or restating compares is the SHA-256 of what reading sends.
 - That the right person's name is recorded with an upload, a preference, a voiding or a version.
 - The rest of `changes`: `estimated`, `gap_days` and `overlap_days`, that a difference in those
