@@ -3,11 +3,10 @@ A closed year's *versions* are its original manifest and each of its restatement
 are its days of use, so they leave out the `last_day` of one that's marked as read to read.
 
 ## Rules that must always hold
-src/rules.stet has a function for each subject here, apart from the first and the last. Counting is
-in src/timeline.stet, src/usage.stet and src/statements.stet, and requests are in
-src/routes/queries.stet.
+Each subject says where its code is. The functions that end in `_rules` are in src/rules.stet.
 
 ### Counting
+See src/timeline.stet, src/usage.stet, src/statements.stet, src/drafting.stet and src/totals.stet.
 - No day of a meter's use is counted from two bills.
 - An estimate is never counted on a day that has an actual reading.
 - Every day without a bill is shown as a gap, and every unresolved overlap is shown as one.
@@ -18,20 +17,24 @@ src/routes/queries.stet.
   after the voiding, and its share of each of those is shown to auditors.
 
 ### Access
+See `access_rules`, src/access.stet and src/roles.stet.
 - A site manager sees and changes only their own sites, and an auditor changes nothing.
 - Only the office restates a year. Only the office voids a bill, and only one that a version cites.
 - Only a first account creates an office account or raises someone to the office. Only a later first
   account can disable, demote or reset a first account.
 
 ### Meters
+See `meter_rules`.
 - No meter is registered with, or changed to, a serial that matches another of its utility.
 
 ### Bills
+See `bill_rules`.
 - Marking a bill never changes its quantity, its scan or the dates that it shows. It's never undone,
   and a bill isn't edited in any other way.
 - Voiding is final.
 
 ### Versions
+See `version_rules`, src/versions.stet, src/changes.stet and src/archive.stet.
 - Every version stays the same byte for byte, whichever release made it.
 - A year is restated only once it's closed, and at most 10 times. Restating changes no other year.
 - A version that has a gap or an unresolved overlap is made only with `accept_incomplete`, even if
@@ -42,11 +45,13 @@ src/routes/queries.stet.
 - Only the machine's memory or disk stops a year from being closed or restated for its size.
 
 ### Citations
+See `citation_rules`.
 - A version cites every bill that had a day in its year when it was made, even a superseded or a
   voided one, and names no other.
 - A scan that any version cites is never removed or altered, and can be downloaded.
 
 ### Requests
+See src/routes/queries.stet.
 - A write with an unknown name in its query changes nothing.
 
 ## Other rules that a user would notice
